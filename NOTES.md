@@ -1,0 +1,20 @@
+# Notes
+
+## Open questions
+- **Is "across zones" a rule or a preference?** It's taken as a rule: a set has at most
+  `max_per_zone` workers in one zone, and a tenant is refused sooner than packed into one zone. By
+  default that's the tightest limit that the first workers allow, so one very small zone can limit
+  how many tenants fit. The caller can set a looser one.
+- **What if a retired worker can't be replaced for some tenant?** The whole retirement is refused,
+  and the worker stays in service. The other reading would leave that tenant with a short set.
+
+## Rules that always hold
+1. No two tenants ever share more workers than the limit allows.
+2. Every tenant has a full set of different workers that are in service, with no more of them in one
+   zone than the limit allows.
+3. Adding a tenant never changes anyone else's set, and retiring workers replaces only those workers.
+4. A refusal leaves the assignments untouched.
+5. A refusal says that every candidate was ruled out only if that's so, and that the budget ran out
+   only if it did. No search takes more steps than its budget.
+6. A failure's report names exactly the tenants that lose a worker, and calls a tenant wholly cut off
+   only if it has none left.
