@@ -1,0 +1,54 @@
+// Records which tenants have which workers. Tenants, workers and zones are all numbered from 0.
+
+pub data Limits { set_size: Size, max_shared: Size, max_per_zone: Size }
+
+pub type Roster {
+  pub readonly limits: Limits,
+  // Each worker's zone, which is less than zone_count.
+  pub readonly zone_of: List<Size> = [],
+  pub readonly zone_count: Size = 0,
+  // Each tenant's workers.
+  pub readonly sets: List<List<Size>> = [],
+  // Each worker's tenants, so that nothing has to look at every set.
+  pub readonly tenants_of: List<List<Size>> = [],
+}
+
+pub fn Roster.new(limits: Limits) -> Roster { Roster { limits } }
+
+pub fn Roster.worker_count(self) -> Size { @zone_of.size }
+
+pub fn Roster.load(self, worker: Size) -> Size { @tenants_of[worker].size }
+
+pub fn Roster.add_worker(edit self, zone: Size) {
+  @zone_count = max(@zone_count, zone + 1)
+  @zone_of.push(zone)
+  @tenants_of.push([])
+}
+
+pub fn Roster.add_tenant(edit self, set: [Size]) {
+  @sets.push([])
+  @give(@sets.size - 1, set)
+}
+
+// Gives a set to a tenant that has no workers.
+pub fn Roster.give(edit self, tenant: Size, set: [Size]) {
+  for worker in set { @tenants_of[worker].push(tenant) }
+  @sets[tenant] = copy set
+}
+
+// Leaves a tenant with no workers, and returns those that it had.
+pub fn Roster.take_back(edit self, tenant: Size) -> List<Size> {
+  set = replace(edit @sets[tenant], [])
+  for worker in set { @tenants_of[worker].retain(other => other != tenant) }
+  set
+}
+
+// Returns how many workers two sets have in common.
+pub fn count_shared(set: [Size], other: [Size]) -> Size { set.count(worker => other.has(worker)) }
+
+// Returns how many of these workers are in each zone.
+pub fn Roster.count_by_zone(self, workers: [Size]) -> List<Size> {
+  var counts = List<Size>.filled(@zone_count, 0)
+  for worker in workers { counts[@zone_of[worker]] += 1 }
+  counts
+}
