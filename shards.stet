@@ -2,3 +2,148 @@
 // would be cut off if some workers failed.
 
 pub module
+
+import random
+import ./core/roster { Limits, Roster }
+import ./core/search { Search, largest_set }
+
+// How many steps a search may take, unless the caller says. A step is one worker tried in a set.
+pub const default_budget: Size = 10_000
+
+// A worker's name has to be different from every other's, even in another zone.
+pub data Zone { name: Text, workers: List<Text> }
+
+pub data Settings {
+  // How many workers each tenant gets.
+  set_size: Int,
+  // The most workers that two tenants may have in common.
+  max_shared: Int,
+  // The most workers that a set may have in one zone. If it's none, it's fixed at the smallest
+  // number that lets a set be made from the first workers.
+  max_per_zone: Int? = none,
+  // Decides between workers that are equally used. The same seed and calls give the same sets.
+  seed: Int = 0,
+}
+
+// Why a search found no workers.
+pub type Refusal = ruled_out | out_of_budget
+
+pub Refusal is Shown {
+  fn text(self) -> Text {
+    match self {
+      :ruled_out => "every candidate was ruled out"
+      :out_of_budget => "the budget ran out before every candidate was tried"
+    }
+  }
+}
+
+pub type BadInput =
+  | bad_set_size
+  | bad_max_shared
+  | bad_max_per_zone
+  | too_few_workers
+  | duplicate_worker(Text)
+
+pub BadInput is Shown {
+  fn text(self) -> Text {
+    match self {
+      :bad_set_size => "set_size must be from 1 to 2^56"
+      :bad_max_shared => "max_shared must be from 0 to 2^56"
+      :bad_max_per_zone => "max_per_zone must be from 1 to 2^56"
+      :too_few_workers => "there are fewer workers than set_size"
+      :duplicate_worker(name) => "worker {name} is named twice"
+    }
+  }
+}
+
+// A name's position in its Set is its number in the roster.
+pub type Shards {
+  roster: Roster,
+  seed: Int,
+  zones: Set<Text>,
+  workers: Set<Text>,
+  tenants: Set<Text>,
+}
+
+// Starts with no tenants. Zones that have the same name are one zone.
+pub fn Shards.new(zones: [Zone], settings: Settings) -> Shards fails BadInput {
+  roster = Roster(limits_for(zones, settings))
+  var shards = Shards { roster, seed: settings.seed, zones: Set(), workers: Set(), tenants: Set() }
+  for zone in zones {
+    for worker in zone.workers { shards.add_worker(worker, zone.name) }
+  }
+
+  shards
+}
+
+fn limits_for(zones: [Zone], settings: Settings) -> Limits fails BadInput {
+  set_size = positive(settings.set_size) else fail :bad_set_size
+  max_shared = Size.of(settings.max_shared) else fail :bad_max_shared
+  max_per_zone = match settings.max_per_zone {
+    some(given) => positive(given) else fail :bad_max_per_zone
+    none => tightest_spread(zones, set_size) else fail :too_few_workers
+  }
+
+  Limits { set_size, max_shared, max_per_zone }
+}
+
+fn positive(number: Int) -> Size? {
+  if number > 0 { Size.of(number) } else { none }
+}
+
+// Returns the smallest max_per_zone that lets these zones fill a set.
+fn tightest_spread(zones: [Zone], set_size: Size) -> Size? {
+  var size_by_name = Map<Text, Size>()
+  for zone in zones {
+    size_by_name.get_or_insert(zone.name, 0) += zone.workers.size
+  }
+
+  sizes = size_by_name.values()
+  for max_per_zone in 1..=try sizes.max() {
+    if largest_set(sizes, max_per_zone) >= set_size { return max_per_zone }
+  }
+
+  none
+}
+
+// Adds a worker to a zone, which may be a new one. Nobody's set changes.
+pub fn Shards.add_worker(edit self, worker: Str, zone: Str) fails BadInput {
+  if @workers.has(worker) { fail :duplicate_worker(worker) }
+  zone_number = @zones.position(zone) else @zones.size
+  @zones.add(zone)
+  @workers.add(worker)
+  @roster.add_worker(zone_number)
+}
+
+// Gives a tenant its workers, and returns them. A tenant that already has some keeps them.
+pub fn Shards.assign(edit self, tenant: Str, budget: Size = default_budget) -> List<Text>
+    fails Refusal {
+  if @workers_of(tenant) is some(workers) { return workers }
+
+  var search = Search(@roster, [], random.stream(@seed, @tenants.size)), steps_left = budget
+  set = match search.next(@roster, edit steps_left) {
+    :found(found) => found
+    :ruled_out => fail :ruled_out
+    :out_of_budget => fail :out_of_budget
+  }
+
+  @roster.add_tenant(set)
+  @tenants.add(tenant)
+  names_of(@workers, set)
+}
+
+// Returns a tenant's workers, or none if it hasn't been given any.
+pub fn Shards.workers_of(self, tenant: Str) -> List<Text>? {
+  names_of(@workers, @roster.sets[try @tenants.position(tenant)])
+}
+
+// Returns every tenant's workers.
+pub fn Shards.assignments(self) -> Map<Text, List<Text>> {
+  var all = Map<Text, List<Text>>()
+  for number, set in @roster.sets { all[@tenants.key_at(number)] = names_of(@workers, set) }
+  all
+}
+
+fn names_of(names: Set<Text>, numbers: [Size]) -> List<Text> {
+  numbers.map(number => copy names.key_at(number))
+}

@@ -1,0 +1,86 @@
+import shards { Settings, Shards, Zone }
+import ./helpers { count_in_zone, zones_of }
+
+const pairs = Settings { set_size: 2, max_shared: 1 }
+
+test "every pair across two zones is given out once, and then all are ruled out" {
+  var shards = Shards(zones_of([3, 3]), Settings { ..pairs, seed: each(0..5) })
+  var given = Set<List<Text>>()
+  for number in 0..9 { expect given.add(shards.assign("t{number}").sorted()) }
+  expect given.all(set => count_in_zone(set, "a") == 1 and count_in_zone(set, "b") == 1)
+
+  before = shards.assignments()
+  expect shards.assign("late") fails :ruled_out
+  expect shards.assign("late", budget: 1) fails :out_of_budget
+  expect shards.assignments() == before and shards.workers_of("late") is none
+}
+
+test "a tenant that asks again keeps its workers" {
+  var shards = Shards(zones_of([3, 3]), pairs)
+  first = shards.assign("ann")
+  expect shards.assign("ann", budget: 0) == first and shards.workers_of("ann") == first
+  expect shards.assignments().size == 1
+}
+
+test "load stays even while there's room" {
+  var shards = Shards(zones_of([10, 10, 10]), Settings { set_size: 3, max_shared: 2 })
+  var loads = Map<Text, Int>()
+  for number in 0..200 {
+    for worker in shards.assign("t{number}") { loads.increment(worker) }
+  }
+
+  expect loads.size == 30 and loads.all((_, load) => 19 <= load <= 21)
+}
+
+test "by default a set is spread as thinly as the zones allow" {
+  var even = Shards(zones_of([9, 9, 9]), Settings { set_size: 6, max_shared: 3 })
+  var uneven = Shards(zones_of([9, 0, 1]), Settings { set_size: 4, max_shared: 3 })
+  for number in 0..10 {
+    set = even.assign("t{number}")
+    expect ["a", "b", "c"].all(zone => count_in_zone(set, zone) == 2)
+    expect count_in_zone(uneven.assign("t{number}"), "a") == 3
+  }
+}
+
+test "a looser max_per_zone lets tenants do without a small zone" {
+  settings = Settings { set_size: 2, max_shared: 0 }
+  var tight = Shards(zones_of([3, 1]), settings)
+  var loose = Shards(zones_of([3, 1]), Settings { ..settings, max_per_zone: 2 })
+  _ = tight.assign("ann")
+  _ = loose.assign("ann")
+  expect tight.assign("bo") fails :ruled_out
+  expect loose.assign("bo").size == 2
+}
+
+test "zones with one name are one zone" {
+  zones = [Zone { name: "a", workers: ["a0"] }, Zone { name: "a", workers: ["a1"] }]
+  var shards = Shards(zones, pairs)
+  expect shards.assign("ann").sorted() == ["a0", "a1"]
+}
+
+test "a new worker makes room" {
+  var shards = Shards([], Settings { ..pairs, max_per_zone: 1 })
+  shards.add_worker("a0", "a")
+  shards.add_worker("a1", "a")
+  expect shards.assign("ann") fails :ruled_out
+  expect shards.add_worker("a0", "b") fails :duplicate_worker("a0")
+  shards.add_worker("b0", "b")
+  expect shards.assign("ann").has("b0")
+}
+
+fn first_set(seed: Int) -> List<Text> {
+  var shards = Shards(zones_of([50, 50]), Settings { ..pairs, seed })
+  shards.assign("ann")
+}
+
+expect first_set(1) == first_set(1) and first_set(1) != first_set(2)
+
+test "bad settings are refused" {
+  zones = zones_of([2, 2])
+  expect Shards(zones, Settings { ..pairs, set_size: each(-1, 0) }) fails :bad_set_size
+  expect Shards(zones, Settings { ..pairs, max_shared: -1 }) fails :bad_max_shared
+  expect Shards(zones, Settings { ..pairs, max_per_zone: 0 }) fails :bad_max_per_zone
+  expect Shards(zones, Settings { ..pairs, set_size: 5 }) fails :too_few_workers
+  expect Shards([], pairs) fails :too_few_workers
+  expect Shards(zones + zones, pairs) fails :duplicate_worker("a0")
+}
