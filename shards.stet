@@ -43,6 +43,9 @@ pub type BadInput =
   | bad_max_per_zone
   | too_few_workers
   | duplicate_worker(Text)
+  | unknown_worker(Text)
+  | unknown_zone(Text)
+  | unknown_tenant(Text)
 
 pub BadInput is Shown {
   fn text(self) -> Text {
@@ -52,9 +55,18 @@ pub BadInput is Shown {
       :bad_max_per_zone => "max_per_zone must be from 1 to 2^56"
       :too_few_workers => "there are fewer workers than set_size"
       :duplicate_worker(name) => "worker {name} is named twice"
+      :unknown_worker(name) => "there's no worker {name}"
+      :unknown_zone(name) => "there's no zone {name}"
+      :unknown_tenant(name) => "there's no tenant {name}"
     }
   }
 }
+
+// Who a failure would cut off. Each list is in order of the tenants' names.
+pub data Impact { wholly: List<Text>, partly: List<Loss> }
+
+// A tenant that would lose some of its workers, and how many it would have left.
+pub data Loss { tenant: Text, lost: Size, left: Size }
 
 // A name's position in its Set is its number in the roster.
 pub type Shards {
@@ -70,6 +82,7 @@ pub fn Shards.new(zones: [Zone], settings: Settings) -> Shards fails BadInput {
   roster = Roster(limits_for(zones, settings))
   var shards = Shards { roster, seed: settings.seed, zones: Set(), workers: Set(), tenants: Set() }
   for zone in zones {
+    shards.zones.add(zone.name)
     for worker in zone.workers { shards.add_worker(worker, zone.name) }
   }
 
@@ -142,6 +155,40 @@ pub fn Shards.assignments(self) -> Map<Text, List<Text>> {
   var all = Map<Text, List<Text>>()
   for number, set in @roster.sets { all[@tenants.key_at(number)] = names_of(@workers, set) }
   all
+}
+
+// Says who would be cut off if these workers failed.
+pub fn Shards.impact_of_workers(self, workers: [Text]) -> Impact fails BadInput {
+  @impact(numbers_of(@workers, workers))
+}
+
+// Says who would be cut off if every worker in a zone failed.
+pub fn Shards.impact_of_zone(self, zone: Str) -> Impact fails BadInput {
+  number = @zones.position(zone) else fail :unknown_zone(zone)
+  @impact(@roster.workers_in(number))
+}
+
+// Says who would be cut off if all of a tenant's workers failed. That includes the tenant itself.
+pub fn Shards.impact_of_tenant(self, tenant: Str) -> Impact fails BadInput {
+  number = @tenants.position(tenant) else fail :unknown_tenant(tenant)
+  @impact(@roster.sets[number])
+}
+
+fn Shards.impact(self, failed: [Size]) -> Impact {
+  var wholly = List<Text>(), partly = List<Loss>()
+  for number, lost in @roster.losses(failed) {
+    tenant = @tenants.key_at(number)
+    left = @roster.limits.set_size - lost
+    if left == 0 { wholly.push(tenant) } else { partly.push(Loss { tenant, lost, left }) }
+  }
+
+  wholly.sort()
+  partly.sort_by(loss => loss.tenant[..])
+  Impact { wholly, partly }
+}
+
+fn numbers_of(workers: Set<Text>, names: [Text]) -> List<Size> fails BadInput {
+  names.map(name => workers.position(name) else fail BadInput.unknown_worker(name))
 }
 
 fn names_of(names: Set<Text>, numbers: [Size]) -> List<Text> {

@@ -52,3 +52,27 @@ pub fn Roster.count_by_zone(self, workers: [Size]) -> List<Size> {
   for worker in workers { counts[@zone_of[worker]] += 1 }
   counts
 }
+
+pub fn Roster.workers_in(self, zone: Size) -> List<Size> {
+  var workers = List<Size>()
+  for worker, its_zone in @zone_of {
+    if its_zone == zone { workers.push(worker) }
+  }
+
+  workers
+}
+
+// Returns how many of the failed workers each tenant has, for the tenants that have any.
+pub fn Roster.losses(self, failed: [Size]) -> Map<Size, Size> {
+  var is_failed = List.filled(@worker_count(), false)
+  for worker in failed { is_failed[worker] = true }
+
+  var losses = Map<Size, Size>()
+  for worker in failed {
+    for tenant in @tenants_of[worker] {
+      if not losses.has(tenant) { losses[tenant] = @sets[tenant].count(its => is_failed[its]) }
+    }
+  }
+
+  losses
+}
