@@ -25,17 +25,8 @@ pub data Settings {
   seed: Int = 0,
 }
 
-// Why a search found no workers.
-pub type Refusal = ruled_out | out_of_budget
-
-pub Refusal is Shown {
-  fn text(self) -> Text {
-    match self {
-      :ruled_out => "every candidate was ruled out"
-      :out_of_budget => "the budget ran out before every candidate was tried"
-    }
-  }
-}
+// Why no workers were found: either :ruled_out or :out_of_budget.
+pub type Refusal = search.Refusal
 
 pub type BadInput =
   | bad_set_size
@@ -133,13 +124,8 @@ pub fn Shards.assign(edit self, tenant: Str, budget: Size = default_budget) -> L
     fails Refusal {
   if @workers_of(tenant) is some(workers) { return workers }
 
-  var search = Search(@roster, [], random.stream(@seed, @tenants.size)), steps_left = budget
-  set = match search.next(@roster, edit steps_left) {
-    :found(found) => found
-    :ruled_out => fail :ruled_out
-    :out_of_budget => fail :out_of_budget
-  }
-
+  var sets = Search(@roster, [], random.stream(@seed, @tenants.size)), steps_left = budget
+  set = sets.next(@roster, edit steps_left)
   @roster.add_tenant(set)
   @tenants.add(tenant)
   names_of(@workers, set)

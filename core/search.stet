@@ -4,7 +4,17 @@
 import random { Rng }
 import ./roster { Roster, count_shared }
 
-pub type Outcome = found(List<Size>) | ruled_out | out_of_budget
+// Why a search found no workers.
+pub type Refusal = ruled_out | out_of_budget
+
+pub Refusal is Shown {
+  fn text(self) -> Text {
+    match self {
+      :ruled_out => "every candidate was ruled out"
+      :out_of_budget => "the budget ran out before every candidate was tried"
+    }
+  }
+}
 
 // Stands for every set that can be made by adding some of the candidates to the chosen workers. Any
 // one candidate could be added without breaking a limit.
@@ -21,13 +31,13 @@ pub fn Search.new(roster: Roster, kept: [Size], take rng: Rng) -> Search {
 }
 
 // Finds a set that this search hasn't found before. Each worker that it tries takes one step.
-pub fn Search.next(edit self, roster: Roster, edit steps_left: Size) -> Outcome {
+pub fn Search.next(edit self, roster: Roster, edit steps_left: Size) -> List<Size> fails Refusal {
   while @branches.pop() is some(branch) {
-    if branch.chosen.size == roster.limits.set_size { return :found(branch.chosen) }
+    if branch.chosen.size == roster.limits.set_size { return branch.chosen }
     if not branch.has_enough(roster) { continue }
     if steps_left == 0 {
       @branches.push(branch)
-      return :out_of_budget
+      fail :out_of_budget
     }
 
     // A set either has this worker or doesn't, and those that have it are tried first.
@@ -37,7 +47,7 @@ pub fn Search.next(edit self, roster: Roster, edit steps_left: Size) -> Outcome 
     @branches.push(branch.with_worker(roster, worker))
   }
 
-  :ruled_out
+  fail :ruled_out
 }
 
 fn Branch.root(roster: Roster) -> Branch {

@@ -8,7 +8,7 @@ fn roster_of(limits: Limits, zones: [Size], sets: [List<Size>] = []) -> Roster {
   roster
 }
 
-fn first_outcome(roster: Roster, budget: Size, seed: Int = 0) -> Outcome {
+fn first_set(roster: Roster, budget: Size, seed: Int = 0) -> List<Size> {
   var search = Search(roster, [], random.new(seed)), steps_left = budget
   search.next(roster, edit steps_left)
 }
@@ -16,9 +16,10 @@ fn first_outcome(roster: Roster, budget: Size, seed: Int = 0) -> Outcome {
 fn every_set(roster: Roster, kept: [Size] = []) -> List<List<Size>> {
   var search = Search(roster, kept, random.new(0)), steps_left: Size = 1000
   var sets = List<List<Size>>()
-  while search.next(roster, edit steps_left) is :found(set) { sets.push(set.sorted()) }
-  expect search.next(roster, edit steps_left) == :ruled_out
-  sets.sorted()
+  loop {
+    set = search.next(roster, edit steps_left) catch :ruled_out { return sets.sorted() }
+    sets.push(set.sorted())
+  }
 }
 
 const pairs = Limits { set_size: 2, max_shared: 1, max_per_zone: 1 }
@@ -36,23 +37,23 @@ test "with no sharing allowed, only unused workers are taken" {
 
 test "the least used workers are tried first" {
   roster = roster_of(pairs, [0, 0, 0, 1, 1, 1], [[0, 3], [2, 4]])
-  expect first_outcome(roster, 2, seed: each(0..20)) is :found(set) and set.sorted() == [1, 5]
+  expect first_set(roster, 2, seed: each(0..20)).sorted() == [1, 5]
 }
 
 test "a step is one worker tried" {
   roster = roster_of(pairs, [0, 1])
-  expect first_outcome(roster, each(0, 1)) == :out_of_budget
-  expect first_outcome(roster, 2) is :found(_)
+  expect first_set(roster, each(0, 1)) fails :out_of_budget
+  expect first_set(roster, 2).size == 2
 }
 
 test "a search that ends on its last step has ruled everything out" {
   roster = roster_of(pairs, [0, 1], [[0, 1]])
-  expect first_outcome(roster, 0) == :out_of_budget
-  expect first_outcome(roster, 1) == :ruled_out
+  expect first_set(roster, 0) fails :out_of_budget
+  expect first_set(roster, 1) fails :ruled_out
 }
 
 test "a zone that's used up rules everything out without a step" {
   limits = Limits { set_size: 6, max_shared: 0, max_per_zone: 2 }
   zones = List<Size>.filled_by(100, worker => worker % 2) + [2, 2]
-  expect first_outcome(roster_of(limits, zones, [[0, 1, 2, 3, 100, 101]]), 0) == :ruled_out
+  expect first_set(roster_of(limits, zones, [[0, 1, 2, 3, 100, 101]]), 0) fails :ruled_out
 }
