@@ -4,6 +4,7 @@
 pub module
 
 import random
+import ./core/refill { refilled }
 import ./core/roster { Limits, Roster }
 import ./core/search { Search, largest_set }
 
@@ -52,6 +53,9 @@ pub BadInput is Shown {
     }
   }
 }
+
+// How a retirement changed one tenant's set.
+pub data Replacement { tenant: Text, removed: List<Text>, added: List<Text> }
 
 // Who a failure would cut off. Each list is in order of the tenants' names.
 pub data Impact { wholly: List<Text>, partly: List<Loss> }
@@ -129,6 +133,40 @@ pub fn Shards.assign(edit self, tenant: Str, budget: Size = default_budget) -> L
   @roster.add_tenant(set)
   @tenants.add(tenant)
   names_of(@workers, set)
+}
+
+// Takes workers out of service, and gives their tenants others in their place. Either every tenant
+// gets a full set, or nothing changes. The result is in order of the tenants' names.
+//
+// The budget is for the whole call. Each place takes at least two steps to fill, so by default it's
+// that many more than default_budget.
+pub fn Shards.retire(edit self, workers: [Text], budget: Size? = none) -> List<Replacement>
+    fails Refusal | BadInput {
+  retired = Set.of(numbers_of(@workers, workers))
+  var staying = List<Size>(), places = 0
+  for worker in 0..@workers.size {
+    if retired.has(worker) { places += @roster.load(worker) } else { staying.push(worker) }
+  }
+
+  roster = refilled(@roster.with_only(staying), @seed, budget else (default_budget + 2 * places))
+  names = Set.of(names_of(@workers, staying))
+
+  var replacements = List<Replacement>()
+  for tenant, _ in @roster.losses(retired.keys()) {
+    before = names_of(@workers, @roster.sets[tenant])
+    after = names_of(names, roster.sets[tenant])
+    replacements.push(replacement(@tenants.key_at(tenant), before, after))
+  }
+
+  replacements.sort_by(each => each.tenant[..])
+  @roster = roster
+  @workers = names
+  replacements
+}
+
+fn replacement(tenant: Str, before: [Text], after: [Text]) -> Replacement {
+  removed = before.filter(worker => not after.has(worker))
+  Replacement { tenant, removed, added: after.filter(worker => not before.has(worker)) }
 }
 
 // Returns a tenant's workers, or none if it hasn't been given any.

@@ -43,6 +43,21 @@ pub fn Roster.take_back(edit self, tenant: Size) -> List<Size> {
   set
 }
 
+// Returns a roster of just the workers that stay, each numbered by its position in that list.
+pub fn Roster.with_only(self, staying: [Size]) -> Roster {
+  var smaller = Roster(@limits), new_number = List<Size?>.filled(@worker_count(), none)
+  for at, worker in staying {
+    smaller.add_worker(@zone_of[worker])
+    new_number[worker] = at
+  }
+
+  for set in @sets {
+    smaller.add_tenant(set.filter_map(worker => new_number[worker]))
+  }
+
+  smaller
+}
+
 // Returns how many workers two sets have in common.
 pub fn count_shared(set: [Size], other: [Size]) -> Size { set.count(worker => other.has(worker)) }
 

@@ -1,0 +1,62 @@
+import shards { Replacement, Settings, Shards }
+import ./helpers { count_in_zone, zones_of }
+
+const pairs = Settings { set_size: 2, max_shared: 1 }
+
+fn with_tenants(count: Size, zone_sizes: [Size], settings: Settings) -> Shards {
+  var shards = Shards(zones_of(zone_sizes), settings)
+  for number in 0..count { _ = shards.assign("t{number}") }
+  shards
+}
+
+test "only the retired worker is replaced, and it's never given out again" {
+  var shards = with_tenants(12, [4, 4, 4], Settings { set_size: 3, max_shared: 2 })
+  before = shards.assignments()
+  replacements = shards.retire(["b1"])
+  expect replacements.size == before.count((_, set) => set.has("b1"))
+  expect replacements.all(each => each.removed == ["b1"] and count_in_zone(each.added, "b") == 1)
+  for tenant, set in shards.assignments() {
+    expect set.size == 3 and before[tenant].all(worker => set.has(worker) == (worker != "b1"))
+  }
+
+  for number in 0..20 { expect not shards.assign("new{number}").has("b1") }
+  expect shards.retire(["b1"]) fails :unknown_worker("b1")
+}
+
+test "a refused retirement changes nothing, and a new worker in the zone lets it through" {
+  var shards = with_tenants(4, [2, 2], pairs)
+  before = shards
+  expect shards.retire(["a0"]) fails :ruled_out
+  expect shards.retire(["a0", "a9"]) fails :unknown_worker("a9")
+  expect shards.assignments() == before.assignments()
+  expect shards.impact_of_workers(["a0"]) == before.impact_of_workers(["a0"])
+
+  shards.add_worker("a2", "a")
+  expect shards.retire(["a0"], budget: 3) fails :out_of_budget
+  expect shards.assignments() == before.assignments()
+  expect shards.retire(["a0"], budget: 4).map(each => each.added) == [["a2"], ["a2"]]
+}
+
+test "a whole zone can be retired at once" {
+  var shards = with_tenants(6, [3, 3, 3], pairs)
+  _ = shards.retire(["a0", "a1", "a2", "a0"])
+  expect shards.assignments()
+    .all((_, set) => count_in_zone(set, "b") == 1 and count_in_zone(set, "c") == 1)
+}
+
+test "a tenant's whole set can be retired, and the names used again" {
+  var shards = with_tenants(1, [1, 1], pairs)
+  shards.add_worker("a1", "a")
+  shards.add_worker("b1", "b")
+  [replaced] = shards.retire(["b0", "a0"]) else panic("one tenant changed")
+  expect replaced.removed.sorted() == ["a0", "b0"] and replaced.added.sorted() == ["a1", "b1"]
+
+  shards.add_worker("a0", "b")
+  expect shards.retire(["b1"]) == [Replacement { tenant: "t0", removed: ["b1"], added: ["a0"] }]
+}
+
+test "an unused worker is retired without a step" {
+  var shards = with_tenants(0, [1, 1], pairs)
+  expect shards.retire(["a0"], budget: 0) == []
+  expect shards.assign("ann") fails :ruled_out
+}
