@@ -135,6 +135,13 @@ pub fn Shards.assign(edit self, tenant: Str, budget: Size = default_budget) -> L
   names_of(@workers, set)
 }
 
+// Forgets a tenant, so that others can have its workers. Returns false if it had none.
+pub fn Shards.release(edit self, tenant: Str) -> Bool {
+  number = @tenants.position(tenant) else return false
+  @roster.remove_tenant(number)
+  @tenants.swap_remove(tenant)
+}
+
 // Takes workers out of service, and gives their tenants others in their place. Either every tenant
 // gets a full set, or nothing changes. The result is in order of the tenants' names.
 //

@@ -30,6 +30,18 @@ pub fn Roster.add_tenant(edit self, set: [Size]) {
   @give(@sets.size - 1, set)
 }
 
+// The last tenant takes the removed one's number.
+pub fn Roster.remove_tenant(edit self, tenant: Size) {
+  _ = @take_back(tenant)
+  last = @sets.size - 1
+  if tenant != last {
+    moved = @take_back(last)
+    @give(tenant, moved)
+  }
+
+  _ = @sets.pop()
+}
+
 // Gives a set to a tenant that has no workers.
 pub fn Roster.give(edit self, tenant: Size, set: [Size]) {
   for worker in set { @tenants_of[worker].push(tenant) }

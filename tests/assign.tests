@@ -84,3 +84,15 @@ test "bad settings are refused" {
   expect Shards([], pairs) fails :too_few_workers
   expect Shards(zones + zones, pairs) fails :duplicate_worker("a0")
 }
+
+test "a released tenant's set can be given to another, and nobody else's changes" {
+  var shards = Shards(zones_of([2, 2]), pairs)
+  for number in 0..4 { _ = shards.assign("t{number}") }
+  leaving = "t{each(0..4)}"
+  var expected = shards.assignments()
+  freed = expected.swap_remove(leaving) else panic("it was assigned")
+
+  expect shards.release(leaving) and not shards.release(leaving)
+  expect shards.assignments() == expected
+  expect shards.assign("new").sorted() == freed.sorted()
+}
