@@ -38,6 +38,10 @@ pub type BadInput =
   | unknown_worker(Text)
   | unknown_zone(Text)
   | unknown_tenant(Text)
+  | duplicate_tenant(Text)
+  | wrong_set_size
+  | too_many_in_zone(Text)
+  | too_many_shared_with(Text)
 
 pub BadInput is Shown {
   fn text(self) -> Text {
@@ -50,6 +54,10 @@ pub BadInput is Shown {
       :unknown_worker(name) => "there's no worker {name}"
       :unknown_zone(name) => "there's no zone {name}"
       :unknown_tenant(name) => "there's no tenant {name}"
+      :duplicate_tenant(name) => "tenant {name} already has workers"
+      :wrong_set_size => "the set doesn't have set_size workers"
+      :too_many_in_zone(name) => "the set has more than max_per_zone workers in zone {name}"
+      :too_many_shared_with(name) => "the set has more than max_shared of tenant {name}'s workers"
     }
   }
 }
@@ -67,17 +75,17 @@ pub data Loss { tenant: Text, lost: Size, left: Size }
 pub type Shards {
   roster: Roster,
   seed: Int,
-  zones: Set<Text>,
-  workers: Set<Text>,
-  tenants: Set<Text>,
+  zone_names: Set<Text> = Set(),
+  worker_names: Set<Text> = Set(),
+  tenant_names: Set<Text> = Set(),
 }
 
 // Starts with no tenants. Zones that have the same name are one zone.
 pub fn Shards.new(zones: [Zone], settings: Settings) -> Shards fails BadInput {
   roster = Roster(limits_for(zones, settings))
-  var shards = Shards { roster, seed: settings.seed, zones: Set(), workers: Set(), tenants: Set() }
+  var shards = Shards { roster, seed: settings.seed }
   for zone in zones {
-    shards.zones.add(zone.name)
+    shards.zone_names.add(zone.name)
     for worker in zone.workers { shards.add_worker(worker, zone.name) }
   }
 
@@ -116,10 +124,10 @@ fn tightest_spread(zones: [Zone], set_size: Size) -> Size? {
 
 // Adds a worker to a zone, which may be a new one. Nobody's set changes.
 pub fn Shards.add_worker(edit self, worker: Str, zone: Str) fails BadInput {
-  if @workers.has(worker) { fail :duplicate_worker(worker) }
-  zone_number = @zones.position(zone) else @zones.size
-  @zones.add(zone)
-  @workers.add(worker)
+  if @worker_names.has(worker) { fail :duplicate_worker(worker) }
+  zone_number = @zone_names.position(zone) else @zone_names.size
+  @zone_names.add(zone)
+  @worker_names.add(worker)
   @roster.add_worker(zone_number)
 }
 
@@ -128,18 +136,35 @@ pub fn Shards.assign(edit self, tenant: Str, budget: Size = default_budget) -> L
     fails Refusal {
   if @workers_of(tenant) is some(workers) { return workers }
 
-  var sets = Search(@roster, [], random.stream(@seed, @tenants.size)), steps_left = budget
+  var sets = Search(@roster, [], random.stream(@seed, @tenant_names.size)), steps_left = budget
   set = sets.next(@roster, edit steps_left)
   @roster.add_tenant(set)
-  @tenants.add(tenant)
-  names_of(@workers, set)
+  @tenant_names.add(tenant)
+  names_of(@worker_names, set)
+}
+
+// Gives a tenant exactly these workers, such as those that it had before a restart, if that keeps
+// to every limit.
+pub fn Shards.restore(edit self, tenant: Str, workers: [Text]) fails BadInput {
+  if @tenant_names.has(tenant) { fail :duplicate_tenant(tenant) }
+  if workers.size != @roster.limits.set_size { fail :wrong_set_size }
+  set = numbers_of(@worker_names, workers)
+  match @roster.conflict(set) {
+    some(:repeats(worker)) => fail :duplicate_worker(@worker_names.key_at(worker))
+    some(:crowds(zone)) => fail :too_many_in_zone(@zone_names.key_at(zone))
+    some(:overlaps(other)) => fail :too_many_shared_with(@tenant_names.key_at(other))
+    none => {}
+  }
+
+  @roster.add_tenant(set)
+  @tenant_names.add(tenant)
 }
 
 // Forgets a tenant, so that others can have its workers. Returns false if it had none.
 pub fn Shards.release(edit self, tenant: Str) -> Bool {
-  number = @tenants.position(tenant) else return false
+  number = @tenant_names.position(tenant) else return false
   @roster.remove_tenant(number)
-  @tenants.swap_remove(tenant)
+  @tenant_names.swap_remove(tenant)
 }
 
 // Takes workers out of service, and gives their tenants others in their place. Either every tenant
@@ -149,25 +174,25 @@ pub fn Shards.release(edit self, tenant: Str) -> Bool {
 // that many more than default_budget.
 pub fn Shards.retire(edit self, workers: [Text], budget: Size? = none) -> List<Replacement>
     fails Refusal | BadInput {
-  retired = Set.of(numbers_of(@workers, workers))
+  retired = Set.of(numbers_of(@worker_names, workers))
   var staying = List<Size>(), places = 0
-  for worker in 0..@workers.size {
+  for worker in 0..@worker_names.size {
     if retired.has(worker) { places += @roster.load(worker) } else { staying.push(worker) }
   }
 
   roster = refilled(@roster.with_only(staying), @seed, budget else (default_budget + 2 * places))
-  names = Set.of(names_of(@workers, staying))
+  names = Set.of(names_of(@worker_names, staying))
 
   var replacements = List<Replacement>()
   for tenant, _ in @roster.losses(retired.keys()) {
-    before = names_of(@workers, @roster.sets[tenant])
+    before = names_of(@worker_names, @roster.sets[tenant])
     after = names_of(names, roster.sets[tenant])
-    replacements.push(replacement(@tenants.key_at(tenant), before, after))
+    replacements.push(replacement(@tenant_names.key_at(tenant), before, after))
   }
 
   replacements.sort_by(each => each.tenant[..])
   @roster = roster
-  @workers = names
+  @worker_names = names
   replacements
 }
 
@@ -178,37 +203,54 @@ fn replacement(tenant: Str, before: [Text], after: [Text]) -> Replacement {
 
 // Returns a tenant's workers, or none if it hasn't been given any.
 pub fn Shards.workers_of(self, tenant: Str) -> List<Text>? {
-  names_of(@workers, @roster.sets[try @tenants.position(tenant)])
+  names_of(@worker_names, @roster.sets[try @tenant_names.position(tenant)])
 }
 
 // Returns every tenant's workers.
 pub fn Shards.assignments(self) -> Map<Text, List<Text>> {
   var all = Map<Text, List<Text>>()
-  for number, set in @roster.sets { all[@tenants.key_at(number)] = names_of(@workers, set) }
+  for number, set in @roster.sets {
+    all[@tenant_names.key_at(number)] = names_of(@worker_names, set)
+  }
+
   all
+}
+
+// Returns the workers that are in service.
+pub fn Shards.zones(self) -> List<Zone> {
+  var zones = @zone_names.map(name => Zone { name, workers: [] })
+  for worker, zone in @roster.zone_of { zones[zone].workers.push(@worker_names.key_at(worker)) }
+  zones
+}
+
+// Returns the settings, with max_per_zone filled in. Save these and not your own, since the default
+// may come out tighter once the workers have changed.
+pub fn Shards.settings(self) -> Settings {
+  Limits { set_size, max_shared, max_per_zone } = @roster.limits
+  Settings { set_size, max_shared, max_per_zone, seed: @seed }
 }
 
 // Says who would be cut off if these workers failed.
 pub fn Shards.impact_of_workers(self, workers: [Text]) -> Impact fails BadInput {
-  @impact(numbers_of(@workers, workers))
+  @impact(numbers_of(@worker_names, workers))
 }
 
 // Says who would be cut off if every worker in a zone failed.
 pub fn Shards.impact_of_zone(self, zone: Str) -> Impact fails BadInput {
-  number = @zones.position(zone) else fail :unknown_zone(zone)
+  number = @zone_names.position(zone) else fail :unknown_zone(zone)
   @impact(@roster.workers_in(number))
 }
 
 // Says who would be cut off if all of a tenant's workers failed. That includes the tenant itself.
 pub fn Shards.impact_of_tenant(self, tenant: Str) -> Impact fails BadInput {
-  number = @tenants.position(tenant) else fail :unknown_tenant(tenant)
+  number = @tenant_names.position(tenant) else fail :unknown_tenant(tenant)
   @impact(@roster.sets[number])
 }
 
 fn Shards.impact(self, failed: [Size]) -> Impact {
   var wholly = List<Text>(), partly = List<Loss>()
   for number, lost in @roster.losses(failed) {
-    tenant = @tenants.key_at(number)
+    tenant = @tenant_names.key_at(number)
     left = @roster.limits.set_size - lost
     if left == 0 { wholly.push(tenant) } else { partly.push(Loss { tenant, lost, left }) }
   }

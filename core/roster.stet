@@ -13,6 +13,10 @@ pub type Roster {
   pub readonly tenants_of: List<List<Size>> = [],
 }
 
+// Why a set doesn't fit: it has a worker twice, has too many in a zone, or shares too many with a
+// tenant.
+pub type Conflict = repeats(Size) | crowds(Size) | overlaps(Size)
+
 pub fn Roster.new(limits: Limits) -> Roster { Roster { limits } }
 
 pub fn Roster.worker_count(self) -> Size { @zone_of.size }
@@ -102,4 +106,21 @@ pub fn Roster.losses(self, failed: [Size]) -> Map<Size, Size> {
   }
 
   losses
+}
+
+// Returns a reason why a new tenant couldn't have this set, if there is one.
+pub fn Roster.conflict(self, set: [Size]) -> Conflict? {
+  for at, worker in set {
+    if set[..at].has(worker) { return :repeats(worker) }
+  }
+
+  for zone, count in @count_by_zone(set) {
+    if count > @limits.max_per_zone { return :crowds(zone) }
+  }
+
+  for tenant, count in @losses(set) {
+    if count > @limits.max_shared { return :overlaps(tenant) }
+  }
+
+  none
 }

@@ -1,0 +1,29 @@
+import shards { Settings, Shards }
+import ./helpers { zones_of }
+
+test "what's read from one instance can be restored to another" {
+  var first = Shards(zones_of([5, 5]), Settings { set_size: 4, max_shared: 2, seed: 7 })
+  for number in 0..5 { _ = first.assign("t{number}") }
+
+  // With four zones, the default would now be one worker in each.
+  first.add_worker("c0", "c")
+  first.add_worker("d0", "d")
+  _ = first.retire(["a0"])
+
+  var second = Shards(first.zones(), first.settings())
+  for tenant, workers in first.assignments() { second.restore(tenant, workers) }
+  expect second.assignments() == first.assignments() and second.zones() == first.zones()
+  expect second.settings() == Settings { set_size: 4, max_shared: 2, max_per_zone: 2, seed: 7 }
+}
+
+test "a set that would break a rule isn't restored" {
+  var shards = Shards(zones_of([2, 2]), Settings { set_size: 2, max_shared: 1 })
+  shards.restore("ann", ["a0", "b0"])
+  expect shards.restore("ann", ["a1", "b1"]) fails :duplicate_tenant("ann")
+  expect shards.restore("bo", ["a1"]) fails :wrong_set_size
+  expect shards.restore("bo", ["a1", "b9"]) fails :unknown_worker("b9")
+  expect shards.restore("bo", ["a1", "a1"]) fails :duplicate_worker("a1")
+  expect shards.restore("bo", ["b0", "b1"]) fails :too_many_in_zone("b")
+  expect shards.restore("bo", ["b0", "a0"]) fails :too_many_shared_with("ann")
+  expect shards.assignments().keys() == ["ann"]
+}
