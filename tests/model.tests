@@ -1,0 +1,143 @@
+// Compares the package with a model that tries every subset of the workers.
+
+import random
+import shards { Impact, Loss, Settings, Shards }
+import ./helpers { zones_of }
+
+// A worker's zone is the first letter of its name.
+type Model {
+  set_size: Int,
+  max_shared: Int,
+  max_per_zone: Int,
+  workers: List<Text>,
+  sets: Map<Text, List<Text>> = Map(),
+}
+
+fn subsets(items: [Text], size: Int) -> List<List<Text>> {
+  if size == 0 { return [[]] }
+  if items.size < size { return [] }
+  subsets(items[1..], size - 1).map(rest => rest + [items[0]]) + subsets(items[1..], size)
+}
+
+fn Model.allows(self, set: [Text], others: [List<Text>]) -> Bool {
+  set.size == @set_size
+    and set.all(worker => @workers.has(worker) and set.count(each => each == worker) == 1)
+    and set.all(worker => set.count(each => each[0] == worker[0]) <= @max_per_zone)
+    and others.all(other => other.count(worker => set.has(worker)) <= @max_shared)
+}
+
+// Whether all the partial sets can be filled, beside the full ones.
+fn Model.can_fill(self, partial: [List<Text>], full: [List<Text>]) -> Bool {
+  kept = partial.first() else return true
+  subsets(@workers, @set_size - kept.size).any(added => {
+    set = kept + added
+    @allows(set, full + partial[1..]) and @can_fill(partial[1..], full + [set])
+  })
+}
+
+fn Model.impact(self, failed: [Text]) -> Impact {
+  var impact = Impact { wholly: [], partly: [] }
+  for tenant in @sets.keys().sorted() {
+    lost = @sets[tenant].count(worker => failed.has(worker))
+    left = @sets[tenant].count(worker => not failed.has(worker))
+    if left == 0 { impact.wholly.push(tenant) }
+    if left > 0 and lost > 0 { impact.partly.push(Loss { tenant, lost, left }) }
+  }
+
+  impact
+}
+
+const plenty = 1_000_000
+
+fn check_assign(edit shards: Shards, edit model: Model, tenant: Str) {
+  if model.sets.get(tenant) is some(set) {
+    expect shards.assign(tenant) == set
+  } else if model.can_fill([[]], model.sets.values()) {
+    model.sets[tenant] = shards.assign(tenant, plenty)
+  } else {
+    expect shards.assign(tenant, plenty) fails :ruled_out
+  }
+}
+
+fn check_restore(edit shards: Shards, edit model: Model, tenant: Str, set: [Text]) {
+  if not model.sets.has(tenant) and model.allows(set, model.sets.values()) {
+    shards.restore(tenant, set)
+    model.sets[tenant] = copy set
+  } else {
+    expect shards.restore(tenant, set) fails _
+  }
+}
+
+fn check_retire(edit shards: Shards, edit model: Model, retired: [Text]) {
+  after = Model { ..model, workers: model.workers.filter(worker => not retired.has(worker)) }
+  kept = model.sets.values().map(set => set.filter(worker => not retired.has(worker)))
+  partial = kept.filter(set => set.size < model.set_size)
+  if not after.can_fill(partial, kept.filter(set => set.size == model.set_size)) {
+    expect shards.retire(retired, plenty) fails :ruled_out
+    return
+  }
+
+  affected = model.sets.filter((_, set) => set.any(worker => retired.has(worker))).keys()
+  replacements = shards.retire(retired, plenty)
+  expect replacements.map(each => each.tenant) == affected.sorted()
+  model = after
+  for each in replacements {
+    edit set = model.sets[each.tenant]
+    expect each.removed == set.filter(worker => retired.has(worker))
+    set = set.filter(worker => not retired.has(worker)) + each.added
+  }
+}
+
+fn check_state(shards: Shards, model: Model, failed: [Text]) {
+  expect shards.assignments() == model.sets
+  expect shards.zones().flat_map(zone => zone.workers).sorted() == model.workers.sorted()
+  sets = model.sets.values()
+  for at, set in sets { expect model.allows(set, sets[..at]) }
+
+  expect shards.impact_of_workers(failed) == model.impact(failed)
+  expect shards.impact_of_zone("a") == model.impact(model.workers.filter(name => name[0] == 'a'))
+  if model.sets.get("t0") is some(set) { expect shards.impact_of_tenant("t0") == model.impact(set) }
+}
+
+// Runs random calls on a fleet that's small enough to fill up.
+fn run_calls(seed: Int) {
+  var rng = random.new(seed)
+  zones = zones_of(List<Size>.filled_by(rng.between(1, 3), _ => rng.between(1, 3)))
+  set_size = rng.between(1, 4)
+  var model = Model {
+    set_size,
+    max_shared: rng.between(0, set_size),
+    max_per_zone: rng.between(1, set_size),
+    workers: zones.flat_map(zone => zone.workers),
+  }
+
+  settings = Settings {
+    set_size,
+    max_shared: model.max_shared,
+    max_per_zone: model.max_per_zone,
+    seed,
+  }
+
+  var shards = Shards(zones, settings)
+  for step in 0..40 {
+    tenant = "t{rng.below(8)}"
+    match rng.below(10) {
+      0..=4 => check_assign(edit shards, edit model, tenant)
+      5 => check_restore(edit shards, edit model, tenant, rng.sample(model.workers, set_size))
+      6 => expect shards.release(tenant) == (model.sets.swap_remove(tenant) is not none)
+      7 => check_retire(edit shards, edit model, rng.sample(model.workers, rng.between(1, 2)))
+      else => if model.workers.size < 8 {
+        zone = ["a", "b", "c"][rng.below(3)]
+        shards.add_worker("{zone}-{step}", zone)
+        model.workers.push("{zone}-{step}")
+      }
+    }
+
+    check_state(shards, model, rng.sample(model.workers, rng.below(5)))
+  }
+}
+
+test "random calls agree with the model" {
+  set_time_limit(120s)
+  for seed in 0..1500 { run_calls(seed) }
+}
