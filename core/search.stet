@@ -64,7 +64,7 @@ fn Branch.without_worker(self, worker: Size) -> Branch {
 }
 
 // Chooses a candidate, and drops the others that could no longer be added.
-fn Branch.with_worker(self, roster: Roster, worker: Size) -> Branch {
+fn Branch.with_worker(take self, roster: Roster, worker: Size) -> Branch {
   chosen = @chosen + [worker]
   if chosen.size == roster.limits.set_size { return Branch { chosen, candidates: [] } }
 

@@ -1,0 +1,53 @@
+// Times each call on large fleets, and on some that fill up.
+
+import shards { Settings, Shards, Zone }
+
+fn timed(label: Str, work: fn() -> Text) {
+  start = Clock.monotonic()
+  outcome = work()
+  Console.print("  {label}: {outcome}, in {Clock.monotonic() - start}")
+  _ = Stdout.flush()
+}
+
+fn fill(edit fleet: Shards, tenants: Int) -> Text {
+  for number in 0..tenants {
+    _ = fleet.assign("t{number}") catch refusal { return "{number} tenants, and then {refusal}" }
+  }
+
+  "{tenants} tenants"
+}
+
+fn retire(edit fleet: Shards, workers: [Text]) -> Text {
+  replacements = fleet.retire(workers) catch refusal { return "{refusal}" }
+  "{replacements.size} tenants moved"
+}
+
+fn run(zone_size: Size, set_size: Int, max_shared: Int, tenants: Int) {
+  Console.print("4 zones of {zone_size}, sets of {set_size}, at most {max_shared} shared")
+  zones = ["a", "b", "c", "d"].map(name => {
+    Zone { name, workers: List.filled_by(zone_size, number => "{name}{number}") }
+  })
+
+  var fleet = Shards(zones, Settings { set_size, max_shared })
+  timed("assign", () => fill(edit fleet, tenants))
+  timed("one more", () => {
+    _ = fleet.assign("late") catch refusal { return "{refusal}" }
+    "assigned"
+  })
+
+  impact = fleet.impact_of_tenant("t0")
+  Console.print("  t0's failure touches {impact.partly.size} others")
+  timed("retire one worker", () => retire(edit fleet, ["a0"]))
+  timed("retire a tenth of a zone", () => retire(edit fleet, zones[1].workers[..zone_size / 10]))
+}
+
+fn main() {
+  run(10, 4, 2, 10_000)
+  run(25, 4, 1, 10_000)
+  run(25, 4, 2, 100_000)
+  run(25, 8, 2, 100_000)
+  run(100, 40, 8, 1000)
+  run(512, 4, 1, 100_000)
+  run(512, 4, 2, 200_000)
+  run(25_000, 4, 1, 10_000)
+}
