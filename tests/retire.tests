@@ -60,3 +60,21 @@ test "an unused worker is retired without a step" {
   expect shards.retire(["a0"], budget: 0) == []
   expect shards.assign("ann") fails :ruled_out
 }
+
+test "a full fleet can be renewed by adding a worker before each one is retired" {
+  var shards = Shards(zones_of([5, 5, 5, 5]), Settings { set_size: 4, max_shared: each(0..4) })
+  for number in 0..1000 {
+    _ = shards.assign("t{number}") catch :ruled_out { break }
+  }
+
+  expect shards.assign("late") fails :ruled_out
+
+  for zone in shards.zones() {
+    for worker in zone.workers {
+      shards.add_worker("{worker}-new", zone.name)
+      _ = shards.retire([worker])
+    }
+  }
+
+  expect shards.assignments().all((_, set) => set.all(worker => worker.ends_with("-new")))
+}
