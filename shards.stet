@@ -3,7 +3,10 @@
 
 pub module
 
+part laws
+
 import random
+import ./core/counting { in_zone, is_distinct, overlap }
 import ./core/refill { refilled }
 import ./core/roster { Limits, Roster }
 import ./core/search { Search, largest_set }
@@ -79,6 +82,9 @@ pub type Shards {
   worker_names: Set<Text> = Set(),
   tenant_names: Set<Text> = Set(),
 }
+  claim @tenant_names.size == @roster.sets.size and @worker_names.size == @roster.zone_of.size
+  claim @roster.zone_count <= @zone_names.size
+  claim every set in @roster.sets { set.size == @roster.limits.set_size }
 
 // Starts with no tenants. Zones that have the same name are one zone.
 pub fn Shards.new(zones: [Zone], settings: Settings) -> Shards fails BadInput {
@@ -206,6 +212,11 @@ pub fn Shards.workers_of(self, tenant: Str) -> List<Text>? {
   names_of(@worker_names, @roster.sets[try @tenant_names.position(tenant)])
 }
 
+// Returns a worker's zone, or none if the worker isn't in service.
+pub fn Shards.zone_of(self, worker: Str) -> Text? {
+  copy @zone_names.key_at(@roster.zone_of[try @worker_names.position(worker)])
+}
+
 // Returns every tenant's workers.
 pub fn Shards.assignments(self) -> Map<Text, List<Text>> {
   var all = Map<Text, List<Text>>()
@@ -265,5 +276,9 @@ fn numbers_of(workers: Set<Text>, names: [Text]) -> List<Size> fails BadInput {
 }
 
 fn names_of(names: Set<Text>, numbers: [Size]) -> List<Text> {
+  proved require every number in numbers { number < names.size }
+  claim result.size == numbers.size
+    and every at, number in numbers { result[at] == names.keys()[number] }
+
   numbers.map(number => copy names.key_at(number))
 }

@@ -1,7 +1,7 @@
 // Fills the places that retired workers have left in the tenants' sets.
 
 import random
-import ./roster { Roster }
+import ./roster as rosters { Roster }
 import ./search { Refusal, Search }
 
 // A tenant whose set is short. It had `kept` workers left, and has been given `tried` full sets.
@@ -10,19 +10,54 @@ type Gap { tenant: Size, kept: Size, tried: Size = 0 }
 // Returns the roster with every set full. One tenant's replacements can rule out another's, so
 // when a tenant has no sets left to try, the one before it moves on to its next set.
 pub fn refilled(take roster: Roster, seed: Int, budget: Size) -> Roster fails Refusal {
+  claim if succeeds {
+    result.has_workers_of(old roster) and is_extended(result, old roster)
+  }
+
+  claim if succeeds {
+    every set in result.sets { set.size == result.limits.set_size }
+  }
+
+  spec start = roster
   var gaps = List<Gap>(), steps_left = budget
   for tenant, set in roster.sets {
-    if set.size < roster.limits.set_size { gaps.push(Gap { tenant, kept: set.size }) }
+    invariant every gap in gaps {
+      gap.tenant < tenant and gap.kept == start.sets[gap.tenant].size
+    }
+
+    invariant every i in 0..gaps.size {
+      every j in 0..i { gaps[j].tenant < gaps[i].tenant }
+    }
+
+    invariant every each in 0..tenant {
+      start.sets[each].size == start.limits.set_size or any gap in gaps { gap.tenant == each }
+    }
+
+    if set.size != roster.limits.set_size { gaps.push(Gap { tenant, kept: set.size }) }
   }
 
   // If a tenant is stuck whatever the others take, there's no need to try all their combinations.
   for gap in gaps {
+    invariant roster.has_workers_of(start) and roster.sets == start.sets
+
     if not advance(edit roster, gap, seed, edit steps_left) { fail :ruled_out }
-    roster.give(gap.tenant, roster.take_back(gap.tenant)[..gap.kept])
+    kept = take_back_kept(edit roster, gap)
+    roster.give(gap.tenant, kept)
   }
 
   var at = 0
+  spec first = gaps
   while at < gaps.size {
+    invariant 0 <= at <= gaps.size and gaps.size == first.size
+    invariant every i, gap in gaps { gap.tenant == first[i].tenant and gap.kept == first[i].kept }
+    invariant roster.has_workers_of(start) and is_extended(roster, start)
+    invariant every i in 0..at { roster.sets[first[i].tenant].size == start.limits.set_size }
+    invariant every tenant, set in start.sets {
+      roster.sets[tenant] == set or any gap in first { gap.tenant == tenant }
+    }
+
+    invariant every gap in first { start.sets[gap.tenant].size != start.limits.set_size }
+
     if advance(edit roster, gaps[at], seed, edit steps_left) {
       gaps[at].tried += 1
       at += 1
@@ -39,13 +74,27 @@ pub fn refilled(take roster: Roster, seed: Int, budget: Size) -> Roster fails Re
 // Gives a tenant the first full set that it hasn't tried. If there's none, this leaves it with the
 // workers that it kept, and returns false.
 fn advance(edit roster: Roster, gap: Gap, seed: Int, edit steps_left: Size) -> Bool fails Refusal {
-  // A search adds its workers after the kept ones.
-  kept = roster.take_back(gap.tenant)[..gap.kept]
+  proved require gap.tenant < roster.sets.size and gap.kept <= roster.sets[gap.tenant].size
+  spec before = old roster.sets[gap.tenant][..gap.kept]
+  claim roster.has_workers_of(old roster)
+  claim if succeeds {
+    roster.sets.size == old roster.sets.size
+      and roster.sets == (old roster.sets).with_item_at(gap.tenant, roster.sets[gap.tenant])
+      and before.is_prefix_of(roster.sets[gap.tenant])
+      and roster.sets[gap.tenant].size == if result { roster.limits.set_size } else { gap.kept }
+  }
+
+  kept = take_back_kept(edit roster, gap)
 
   // The search is run again from its start, since keeping one for each tenant would take too much
   // memory. It finds the same sets in the same order, as the tenants before this one haven't moved.
   var search = Search(roster, kept, random.stream(seed, gap.tenant))
-  for _ in 0..gap.tried { _ = search.next(roster, edit steps_left) }
+  for _ in 0..gap.tried {
+    invariant search.is_sound(roster) and search.kept == kept
+
+    _ = search.next(roster, edit steps_left)
+  }
+
   set = search.next(roster, edit steps_left) catch :ruled_out {
     roster.give(gap.tenant, kept)
     return false
@@ -53,4 +102,23 @@ fn advance(edit roster: Roster, gap: Gap, seed: Int, edit steps_left: Size) -> B
 
   roster.give(gap.tenant, set)
   true
+}
+
+// Leaves a tenant with no workers, and returns those that it kept. A search adds its own after
+// them.
+fn take_back_kept(edit roster: Roster, gap: Gap) -> List<Size> {
+  proved require gap.tenant < roster.sets.size and gap.kept <= roster.sets[gap.tenant].size
+  claim result == old roster.sets[gap.tenant][..gap.kept] and roster.fits(result)
+  claim roster.sets == (old roster.sets).with_item_at(gap.tenant, [])
+    and roster.has_workers_of(old roster)
+
+  set = roster.take_back(gap.tenant)
+  proof rosters.subset_fits(roster, set[..gap.kept], set)
+  set[..gap.kept]
+}
+
+// Whether each tenant still has all the workers that it had.
+pub spec fn is_extended(after: Roster, before: Roster) -> Bool {
+  after.sets.size == before.sets.size
+    and every tenant, set in before.sets { set.is_prefix_of(after.sets[tenant]) }
 }

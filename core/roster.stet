@@ -1,6 +1,9 @@
 // Records which tenants have which workers. Tenants, workers and zones are all numbered from 0.
 
+import ./counting { in_zone, is_distinct, is_renumbered, is_subset, overlap }
+
 pub data Limits { set_size: Size, max_shared: Size, max_per_zone: Size }
+  where set_size > 0 and max_per_zone > 0
 
 pub type Roster {
   pub readonly limits: Limits,
@@ -11,6 +14,54 @@ pub type Roster {
   pub readonly sets: List<List<Size>> = [],
   // Each worker's tenants, so that nothing has to look at every set.
   pub readonly tenants_of: List<List<Size>> = [],
+}
+  claim every zone in @zone_of { zone < @zone_count }
+  claim every set in @sets { is_spread(@limits, @zone_of, set) }
+  claim every tenant, set in @sets {
+    every other, other_set in @sets {
+      other == tenant or overlap(set, other_set) <= @limits.max_shared
+    }
+  }
+
+  claim @tenants_of.size == @zone_of.size
+  claim every tenant, set in @sets {
+    every worker in set { @tenants_of[worker].has(tenant) }
+  }
+
+  claim every worker, tenants in @tenants_of {
+    every tenant in tenants { tenant < @sets.size and @sets[tenant].has(worker) }
+  }
+
+// Whether a set has different workers that all exist, and not too many in any zone.
+pub spec fn is_spread(limits: Limits, zone_of: [Size], set: [Size]) -> Bool {
+  is_distinct(set)
+    and (every worker in set { worker < zone_of.size })
+    and every zone: Size { in_zone(zone_of, set, zone) <= limits.max_per_zone }
+}
+
+// Whether a tenant that has no workers could be given this set.
+pub spec fn Roster.fits(self, set: [Size]) -> Bool {
+  is_spread(@limits, @zone_of, set)
+    and every other in @sets { overlap(set, other) <= @limits.max_shared }
+}
+
+pub spec fn Roster.has_workers_of(self, other: Roster) -> Bool {
+  @limits == other.limits and @zone_of == other.zone_of and @zone_count == other.zone_count
+}
+
+pub proof fn subset_fits(roster: Roster, few: [Size], set: [Size]) {
+  require roster.fits(set), is_distinct(few), is_subset(few, set)
+  claim roster.fits(few)
+
+  prove every zone: Size {
+    in_zone(roster.zone_of, few, zone) <= in_zone(roster.zone_of, set, zone)
+  } by {
+    counting.subset_has_fewer_in_zone(roster.zone_of, few, set, zone)
+  }
+
+  prove every other in roster.sets { overlap(few, other) <= overlap(set, other) } by {
+    counting.subset_overlaps_less(few, set, other)
+  }
 }
 
 // Why a set doesn't fit: it has a worker twice, has too many in a zone, or shares too many with a
@@ -24,18 +75,27 @@ pub fn Roster.worker_count(self) -> Size { @zone_of.size }
 pub fn Roster.load(self, worker: Size) -> Size { @tenants_of[worker].size }
 
 pub fn Roster.add_worker(edit self, zone: Size) {
+  claim @zone_of == old @zone_of + [zone] and @zone_count == max(old @zone_count, zone + 1)
+  claim @sets == old @sets and @limits == old @limits
+
   @zone_count = max(@zone_count, zone + 1)
   @zone_of.push(zone)
   @tenants_of.push([])
 }
 
 pub fn Roster.add_tenant(edit self, set: [Size]) {
+  proved require @fits(set)
+  claim @sets == old @sets + [set] and @has_workers_of(old self)
+
   @sets.push([])
   @give(@sets.size - 1, set)
 }
 
 // The last tenant takes the removed one's number.
 pub fn Roster.remove_tenant(edit self, tenant: Size) {
+  proved require tenant < @sets.size
+  claim @sets == (old @sets).swap_removed(tenant) and @has_workers_of(old self)
+
   _ = @take_back(tenant)
   last = @sets.size - 1
   if tenant != last {
@@ -48,39 +108,124 @@ pub fn Roster.remove_tenant(edit self, tenant: Size) {
 
 // Gives a set to a tenant that has no workers.
 pub fn Roster.give(edit self, tenant: Size, set: [Size]) {
-  for worker in set { @tenants_of[worker].push(tenant) }
+  proved require tenant < @sets.size and @sets[tenant].is_empty() and @fits(set)
+  claim @sets == (old @sets).with_item_at(tenant, set) and @has_workers_of(old self)
+
+  prove every other in @sets { overlap(other, set) == overlap(set, other) } by {
+    counting.overlap_is_mutual(set, other)
+  }
+
+  for at, worker in set {
+    invariant @tenants_of.size == @zone_of.size
+    invariant every each, tenants in @tenants_of {
+      tenants
+        == if set[..at].has(each) {
+          old @tenants_of[each] + [tenant]
+        } else {
+          old @tenants_of[each]
+        }
+    }
+
+    @tenants_of[worker].push(tenant)
+  }
+
   @sets[tenant] = copy set
 }
 
 // Leaves a tenant with no workers, and returns those that it had.
 pub fn Roster.take_back(edit self, tenant: Size) -> List<Size> {
+  proved require tenant < @sets.size
+  claim result == old @sets[tenant] and @fits(result)
+  claim @sets == (old @sets).with_item_at(tenant, []) and @has_workers_of(old self)
+
   set = replace(edit @sets[tenant], [])
-  for worker in set { @tenants_of[worker].retain(other => other != tenant) }
+  for at, worker in set {
+    invariant @tenants_of.size == @zone_of.size
+    invariant every each, tenants in @tenants_of {
+      every other: Size {
+        tenants.has(other)
+          == ((old @tenants_of)[each].has(other) and not (other == tenant and set[..at].has(each)))
+      }
+    }
+
+    @tenants_of[worker].retain(other => other != tenant)
+  }
+
   set
 }
 
 // Returns a roster of just the workers that stay, each numbered by its position in that list.
 pub fn Roster.with_only(self, staying: [Size]) -> Roster {
+  proved require is_distinct(staying) and every worker in staying { worker < @zone_of.size }
+  claim result.limits == @limits and result.zone_count <= @zone_count
+  claim result.zone_of.size == staying.size
+    and every at, worker in staying { result.zone_of[at] == @zone_of[worker] }
+  claim result.sets.size == @sets.size
+  claim every tenant, set in @sets { is_renumbered(result.sets[tenant], set, staying) }
+
   var smaller = Roster(@limits), new_number = List<Size?>.filled(@worker_count(), none)
   for at, worker in staying {
+    invariant smaller.limits == @limits
+      and smaller.zone_count <= @zone_count
+      and smaller.sets.is_empty()
+    invariant smaller.zone_of.size == at
+      and every i in 0..at { smaller.zone_of[i] == @zone_of[staying[i]] }
+    invariant new_number.size == @zone_of.size
+      and every i in 0..at { new_number[staying[i]] == some(i) }
+    invariant every each, number in new_number {
+      if number is some(i) { i < at and staying[i] == each }
+    }
+
     smaller.add_worker(@zone_of[worker])
     new_number[worker] = at
   }
 
-  for set in @sets {
-    smaller.add_tenant(set.filter_map(worker => new_number[worker]))
+  spec empty = smaller
+  for tenant, set in @sets {
+    invariant smaller.has_workers_of(empty) and smaller.sets.size == tenant
+    invariant every done in 0..tenant { is_renumbered(smaller.sets[done], @sets[done], staying) }
+
+    renumbered = set.filter_map(worker => new_number[worker])
+    prove is_renumbered(renumbered, set, staying)
+    prove is_distinct(renumbered)
+    prove every zone: Size {
+      in_zone(smaller.zone_of, renumbered, zone) <= in_zone(@zone_of, set, zone)
+    } by {
+      counting.renumbering_keeps_zones(@zone_of, smaller.zone_of, renumbered, set, staying, zone)
+    }
+
+    prove every done in 0..tenant {
+      overlap(renumbered, smaller.sets[done]) <= overlap(set, @sets[done])
+    } by {
+      counting.renumbering_keeps_overlap(renumbered, set, smaller.sets[done], @sets[done], staying)
+    }
+
+    smaller.add_tenant(renumbered)
   }
 
   smaller
 }
 
 // Returns how many workers two sets have in common.
-pub fn count_shared(set: [Size], other: [Size]) -> Size { set.count(worker => other.has(worker)) }
+pub fn count_shared(set: [Size], other: [Size]) -> Size {
+  claim result == overlap(set, other)
+
+  set.count(worker => other.has(worker))
+}
 
 // Returns how many of these workers are in each zone.
 pub fn Roster.count_by_zone(self, workers: [Size]) -> List<Size> {
+  claim result.size == @zone_count
+  claim every zone, count in result { count == in_zone(@zone_of, workers, zone) }
+
   var counts = List<Size>.filled(@zone_count, 0)
-  for worker in workers { counts[@zone_of[worker]] += 1 }
+  for at, worker in workers {
+    invariant counts.size == @zone_count
+    invariant every zone, count in counts { count == in_zone(@zone_of, workers[..at], zone) }
+
+    counts[@zone_of[worker]] += 1
+  }
+
   counts
 }
 
@@ -95,12 +240,32 @@ pub fn Roster.workers_in(self, zone: Size) -> List<Size> {
 
 // Returns how many of the failed workers each tenant has, for the tenants that have any.
 pub fn Roster.losses(self, failed: [Size]) -> Map<Size, Size> {
+  claim @are_true_losses(result, failed)
+  claim every tenant, set in @sets { result.has(tenant) or overlap(set, failed) == 0 }
+
   var is_failed = List.filled(@worker_count(), false)
-  for worker in failed { is_failed[worker] = true }
+  for at, worker in failed {
+    invariant is_failed.size == @zone_of.size
+    invariant every each in 0..is_failed.size { is_failed[each] == failed[..at].has(each) }
+
+    is_failed[worker] = true
+  }
 
   var losses = Map<Size, Size>()
-  for worker in failed {
-    for tenant in @tenants_of[worker] {
+  for at, worker in failed {
+    invariant @are_true_losses(losses, failed)
+    invariant every done in failed[..at] {
+      done < @tenants_of.size and every tenant in @tenants_of[done] { losses.has(tenant) }
+    }
+
+    for position, tenant in @tenants_of[worker] {
+      invariant @are_true_losses(losses, failed)
+      invariant every done in failed[..at] {
+        done < @tenants_of.size and every each in @tenants_of[done] { losses.has(each) }
+      }
+
+      invariant every each in @tenants_of[worker][..position] { losses.has(each) }
+
       if not losses.has(tenant) { losses[tenant] = @sets[tenant].count(its => is_failed[its]) }
     }
   }
@@ -108,14 +273,27 @@ pub fn Roster.losses(self, failed: [Size]) -> Map<Size, Size> {
   losses
 }
 
+pub spec fn Roster.are_true_losses(self, losses: Map<Size, Size>, failed: [Size]) -> Bool {
+  every tenant, lost in losses {
+    tenant < @sets.size and lost == overlap(@sets[tenant], failed) and lost > 0
+  }
+}
+
 // Returns a reason why a new tenant couldn't have this set, if there is one.
 pub fn Roster.conflict(self, set: [Size]) -> Conflict? {
+  proved require every worker in set { worker < @zone_of.size }
+  claim (result is none) == @fits(set)
+
   for at, worker in set {
     if set[..at].has(worker) { return :repeats(worker) }
   }
 
   for zone, count in @count_by_zone(set) {
     if count > @limits.max_per_zone { return :crowds(zone) }
+  }
+
+  prove every other in @sets { overlap(other, set) == overlap(set, other) } by {
+    counting.overlap_is_mutual(set, other)
   }
 
   for tenant, count in @losses(set) {

@@ -2,7 +2,8 @@
 // first.
 
 import random { Rng }
-import ./roster { Roster, count_shared }
+import ./counting { in_zone, is_distinct, is_subset, overlap }
+import ./roster as rosters { Roster, count_shared }
 
 // Why a search found no workers.
 pub type Refusal = ruled_out | out_of_budget
@@ -20,19 +21,46 @@ pub Refusal is Shown {
 // one candidate could be added without breaking a limit.
 type Branch { chosen: List<Size>, candidates: List<Size> }
 
+spec fn Branch.is_sound(self, roster: Roster) -> Bool {
+  roster.fits(@chosen) and every worker in @candidates { roster.fits(@chosen + [worker]) }
+}
+
 // A search that's under way. The roster mustn't change until it's finished with.
-pub type Search { branches: List<Branch>, rng: Rng }
+pub type Search { branches: List<Branch>, rng: Rng, pub readonly kept: ProofOnly<List<Size>> }
+
+pub spec fn Search.is_sound(self, roster: Roster) -> Bool {
+  every branch in @branches {
+    branch.is_sound(roster) and @kept.is_prefix_of(branch.chosen)
+  }
+}
 
 // Starts a search for the sets that have all the kept workers, which have to fit the roster.
 pub fn Search.new(roster: Roster, kept: [Size], take rng: Rng) -> Search {
+  proved require roster.fits(kept)
+  claim result.is_sound(roster) and result.kept == kept
+
   var branch = Branch.root(roster)
-  for worker in kept { branch = branch.with_worker(roster, worker) }
-  Search { branches: [branch], rng }
+  for at, worker in kept {
+    invariant branch.is_sound(roster) and branch.chosen == kept[..at]
+
+    proof rosters.subset_fits(roster, kept[..at] + [worker], kept)
+    branch = branch.with_worker(roster, worker)
+  }
+
+  Search { branches: [branch], rng, kept: proof_only(copy kept) }
 }
 
 // Finds a set that this search hasn't found before. Each worker that it tries takes one step.
 pub fn Search.next(edit self, roster: Roster, edit steps_left: Size) -> List<Size> fails Refusal {
+  proved require @is_sound(roster)
+  claim @is_sound(roster) and @kept == old @kept
+  claim if succeeds {
+    roster.fits(result) and result.size == roster.limits.set_size and @kept.is_prefix_of(result)
+  }
+
   while @branches.pop() is some(branch) {
+    invariant @is_sound(roster)
+
     if branch.chosen.size == roster.limits.set_size { return branch.chosen }
     if not branch.has_enough(roster) { continue }
     if steps_left == 0 {
@@ -51,8 +79,12 @@ pub fn Search.next(edit self, roster: Roster, edit steps_left: Size) -> List<Siz
 }
 
 fn Branch.root(roster: Roster) -> Branch {
+  claim result.is_sound(roster) and result.chosen.is_empty()
+
   var candidates = List<Size>()
   for worker in 0..roster.worker_count() {
+    invariant every each in candidates { roster.fits([each]) }
+
     if roster.limits.max_shared > 0 or roster.load(worker) == 0 { candidates.push(worker) }
   }
 
@@ -65,30 +97,99 @@ fn Branch.without_worker(self, worker: Size) -> Branch {
 
 // Chooses a candidate, and drops the others that could no longer be added.
 fn Branch.with_worker(take self, roster: Roster, worker: Size) -> Branch {
+  proved require @is_sound(roster) and roster.fits(@chosen + [worker])
+  claim result.is_sound(roster) and result.chosen == old @chosen + [worker]
+
+  spec before = self
   chosen = @chosen + [worker]
   if chosen.size == roster.limits.set_size { return Branch { chosen, candidates: [] } }
 
   is_barred = barred_workers(roster, chosen, worker)
-  in_zone = roster.count_by_zone(chosen)
+  zone_counts = roster.count_by_zone(chosen)
   candidates = @candidates.filter(other => {
     other != worker
       and not is_barred[other]
-      and in_zone[roster.zone_of[other]] < roster.limits.max_per_zone
+      and zone_counts[roster.zone_of[other]] < roster.limits.max_per_zone
   })
 
+  prove every other in before.candidates {
+    roster.fits(chosen + [other])
+      == (other != worker
+        and not is_barred[other]
+        and zone_counts[roster.zone_of[other]] < roster.limits.max_per_zone)
+  } by {
+    when_both_fit(roster, before.chosen, worker, other)
+  }
+
   Branch { chosen, candidates }
+}
+
+// Whether a tenant has both workers, and as many of the chosen ones as it may.
+spec fn is_barred_by(roster: Roster, chosen: [Size], newest: Size, worker: Int) -> Bool {
+  any set in roster.sets {
+    set.has(newest) and set.has(worker) and overlap(chosen, set) >= roster.limits.max_shared
+  }
+}
+
+proof fn when_both_fit(roster: Roster, earlier: [Size], newest: Size, worker: Size) {
+  require roster.fits(earlier + [newest]), roster.fits(earlier + [worker])
+
+  spec chosen = earlier + [newest]
+  claim worker < roster.zone_of.size
+    and roster.fits(chosen + [worker])
+      == (worker != newest
+        and not is_barred_by(roster, chosen, newest, worker)
+        and in_zone(roster.zone_of, chosen, roster.zone_of[worker]) < roster.limits.max_per_zone)
+
+  prove every set in roster.sets {
+    overlap(chosen + [worker], set) == overlap(chosen, set) + Int(set.has(worker))
+  }
+
+  prove every set in roster.sets {
+    overlap(chosen + [worker], set) == overlap(earlier + [worker], set) + Int(set.has(newest))
+  }
+
+  prove every zone: Size {
+    in_zone(roster.zone_of, chosen + [worker], zone)
+      == in_zone(roster.zone_of, chosen, zone) + Int(roster.zone_of[worker] == zone)
+  }
+
+  prove is_distinct(chosen + [worker]) == (worker != newest)
 }
 
 // Marks the workers of each tenant that has the newest worker, and already shares as many of the
 // chosen ones as it may. The other tenants share no more than they did before.
 fn barred_workers(roster: Roster, chosen: [Size], newest: Size) -> List<Bool> {
+  claim result.size == roster.zone_of.size
+  claim every worker in 0..result.size {
+    result[worker] == is_barred_by(roster, chosen, newest, worker)
+  }
+
   var is_barred = List.filled(roster.worker_count(), false)
   if chosen.size < roster.limits.max_shared { return is_barred }
 
-  for tenant in roster.tenants_of[newest] {
+  for at, tenant in roster.tenants_of[newest] {
+    invariant is_barred.size == roster.zone_of.size
+    invariant every worker in 0..is_barred.size {
+      if is_barred[worker] { is_barred_by(roster, chosen, newest, worker) }
+    }
+
+    invariant every done in roster.tenants_of[newest][..at] {
+      overlap(chosen, roster.sets[done]) < roster.limits.max_shared
+        or every worker in roster.sets[done] { is_barred[worker] }
+    }
+
     set = roster.sets[tenant]
     if count_shared(chosen, set) >= roster.limits.max_shared {
-      for worker in set { is_barred[worker] = true }
+      spec before = is_barred
+      for position, worker in set {
+        invariant is_barred.size == before.size
+        invariant every each in 0..before.size {
+          is_barred[each] == (before[each] or set[..position].has(each))
+        }
+
+        is_barred[worker] = true
+      }
     }
   }
 
@@ -110,9 +211,18 @@ pub fn largest_set(zone_sizes: [Size], max_per_zone: Size) -> Int {
 // Ties are broken at random, or the same workers would keep being chosen together.
 fn least_used(roster: Roster, candidates: [Size], edit rng: Rng) -> Size {
   require candidates.size > 0
+  claim candidates.has(result)
+  claim every worker in candidates { roster.load(result) <= roster.load(worker) }
 
   var least = roster.load(candidates[0])
-  for worker in candidates { least = min(least, roster.load(worker)) }
+  for at, worker in candidates {
+    invariant every earlier in candidates[..at] {
+      earlier < roster.tenants_of.size and least <= roster.tenants_of[earlier].size
+    }
+
+    least = min(least, roster.load(worker))
+  }
+
   ties = candidates.filter(worker => roster.load(worker) == least)
   ties[rng.below(ties.size)]
 }

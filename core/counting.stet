@@ -1,0 +1,160 @@
+// The terms that claims use for sets of workers, and some facts about them. None of it is compiled.
+
+pub spec fn is_distinct<T: Exact>(items: [T]) -> Bool { items.all_distinct(item => item) }
+
+pub spec fn is_subset<T: Exact>(some_items: [T], items: [T]) -> Bool {
+  every item in some_items { items.has(item) }
+}
+
+// How many of a set's workers another set has too.
+pub spec fn overlap<T: Exact>(set: [T], other: [T]) -> Int {
+  set.count(worker => other.has(worker))
+}
+
+// How many of a set's workers are in a zone.
+pub spec fn in_zone(zone_of: [Size], set: [Size], zone: Int) -> Int {
+  set.count(worker => worker < zone_of.size and zone_of[worker] == zone)
+}
+
+// Whether `after` has the positions in `staying` of just those of its workers that `before` has.
+pub spec fn is_renumbered(after: [Size], before: [Size], staying: [Size]) -> Bool {
+  (every at in after { at < staying.size })
+    and every at, worker in staying { after.has(at) == before.has(worker) }
+}
+
+pub proof fn subset_counts_less<T: Exact>(few: [T], many: [T], f: fn(T) -> Bool, g: fn(T) -> Bool) {
+  require is_distinct(few),
+    every item in few {
+      if f(item) { many.has(item) and g(item) }
+    }
+
+  claim few.count(f) <= many.count(g)
+
+  pigeonhole(few.filter(f), item => item, many.filter(g))
+}
+
+pub proof fn overlap_is_mutual<T: Exact>(set: [T], other: [T]) {
+  require is_distinct(set), is_distinct(other)
+  claim overlap(set, other) == overlap(other, set)
+
+  subset_counts_less(set, other, worker => other.has(worker), worker => set.has(worker))
+  subset_counts_less(other, set, worker => set.has(worker), worker => other.has(worker))
+}
+
+pub proof fn subset_overlaps_less(few: [Size], set: [Size], other: [Size]) {
+  require is_distinct(few), is_subset(few, set)
+  claim overlap(few, other) <= overlap(set, other)
+
+  subset_counts_less(few, set, worker => other.has(worker), worker => other.has(worker))
+}
+
+pub proof fn subset_has_fewer_in_zone(zone_of: [Size], few: [Size], set: [Size], zone: Int) {
+  require is_distinct(few), is_subset(few, set)
+  claim in_zone(zone_of, few, zone) <= in_zone(zone_of, set, zone)
+
+  subset_counts_less(
+    few,
+    set,
+    worker => worker < zone_of.size and zone_of[worker] == zone,
+    worker => worker < zone_of.size and zone_of[worker] == zone,
+  )
+}
+
+// If the items that pass `f` have different labels, all among those that pass `g`, there are no
+// more of them.
+pub proof fn labels_count_less<T: Exact>(
+  few: [Size],
+  labels: [T],
+  many: [T],
+  f: fn(Size) -> Bool,
+  g: fn(T) -> Bool,
+) {
+  require is_distinct(few), is_distinct(labels)
+  require every at in few {
+    at < labels.size and if f(at) { many.has(labels[at]) and g(labels[at]) }
+  }
+
+  claim few.count(f) <= many.count(g)
+
+  if labels.size > 0 {
+    pigeonhole(few.filter(f), at => labels.get(at) else labels[0], many.filter(g))
+  }
+}
+
+pub proof fn renumbering_keeps_zones(
+  old_zones: [Size],
+  new_zones: [Size],
+  after: [Size],
+  before: [Size],
+  staying: [Size],
+  zone: Int,
+) {
+  require is_distinct(after), is_distinct(staying), is_renumbered(after, before, staying)
+  require new_zones.size == staying.size,
+    every at, worker in staying {
+      worker < old_zones.size and new_zones[at] == old_zones[worker]
+    }
+
+  claim in_zone(new_zones, after, zone) <= in_zone(old_zones, before, zone)
+
+  labels_count_less(
+    after,
+    staying,
+    before,
+    at => at < new_zones.size and new_zones[at] == zone,
+    worker => worker < old_zones.size and old_zones[worker] == zone,
+  )
+}
+
+pub proof fn renumbering_keeps_overlap(
+  after: [Size],
+  before: [Size],
+  other_after: [Size],
+  other_before: [Size],
+  staying: [Size],
+) {
+  require is_distinct(after), is_distinct(staying)
+  require is_renumbered(after, before, staying), is_renumbered(other_after, other_before, staying)
+  claim overlap(after, other_after) <= overlap(before, other_before)
+
+  labels_count_less(
+    after,
+    staying,
+    before,
+    at => other_after.has(at),
+    worker => other_before.has(worker),
+  )
+}
+
+pub spec fn is_named(named: [Text], set: [Size], names: [Text]) -> Bool {
+  named.size == set.size
+    and every at, worker in set { worker < names.size and named[at] == names[worker] }
+}
+
+pub proof fn naming_keeps_count(
+  names: [Text],
+  set: [Size],
+  named: [Text],
+  f: fn(Size) -> Bool,
+  g: fn(Text) -> Bool,
+) {
+  require is_named(named, set, names), every at, worker in set { f(worker) == g(named[at]) }
+  claim named.count(g) == set.count(f)
+
+  if set.size > 0 {
+    naming_keeps_count(names, set[..set.size - 1], named[..set.size - 1], f, g)
+  }
+}
+
+pub proof fn naming_keeps_overlap(
+  names: [Text],
+  set: [Size],
+  other: [Size],
+  named: [Text],
+  other_named: [Text],
+) {
+  require is_distinct(names), is_named(named, set, names), is_named(other_named, other, names)
+  claim overlap(named, other_named) == overlap(set, other)
+
+  naming_keeps_count(names, set, named, worker => other.has(worker), name => other_named.has(name))
+}
