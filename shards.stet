@@ -86,8 +86,25 @@ pub type Shards {
   claim @roster.zone_count <= @zone_names.size
   claim every set in @roster.sets { set.size == @roster.limits.set_size }
 
+// Whether the settings, the workers and every other tenant's set are as they were.
+pub spec fn Shards.differs_only_in(self, tenant: [u8], before: Shards) -> Bool {
+  @roster.has_workers_of(before.roster)
+    and @seed == before.seed
+    and identical(@zone_names, before.zone_names)
+    and identical(@worker_names, before.worker_names)
+    and every other: Text {
+      other == tenant or @workers_of(other) == before.workers_of(other)
+    }
+}
+
 // Starts with no tenants. Zones that have the same name are one zone.
 pub fn Shards.new(zones: [Zone], settings: Settings) -> Shards fails BadInput {
+  claim if succeeds {
+    result.settings().set_size == settings.set_size
+      and result.settings().max_shared == settings.max_shared
+      and (settings.max_per_zone is none or result.settings().max_per_zone == settings.max_per_zone)
+  }
+
   roster = Roster(limits_for(zones, settings))
   var shards = Shards { roster, seed: settings.seed }
   for zone in zones {
@@ -130,6 +147,15 @@ fn tightest_spread(zones: [Zone], set_size: Size) -> Size? {
 
 // Adds a worker to a zone, which may be a new one. Nobody's set changes.
 pub fn Shards.add_worker(edit self, worker: Str, zone: Str) fails BadInput {
+  claim fails == ((old self).zone_of(worker) is not none)
+  claim if succeeds { @zone_of(worker) == zone } else { identical(self, old self) }
+  claim every other: Text {
+    other == worker or @zone_of(other) == (old self).zone_of(other)
+  }
+
+  claim every tenant: Text { @workers_of(tenant) == (old self).workers_of(tenant) }
+  claim @settings() == (old self).settings()
+
   if @worker_names.has(worker) { fail :duplicate_worker(worker) }
   zone_number = @zone_names.position(zone) else @zone_names.size
   @zone_names.add(zone)
@@ -140,6 +166,10 @@ pub fn Shards.add_worker(edit self, worker: Str, zone: Str) fails BadInput {
 // Gives a tenant its workers, and returns them. A tenant that already has some keeps them.
 pub fn Shards.assign(edit self, tenant: Str, budget: Size = default_budget) -> List<Text>
     fails Refusal {
+  claim if succeeds { @workers_of(tenant) == result } else { identical(self, old self) }
+  claim if (old self).workers_of(tenant) is not none { succeeds and identical(self, old self) }
+  claim @differs_only_in(tenant, old self)
+
   if @workers_of(tenant) is some(workers) { return workers }
 
   var sets = Search(@roster, [], random.stream(@seed, @tenant_names.size)), steps_left = budget
@@ -152,6 +182,14 @@ pub fn Shards.assign(edit self, tenant: Str, budget: Size = default_budget) -> L
 // Gives a tenant exactly these workers, such as those that it had before a restart, if that keeps
 // to every limit.
 pub fn Shards.restore(edit self, tenant: Str, workers: [Text]) fails BadInput {
+  claim if succeeds {
+    @workers_of(tenant) is some(set) and set == workers
+  } else {
+    identical(self, old self)
+  }
+
+  claim @differs_only_in(tenant, old self)
+
   if @tenant_names.has(tenant) { fail :duplicate_tenant(tenant) }
   if workers.size != @roster.limits.set_size { fail :wrong_set_size }
   set = numbers_of(@worker_names, workers)
@@ -168,6 +206,9 @@ pub fn Shards.restore(edit self, tenant: Str, workers: [Text]) fails BadInput {
 
 // Forgets a tenant, so that others can have its workers. Returns false if it had none.
 pub fn Shards.release(edit self, tenant: Str) -> Bool {
+  claim result == ((old self).workers_of(tenant) is not none) and @workers_of(tenant) is none
+  claim @differs_only_in(tenant, old self)
+
   number = @tenant_names.position(tenant) else return false
   @roster.remove_tenant(number)
   @tenant_names.swap_remove(tenant)
@@ -180,31 +221,89 @@ pub fn Shards.release(edit self, tenant: Str) -> Bool {
 // that many more than default_budget.
 pub fn Shards.retire(edit self, workers: [Text], budget: Size? = none) -> List<Replacement>
     fails Refusal | BadInput {
-  retired = Set.of(numbers_of(@worker_names, workers))
-  var staying = List<Size>(), places = 0
-  for worker in 0..@worker_names.size {
-    if retired.has(worker) { places += @roster.load(worker) } else { staying.push(worker) }
+  claim if fails { identical(self, old self) }
+  claim @settings() == (old self).settings()
+  claim if succeeds {
+    every worker: Text {
+      @zone_of(worker) == if workers.has(worker) { none } else { (old self).zone_of(worker) }
+    }
   }
 
-  roster = refilled(@roster.with_only(staying), @seed, budget else (default_budget + 2 * places))
-  names = Set.of(names_of(@worker_names, staying))
-
-  var replacements = List<Replacement>()
-  for tenant, _ in @roster.losses(retired.keys()) {
-    before = names_of(@worker_names, @roster.sets[tenant])
-    after = names_of(names, roster.sets[tenant])
-    replacements.push(replacement(@tenant_names.key_at(tenant), before, after))
+  // Every tenant keeps each of its workers that isn't retired.
+  claim every tenant: Text {
+    (@workers_of(tenant) is none) == ((old self).workers_of(tenant) is none)
   }
 
-  replacements.sort_by(each => each.tenant[..])
-  @roster = roster
-  @worker_names = names
-  replacements
+  claim every tenant: Text {
+    if (old self).workers_of(tenant) is some(before) and @workers_of(tenant) is some(after) {
+      every worker in before { workers.has(worker) or after.has(worker) }
+    }
+  }
+
+  retired = numbers_of(@worker_names, workers)
+  losses = @roster.losses(retired)
+  places = losses.values().sum()
+  old_sets = losses.map((tenant, _) => (tenant, names_of(@worker_names, @roster.sets[tenant])))
+
+  staying = @roster.workers_except(retired)
+  prove every number, name in @worker_names.keys() { staying.has(number) == not workers.has(name) }
+  @keep_only(staying, budget else (default_budget + 2 * places))
+  @replacements_since(old_sets)
 }
 
-fn replacement(tenant: Str, before: [Text], after: [Text]) -> Replacement {
-  removed = before.filter(worker => not after.has(worker))
-  Replacement { tenant, removed, added: after.filter(worker => not before.has(worker)) }
+// Drops all the other workers, and fills the places that they leave.
+fn Shards.keep_only(edit self, staying: [Size], budget: Size) fails Refusal {
+  proved require is_distinct(staying) and every worker in staying { worker < @worker_names.size }
+  claim if fails { identical(self, old self) }
+  claim @settings() == (old self).settings() and identical(@tenant_names, old @tenant_names)
+  claim if succeeds {
+    every worker: Text {
+      @zone_of(worker)
+        == if (old self).stays(worker, staying) { (old self).zone_of(worker) } else { none }
+    }
+  }
+
+  claim every tenant: Text {
+    if (old self).workers_of(tenant) is some(before) and @workers_of(tenant) is some(after) {
+      every worker in before { after.has(worker) or not (old self).stays(worker, staying) }
+    }
+  }
+
+  spec start = self
+  smaller = @roster.with_only(staying)
+  spec short = smaller
+  roster = refilled(smaller, @seed, budget)
+  names = names_of(@worker_names, staying)
+  prove is_distinct(names)
+  @worker_names = Set.of(names)
+  @roster = roster
+  prove @worker_names.keys() == names
+  prove every at, number in staying {
+    @worker_names.position(start.worker_names.keys()[number]) == at
+  }
+
+  prove every tenant, set in start.roster.sets {
+    every at, number in staying {
+      if set.has(number) { short.sets[tenant].has(at) and @roster.sets[tenant].has(at) }
+    }
+  }
+}
+
+spec fn Shards.stays(self, worker: Text, staying: [Size]) -> Bool {
+  @worker_names.position(worker) is some(number) and staying.has(number)
+}
+
+fn Shards.replacements_since(self, old_sets: [(Size, List<Text>)]) -> List<Replacement> {
+  var replacements = List<Replacement>()
+  for (number, before) in old_sets {
+    after = names_of(@worker_names, @roster.sets[number])
+    removed = before.filter(worker => not after.has(worker))
+    added = after.filter(worker => not before.has(worker))
+    replacements.push(Replacement { tenant: @tenant_names.key_at(number), removed, added })
+  }
+
+  replacements.sort_by(replacement => replacement.tenant[..])
+  replacements
 }
 
 // Returns a tenant's workers, or none if it hasn't been given any.
@@ -272,6 +371,12 @@ fn Shards.impact(self, failed: [Size]) -> Impact {
 }
 
 fn numbers_of(workers: Set<Text>, names: [Text]) -> List<Size> fails BadInput {
+  claim if succeeds {
+    result.size == names.size and every at, number in result {
+      number < workers.size and workers.keys()[number] == names[at]
+    }
+  }
+
   names.map(name => workers.position(name) else fail BadInput.unknown_worker(name))
 }
 

@@ -238,6 +238,16 @@ pub fn Roster.workers_in(self, zone: Size) -> List<Size> {
   workers
 }
 
+pub fn Roster.workers_except(self, left_out: [Size]) -> List<Size> {
+  claim is_distinct(result)
+  claim every worker: Size {
+    result.has(worker) == (worker < @zone_of.size and not left_out.has(worker))
+  }
+
+  excluded = Set.of(left_out)
+  List<Size>.filled_by(@worker_count(), worker => worker).filter(worker => not excluded.has(worker))
+}
+
 // Returns how many of the failed workers each tenant has, for the tenants that have any.
 pub fn Roster.losses(self, failed: [Size]) -> Map<Size, Size> {
   claim @are_true_losses(result, failed)
