@@ -50,3 +50,53 @@ pub proof fn no_set_crowds_a_zone(shards: Shards, tenant: Text, zone: Text) {
     prove in_zone(zone_of, set, wanted) <= shards.roster.limits.max_per_zone
   }
 }
+
+// Whether a new tenant could have this set without breaking a rule.
+pub spec fn Shards.has_room_for(self, set: [Text]) -> Bool {
+  settings = @settings()
+  set.size == settings.set_size
+    and is_distinct(set)
+    and (every worker in set { @zone_of(worker) is not none })
+    and (every zone: Text {
+      settings.max_per_zone is some(most) and set.count(worker => @zone_of(worker) == zone) <= most
+    })
+    and every tenant: Text {
+      if @workers_of(tenant) is some(other) { overlap(set, other) <= settings.max_shared }
+    }
+}
+
+proof fn room_is_in_roster(shards: Shards, named: List<Text>) {
+  require shards.has_room_for(named)
+  claim any numbers: List<Size> { shards.roster.fits_in_full(numbers) }
+
+  spec names = shards.worker_names.keys()
+  spec zone_of = shards.roster.zone_of
+  spec set: List<Size> = named.map(name => shards.worker_names.position(name) else 0)
+  prove counting.is_named(named, set, names)
+  prove is_distinct(set)
+  prove every zone, zone_name in shards.zone_names.keys() {
+    in_zone(zone_of, set, zone) == named.count(name => shards.zone_of(name) == zone_name)
+  } by {
+    counting.naming_keeps_count(
+      names,
+      set,
+      named,
+      worker => worker < zone_of.size and zone_of[worker] == zone,
+      name => shards.zone_of(name) == zone_name,
+    )
+  }
+
+  prove every zone: Size {
+    in_zone(zone_of, set, zone) <= shards.roster.limits.max_per_zone
+  }
+
+  prove every tenant, other in shards.roster.sets {
+    overlap(set, other) <= shards.roster.limits.max_shared
+  } by {
+    prove shards.workers_of(shards.tenant_names.keys()[tenant])
+      == names_of(shards.worker_names, other)
+    counting.naming_keeps_overlap(names, set, other, named, names_of(shards.worker_names, other))
+  }
+
+  prove shards.roster.fits_in_full(set)
+}

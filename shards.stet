@@ -169,6 +169,17 @@ pub fn Shards.assign(edit self, tenant: Str, budget: Size = default_budget) -> L
   claim if succeeds { @workers_of(tenant) == result } else { identical(self, old self) }
   claim if (old self).workers_of(tenant) is not none { succeeds and identical(self, old self) }
   claim @differs_only_in(tenant, old self)
+  claim if fails :ruled_out {
+    every set: List<Text> { not @has_room_for(set) }
+  }
+
+  prove every set: List<Text> {
+    if @has_room_for(set) {
+      any numbers: List<Size> { @roster.fits_in_full(numbers) }
+    }
+  } by {
+    room_is_in_roster(self, set)
+  }
 
   if @workers_of(tenant) is some(workers) { return workers }
 

@@ -158,3 +158,23 @@ pub proof fn naming_keeps_overlap(
 
   naming_keeps_count(names, set, named, worker => other.has(worker), name => other_named.has(name))
 }
+
+// Bounds how many of a set's workers are in the first few zones, given a bound for each.
+pub proof fn first_zones_limit_size(zone_of: [Size], set: [Size], sizes: [Size], most: Size) {
+  require every zone, size in sizes { in_zone(zone_of, set, zone) <= min(size, most) }
+  claim in_first_zones(zone_of, set, sizes.size) <= sizes.sum(size => min(size, most))
+
+  if sizes.size > 0 {
+    first_zones_limit_size(zone_of, set, sizes[..sizes.size - 1], most)
+    one_more_zone(zone_of, set, sizes.size - 1)
+  }
+}
+
+pub spec fn in_first_zones(zone_of: [Size], set: [Size], zones: Int) -> Int {
+  set.count(worker => worker < zone_of.size and zone_of[worker] < zones)
+}
+
+proof fn one_more_zone(zone_of: [Size], set: [Size], zone: Int) {
+  claim in_first_zones(zone_of, set, zone + 1)
+    == in_first_zones(zone_of, set, zone) + in_zone(zone_of, set, zone)
+}

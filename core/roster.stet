@@ -45,6 +45,10 @@ pub spec fn Roster.fits(self, set: [Size]) -> Bool {
     and every other in @sets { overlap(set, other) <= @limits.max_shared }
 }
 
+pub spec fn Roster.fits_in_full(self, set: [Size]) -> Bool {
+  @fits(set) and set.size == @limits.set_size
+}
+
 pub spec fn Roster.has_workers_of(self, other: Roster) -> Bool {
   @limits == other.limits and @zone_of == other.zone_of and @zone_count == other.zone_count
 }

@@ -25,6 +25,10 @@ spec fn Branch.is_sound(self, roster: Roster) -> Bool {
   roster.fits(@chosen) and every worker in @candidates { roster.fits(@chosen + [worker]) }
 }
 
+spec fn Branch.covers(self, set: [Size]) -> Bool {
+  is_subset(@chosen, set) and every worker in set { @chosen.has(worker) or @candidates.has(worker) }
+}
+
 // A search that's under way. The roster mustn't change until it's finished with.
 pub type Search { branches: List<Branch>, rng: Rng, pub readonly kept: ProofOnly<List<Size>> }
 
@@ -34,14 +38,25 @@ pub spec fn Search.is_sound(self, roster: Roster) -> Bool {
   }
 }
 
+// Whether the search has yet to find this set or rule it out.
+pub spec fn Search.covers(self, set: [Size]) -> Bool {
+  any branch in @branches { branch.covers(set) }
+}
+
 // Starts a search for the sets that have all the kept workers, which have to fit the roster.
 pub fn Search.new(roster: Roster, kept: [Size], take rng: Rng) -> Search {
   proved require roster.fits(kept)
   claim result.is_sound(roster) and result.kept == kept
+  claim every set: List<Size> {
+    if roster.fits_in_full(set) and is_subset(kept, set) { result.covers(set) }
+  }
 
   var branch = Branch.root(roster)
   for at, worker in kept {
     invariant branch.is_sound(roster) and branch.chosen == kept[..at]
+    invariant every set: List<Size> {
+      if roster.fits_in_full(set) and is_subset(kept, set) { branch.covers(set) }
+    }
 
     proof rosters.subset_fits(roster, kept[..at] + [worker], kept)
     branch = branch.with_worker(roster, worker)
@@ -54,12 +69,22 @@ pub fn Search.new(roster: Roster, kept: [Size], take rng: Rng) -> Search {
 pub fn Search.next(edit self, roster: Roster, edit steps_left: Size) -> List<Size> fails Refusal {
   proved require @is_sound(roster)
   claim @is_sound(roster) and @kept == old @kept
-  claim if succeeds {
-    roster.fits(result) and result.size == roster.limits.set_size and @kept.is_prefix_of(result)
+  claim if succeeds { roster.fits_in_full(result) and @kept.is_prefix_of(result) }
+
+  claim if fails :ruled_out {
+    every set: List<Size> { not (roster.fits_in_full(set) and (old self).covers(set)) }
   }
+
+  claim steps_left <= old steps_left and if fails :out_of_budget { steps_left == 0 }
 
   while @branches.pop() is some(branch) {
     invariant @is_sound(roster)
+    invariant steps_left <= old steps_left
+    invariant every set: List<Size> {
+      if roster.fits_in_full(set) and (old self).covers(set) { @covers(set) }
+    }
+
+    decreases (steps_left, @branches.size)
 
     if branch.chosen.size == roster.limits.set_size { return branch.chosen }
     if not branch.has_enough(roster) { continue }
@@ -80,12 +105,28 @@ pub fn Search.next(edit self, roster: Roster, edit steps_left: Size) -> List<Siz
 
 fn Branch.root(roster: Roster) -> Branch {
   claim result.is_sound(roster) and result.chosen.is_empty()
+  claim every set: List<Size> {
+    if roster.fits(set) { result.covers(set) }
+  }
 
   var candidates = List<Size>()
   for worker in 0..roster.worker_count() {
     invariant every each in candidates { roster.fits([each]) }
+    invariant every each in 0..worker {
+      candidates.has(each) or (roster.limits.max_shared == 0 and roster.tenants_of[each].size > 0)
+    }
 
     if roster.limits.max_shared > 0 or roster.load(worker) == 0 { candidates.push(worker) }
+  }
+
+  prove every set: List<Size> {
+    if roster.fits(set) {
+      every worker in set {
+        if roster.tenants_of[worker].size > 0 {
+          overlap(set, roster.sets[roster.tenants_of[worker][0]]) > 0
+        }
+      }
+    }
   }
 
   Branch { chosen: [], candidates }
@@ -99,10 +140,23 @@ fn Branch.without_worker(self, worker: Size) -> Branch {
 fn Branch.with_worker(take self, roster: Roster, worker: Size) -> Branch {
   proved require @is_sound(roster) and roster.fits(@chosen + [worker])
   claim result.is_sound(roster) and result.chosen == old @chosen + [worker]
+  claim every set: List<Size> {
+    if roster.fits_in_full(set) and (old self).covers(set) and set.has(worker) {
+      result.covers(set)
+    }
+  }
 
   spec before = self
   chosen = @chosen + [worker]
-  if chosen.size == roster.limits.set_size { return Branch { chosen, candidates: [] } }
+  if chosen.size == roster.limits.set_size {
+    prove every set: List<Size> {
+      if set.size == chosen.size and is_subset(chosen, set) { is_subset(set, chosen) }
+    } by {
+      pigeonhole(chosen, each => each, set)
+    }
+
+    return Branch { chosen, candidates: [] }
+  }
 
   is_barred = barred_workers(roster, chosen, worker)
   zone_counts = roster.count_by_zone(chosen)
@@ -119,6 +173,14 @@ fn Branch.with_worker(take self, roster: Roster, worker: Size) -> Branch {
         and zone_counts[roster.zone_of[other]] < roster.limits.max_per_zone)
   } by {
     when_both_fit(roster, before.chosen, worker, other)
+  }
+
+  prove every set: List<Size> {
+    if roster.fits(set) and is_subset(chosen, set) {
+      every other in set { chosen.has(other) or roster.fits(chosen + [other]) }
+    }
+  } by {
+    any_next_fits(roster, chosen, set)
   }
 
   Branch { chosen, candidates }
@@ -155,6 +217,17 @@ proof fn when_both_fit(roster: Roster, earlier: [Size], newest: Size, worker: Si
   }
 
   prove is_distinct(chosen + [worker]) == (worker != newest)
+}
+
+proof fn any_next_fits(roster: Roster, chosen: [Size], set: [Size]) {
+  require roster.fits(set), is_distinct(chosen), is_subset(chosen, set)
+  claim every worker in set { chosen.has(worker) or roster.fits(chosen + [worker]) }
+
+  prove every worker in set {
+    if not chosen.has(worker) { roster.fits(chosen + [worker]) }
+  } by {
+    rosters.subset_fits(roster, chosen + [worker], set)
+  }
 }
 
 // Marks the workers of each tenant that has the newest worker, and already shares as many of the
@@ -199,8 +272,33 @@ fn barred_workers(roster: Roster, chosen: [Size], newest: Size) -> List<Bool> {
 // Whether the zones have enough candidates to fill the set. Without this test, a search that lacks
 // a whole zone would try every combination of the others before it gave up.
 fn Branch.has_enough(self, roster: Roster) -> Bool {
-  zone_sizes = roster.count_by_zone(@chosen + @candidates)
+  claim result or every set: List<Size> { not (roster.fits_in_full(set) and @covers(set)) }
+
+  workers = @chosen + @candidates
+  zone_sizes = roster.count_by_zone(workers)
+  prove every set: List<Size> {
+    if roster.fits(set) and is_subset(set, workers) {
+      set.size <= zone_sizes.sum(size => min(size, roster.limits.max_per_zone))
+    }
+  } by {
+    zones_limit_size(roster, set, workers, zone_sizes)
+  }
+
   largest_set(zone_sizes, roster.limits.max_per_zone) >= roster.limits.set_size
+}
+
+proof fn zones_limit_size(roster: Roster, set: [Size], workers: [Size], zone_sizes: [Size]) {
+  require roster.fits(set), is_subset(set, workers), zone_sizes.size == roster.zone_count
+  require every zone, size in zone_sizes { size == in_zone(roster.zone_of, workers, zone) }
+  claim set.size <= zone_sizes.sum(size => min(size, roster.limits.max_per_zone))
+
+  prove every zone, size in zone_sizes {
+    in_zone(roster.zone_of, set, zone) <= min(size, roster.limits.max_per_zone)
+  } by {
+    counting.subset_has_fewer_in_zone(roster.zone_of, set, workers, zone)
+  }
+
+  counting.first_zones_limit_size(roster.zone_of, set, zone_sizes, roster.limits.max_per_zone)
 }
 
 // Returns how many workers a set could take from zones of these sizes.
