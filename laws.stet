@@ -100,3 +100,29 @@ proof fn room_is_in_roster(shards: Shards, named: List<Text>) {
 
   prove shards.roster.fits_in_full(set)
 }
+
+// Whether a report names just the tenants that have a failed worker, each with what it would lose.
+pub spec fn Shards.is_impact(self, impact: Impact, failed: [Text]) -> Bool {
+  @has_only_true_losses(impact.wholly, impact.partly, failed) and every tenant: Text {
+    if @workers_of(tenant) is some(set) and overlap(set, failed) > 0 {
+      is_listed(tenant, impact.wholly, impact.partly)
+    }
+  }
+}
+
+spec fn Shards.has_only_true_losses(self, wholly: [Text], partly: [Loss], failed: [Text]) -> Bool {
+  (every tenant in wholly {
+    @workers_of(tenant) is some(set) and overlap(set, failed) == set.size
+  })
+    and every loss in partly {
+      @workers_of(loss.tenant) is some(set)
+        and loss.lost == overlap(set, failed)
+        and loss.lost + loss.left == set.size
+        and loss.lost > 0
+        and loss.left > 0
+    }
+}
+
+spec fn is_listed(tenant: Text, wholly: [Text], partly: [Loss]) -> Bool {
+  wholly.has(tenant) or any loss in partly { loss.tenant == tenant }
+}

@@ -351,26 +351,78 @@ pub fn Shards.settings(self) -> Settings {
   Settings { set_size, max_shared, max_per_zone, seed: @seed }
 }
 
-// Says who would be cut off if these workers failed.
-pub fn Shards.impact_of_workers(self, workers: [Text]) -> Impact fails BadInput {
-  @impact(numbers_of(@worker_names, workers))
-}
-
 // Says who would be cut off if every worker in a zone failed.
 pub fn Shards.impact_of_zone(self, zone: Str) -> Impact fails BadInput {
-  number = @zone_names.position(zone) else fail :unknown_zone(zone)
-  @impact(@roster.workers_in(number))
+  spec failed = @worker_names.keys().filter(worker => @zone_of(worker) == zone)
+  claim fails == not @zone_names.has(zone)
+  claim if succeeds { @is_impact(result, failed) }
+
+  // If sets have to span zones, one zone's failure leaves everyone a worker.
+  claim if succeeds and @roster.limits.max_per_zone < @roster.limits.set_size {
+    result.wholly.is_empty()
+  }
+
+  if not @zone_names.has(zone) { fail :unknown_zone(zone) }
+  prove every tenant: Text {
+    if @workers_of(tenant) is some(set) { overlap(set, failed) <= @roster.limits.max_per_zone }
+  } by {
+    no_set_crowds_a_zone(self, tenant, zone)
+    if @workers_of(tenant) is some(set) {
+      count_same(set, worker => failed.has(worker), worker => @zone_of(worker) == zone)
+    }
+  }
+
+  @impact_of_workers(@worker_names.keys().filter(worker => @zone_of(worker) == zone))
 }
 
 // Says who would be cut off if all of a tenant's workers failed. That includes the tenant itself.
 pub fn Shards.impact_of_tenant(self, tenant: Str) -> Impact fails BadInput {
-  number = @tenant_names.position(tenant) else fail :unknown_tenant(tenant)
-  @impact(@roster.sets[number])
+  claim if @workers_of(tenant) is some(set) { succeeds and @is_impact(result, set) } else { fails }
+
+  // If sets have to differ, a tenant can't take anyone else down with it.
+  claim if succeeds and @roster.limits.max_shared < @roster.limits.set_size {
+    every cut_off in result.wholly { cut_off == tenant }
+  }
+
+  prove every other: Text {
+    if other != tenant and @workers_of(other) is some(set) and @workers_of(tenant) is some(failed) {
+      overlap(set, failed) <= @roster.limits.max_shared
+    }
+  } by {
+    no_two_tenants_share_too_many(self, other, tenant)
+  }
+
+  @impact_of_workers(@workers_of(tenant) else fail :unknown_tenant(tenant))
 }
 
-fn Shards.impact(self, failed: [Size]) -> Impact {
+// Says who would be cut off if these workers failed.
+pub fn Shards.impact_of_workers(self, workers: [Text]) -> Impact fails BadInput {
+  claim fails == workers.any(worker => @zone_of(worker) is none)
+  claim if succeeds { @is_impact(result, workers) }
+
+  failed = numbers_of(@worker_names, workers)
+  losses = @roster.losses(failed)
+  prove every number, set in @roster.sets {
+    @workers_of(@tenant_names.keys()[number]) is some(named)
+      and named.size == set.size
+      and overlap(named, workers) == overlap(set, failed)
+  } by {
+    counting.naming_keeps_overlap(
+      @worker_names.keys(),
+      set,
+      failed,
+      names_of(@worker_names, set),
+      workers,
+    )
+  }
+
   var wholly = List<Text>(), partly = List<Loss>()
-  for number, lost in @roster.losses(failed) {
+  for number, lost in losses {
+    invariant @has_only_true_losses(wholly, partly, workers)
+    invariant every done, _ in losses {
+      _rest.has(done) or is_listed(@tenant_names.keys()[done], wholly, partly)
+    }
+
     tenant = @tenant_names.key_at(number)
     left = @roster.limits.set_size - lost
     if left == 0 { wholly.push(tenant) } else { partly.push(Loss { tenant, lost, left }) }
@@ -382,6 +434,7 @@ fn Shards.impact(self, failed: [Size]) -> Impact {
 }
 
 fn numbers_of(workers: Set<Text>, names: [Text]) -> List<Size> fails BadInput {
+  claim fails == names.any(name => not workers.has(name))
   claim if succeeds {
     result.size == names.size and every at, number in result {
       number < workers.size and workers.keys()[number] == names[at]

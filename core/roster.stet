@@ -233,15 +233,6 @@ pub fn Roster.count_by_zone(self, workers: [Size]) -> List<Size> {
   counts
 }
 
-pub fn Roster.workers_in(self, zone: Size) -> List<Size> {
-  var workers = List<Size>()
-  for worker, its_zone in @zone_of {
-    if its_zone == zone { workers.push(worker) }
-  }
-
-  workers
-}
-
 pub fn Roster.workers_except(self, left_out: [Size]) -> List<Size> {
   claim is_distinct(result)
   claim every worker: Size {
