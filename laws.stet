@@ -39,7 +39,6 @@ pub proof fn no_set_crowds_a_zone(shards: Shards, tenant: Text, zone: Text) {
     spec named = names_of(shards.worker_names, set)
     spec zone_of = shards.roster.zone_of
     spec wanted = shards.zone_names.position(zone) else shards.zone_names.size
-    prove every at, worker in set { shards.worker_names.position(named[at]) == worker }
     counting.naming_keeps_count(
       shards.worker_names.keys(),
       set,
@@ -47,7 +46,6 @@ pub proof fn no_set_crowds_a_zone(shards: Shards, tenant: Text, zone: Text) {
       worker => worker < zone_of.size and zone_of[worker] == wanted,
       name => shards.zone_of(name) == zone,
     )
-    prove in_zone(zone_of, set, wanted) <= shards.roster.limits.max_per_zone
   }
 }
 

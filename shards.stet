@@ -257,7 +257,6 @@ pub fn Shards.retire(edit self, workers: [Text], budget: Size? = none) -> List<R
   old_sets = losses.map((tenant, _) => (tenant, names_of(@worker_names, @roster.sets[tenant])))
 
   staying = @roster.workers_except(retired)
-  prove every number, name in @worker_names.keys() { staying.has(number) == not workers.has(name) }
   @keep_only(staying, budget else (default_budget + 2 * places))
   @replacements_since(old_sets)
 }
@@ -367,9 +366,6 @@ pub fn Shards.impact_of_zone(self, zone: Str) -> Impact fails BadInput {
     if @workers_of(tenant) is some(set) { overlap(set, failed) <= @roster.limits.max_per_zone }
   } by {
     no_set_crowds_a_zone(self, tenant, zone)
-    if @workers_of(tenant) is some(set) {
-      count_same(set, worker => failed.has(worker), worker => @zone_of(worker) == zone)
-    }
   }
 
   @impact_of_workers(@worker_names.keys().filter(worker => @zone_of(worker) == zone))

@@ -37,6 +37,7 @@ pub proof fn overlap_is_mutual<T: Exact>(set: [T], other: [T]) {
   require is_distinct(set), is_distinct(other)
   claim overlap(set, other) == overlap(other, set)
 
+  // Each count is at most the other.
   subset_counts_less(set, other, worker => other.has(worker), worker => set.has(worker))
   subset_counts_less(other, set, worker => set.has(worker), worker => other.has(worker))
 }
@@ -155,8 +156,6 @@ pub proof fn naming_keeps_overlap(
 ) {
   require is_distinct(names), is_named(named, set, names), is_named(other_named, other, names)
   claim overlap(named, other_named) == overlap(set, other)
-
-  naming_keeps_count(names, set, named, worker => other.has(worker), name => other_named.has(name))
 }
 
 // Bounds how many of a set's workers are in the first few zones, given a bound for each.
@@ -166,15 +165,9 @@ pub proof fn first_zones_limit_size(zone_of: [Size], set: [Size], sizes: [Size],
 
   if sizes.size > 0 {
     first_zones_limit_size(zone_of, set, sizes[..sizes.size - 1], most)
-    one_more_zone(zone_of, set, sizes.size - 1)
   }
 }
 
 pub spec fn in_first_zones(zone_of: [Size], set: [Size], zones: Int) -> Int {
   set.count(worker => worker < zone_of.size and zone_of[worker] < zones)
-}
-
-proof fn one_more_zone(zone_of: [Size], set: [Size], zone: Int) {
-  claim in_first_zones(zone_of, set, zone + 1)
-    == in_first_zones(zone_of, set, zone) + in_zone(zone_of, set, zone)
 }

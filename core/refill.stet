@@ -48,15 +48,11 @@ pub fn refilled(take roster: Roster, seed: Int, budget: Size) -> Roster fails Re
   var at = 0
   spec first = gaps
   while at < gaps.size {
-    invariant 0 <= at <= gaps.size and gaps.size == first.size
-    invariant every i, gap in gaps { gap.tenant == first[i].tenant and gap.kept == first[i].kept }
     invariant roster.has_workers_of(start) and is_extended(roster, start)
     invariant every i in 0..at { roster.sets[first[i].tenant].size == start.limits.set_size }
     invariant every tenant, set in start.sets {
       roster.sets[tenant] == set or any gap in first { gap.tenant == tenant }
     }
-
-    invariant every gap in first { start.sets[gap.tenant].size != start.limits.set_size }
 
     if advance(edit roster, gaps[at], seed, edit steps_left) {
       gaps[at].tried += 1
@@ -89,11 +85,7 @@ fn advance(edit roster: Roster, gap: Gap, seed: Int, edit steps_left: Size) -> B
   // The search is run again from its start, since keeping one for each tenant would take too much
   // memory. It finds the same sets in the same order, as the tenants before this one haven't moved.
   var search = Search(roster, kept, random.stream(seed, gap.tenant))
-  for _ in 0..gap.tried {
-    invariant search.is_sound(roster) and search.kept == kept
-
-    _ = search.next(roster, edit steps_left)
-  }
+  for _ in 0..gap.tried { _ = search.next(roster, edit steps_left) }
 
   set = search.next(roster, edit steps_left) catch :ruled_out {
     roster.give(gap.tenant, kept)
@@ -113,7 +105,6 @@ fn take_back_kept(edit roster: Roster, gap: Gap) -> List<Size> {
     and roster.has_workers_of(old roster)
 
   set = roster.take_back(gap.tenant)
-  proof rosters.subset_fits(roster, set[..gap.kept], set)
   set[..gap.kept]
 }
 

@@ -120,7 +120,6 @@ pub fn Roster.give(edit self, tenant: Size, set: [Size]) {
   }
 
   for at, worker in set {
-    invariant @tenants_of.size == @zone_of.size
     invariant every each, tenants in @tenants_of {
       tenants
         == if set[..at].has(each) {
@@ -169,9 +168,6 @@ pub fn Roster.with_only(self, staying: [Size]) -> Roster {
 
   var smaller = Roster(@limits), new_number = List<Size?>.filled(@worker_count(), none)
   for at, worker in staying {
-    invariant smaller.limits == @limits
-      and smaller.zone_count <= @zone_count
-      and smaller.sets.is_empty()
     invariant smaller.zone_of.size == at
       and every i in 0..at { smaller.zone_of[i] == @zone_of[staying[i]] }
     invariant new_number.size == @zone_of.size
@@ -187,7 +183,6 @@ pub fn Roster.with_only(self, staying: [Size]) -> Roster {
   spec empty = smaller
   for tenant, set in @sets {
     invariant smaller.has_workers_of(empty) and smaller.sets.size == tenant
-    invariant every done in 0..tenant { is_renumbered(smaller.sets[done], @sets[done], staying) }
 
     renumbered = set.filter_map(worker => new_number[worker])
     prove is_renumbered(renumbered, set, staying)
@@ -223,12 +218,7 @@ pub fn Roster.count_by_zone(self, workers: [Size]) -> List<Size> {
   claim every zone, count in result { count == in_zone(@zone_of, workers, zone) }
 
   var counts = List<Size>.filled(@zone_count, 0)
-  for at, worker in workers {
-    invariant counts.size == @zone_count
-    invariant every zone, count in counts { count == in_zone(@zone_of, workers[..at], zone) }
-
-    counts[@zone_of[worker]] += 1
-  }
+  for worker in workers { counts[@zone_of[worker]] += 1 }
 
   counts
 }
@@ -265,9 +255,6 @@ pub fn Roster.losses(self, failed: [Size]) -> Map<Size, Size> {
 
     for position, tenant in @tenants_of[worker] {
       invariant @are_true_losses(losses, failed)
-      invariant every done in failed[..at] {
-        done < @tenants_of.size and every each in @tenants_of[done] { losses.has(each) }
-      }
 
       invariant every each in @tenants_of[worker][..position] { losses.has(each) }
 

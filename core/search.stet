@@ -79,7 +79,6 @@ pub fn Search.next(edit self, roster: Roster, edit steps_left: Size) -> List<Siz
 
   while @branches.pop() is some(branch) {
     invariant @is_sound(roster)
-    invariant steps_left <= old steps_left
     invariant every set: List<Size> {
       if roster.fits_in_full(set) and (old self).covers(set) { @covers(set) }
     }
@@ -206,17 +205,6 @@ proof fn when_both_fit(roster: Roster, earlier: [Size], newest: Size, worker: Si
   prove every set in roster.sets {
     overlap(chosen + [worker], set) == overlap(chosen, set) + Int(set.has(worker))
   }
-
-  prove every set in roster.sets {
-    overlap(chosen + [worker], set) == overlap(earlier + [worker], set) + Int(set.has(newest))
-  }
-
-  prove every zone: Size {
-    in_zone(roster.zone_of, chosen + [worker], zone)
-      == in_zone(roster.zone_of, chosen, zone) + Int(roster.zone_of[worker] == zone)
-  }
-
-  prove is_distinct(chosen + [worker]) == (worker != newest)
 }
 
 proof fn any_next_fits(roster: Roster, chosen: [Size], set: [Size]) {
@@ -242,7 +230,6 @@ fn barred_workers(roster: Roster, chosen: [Size], newest: Size) -> List<Bool> {
   if chosen.size < roster.limits.max_shared { return is_barred }
 
   for at, tenant in roster.tenants_of[newest] {
-    invariant is_barred.size == roster.zone_of.size
     invariant every worker in 0..is_barred.size {
       if is_barred[worker] { is_barred_by(roster, chosen, newest, worker) }
     }
@@ -256,7 +243,6 @@ fn barred_workers(roster: Roster, chosen: [Size], newest: Size) -> List<Bool> {
     if count_shared(chosen, set) >= roster.limits.max_shared {
       spec before = is_barred
       for position, worker in set {
-        invariant is_barred.size == before.size
         invariant every each in 0..before.size {
           is_barred[each] == (before[each] or set[..position].has(each))
         }
