@@ -2,7 +2,7 @@
 
 import shards { Settings, Shards, Zone }
 
-fn timed(label: Str, work: fn() -> Text) {
+fn timed<E>(label: Str, work: fn() -> Text fails E) fails E {
   start = Clock.monotonic()
   outcome = work()
   Console.print("  {label}: {outcome}, in {Clock.monotonic() - start}")
@@ -15,6 +15,12 @@ fn fill(edit fleet: Shards, tenants: Int) -> Text {
   }
 
   "{tenants} tenants"
+}
+
+fn restore(fleet: Shards) -> Text {
+  var restored = Shards(fleet.zones(), fleet.settings())
+  for tenant, workers in fleet.assignments() { restored.restore(tenant, workers) }
+  "every tenant"
 }
 
 fn retire(edit fleet: Shards, workers: [Text]) -> Text {
@@ -35,6 +41,7 @@ fn run(zone_size: Size, set_size: Int, max_shared: Int, tenants: Int) {
     "assigned"
   })
 
+  timed("restore", () => restore(fleet))
   impact = fleet.impact_of_tenant("t0")
   Console.print("  t0's failure touches {impact.partly.size} others")
   timed("retire one worker", () => retire(edit fleet, ["a0"]))
