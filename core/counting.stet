@@ -16,7 +16,7 @@ pub spec fn in_zone(zone_of: [Size], set: [Size], zone: Int) -> Int {
   set.count(worker => worker < zone_of.size and zone_of[worker] == zone)
 }
 
-// Whether `after` has the positions in `staying` of just those of its workers that `before` has.
+// Whether `after` has the workers of `before` that stay, each as its position in `staying`.
 pub spec fn is_renumbered(after: [Size], before: [Size], staying: [Size]) -> Bool {
   (every at in after { at < staying.size })
     and every at, worker in staying { after.has(at) == before.has(worker) }
@@ -127,6 +127,7 @@ pub proof fn renumbering_keeps_overlap(
   )
 }
 
+// Whether `named` has the name of each worker in `set`.
 pub spec fn is_named(named: [Text], set: [Size], names: [Text]) -> Bool {
   named.size == set.size
     and every at, worker in set { worker < names.size and named[at] == names[worker] }

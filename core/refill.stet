@@ -46,7 +46,7 @@ pub fn refilled(take roster: Roster, seed: Int, budget: Size) -> Roster fails Re
   }
 
   var at = 0
-  spec first = gaps
+  spec first = gaps  // Only `tried` changes from here on.
   while at < gaps.size {
     invariant roster.has_workers_of(start) and is_extended(roster, start)
     invariant every i in 0..at { roster.sets[first[i].tenant].size == start.limits.set_size }

@@ -17,12 +17,15 @@ pub type Roster {
 }
   claim every zone in @zone_of { zone < @zone_count }
   claim every set in @sets { is_spread(@limits, @zone_of, set) }
+
+  // No two tenants share more workers than the limit allows.
   claim every tenant, set in @sets {
     every other, other_set in @sets {
       other == tenant or overlap(set, other_set) <= @limits.max_shared
     }
   }
 
+  // tenants_of and sets always agree.
   claim @tenants_of.size == @zone_of.size
   claim every tenant, set in @sets {
     every worker in set { @tenants_of[worker].has(tenant) }
@@ -49,6 +52,7 @@ pub spec fn Roster.fits_in_full(self, set: [Size]) -> Bool {
   @fits(set) and set.size == @limits.set_size
 }
 
+// Whether two rosters differ in nothing but their tenants.
 pub spec fn Roster.has_workers_of(self, other: Roster) -> Bool {
   @limits == other.limits and @zone_of == other.zone_of and @zone_count == other.zone_count
 }

@@ -1,6 +1,8 @@
 // Searches for a set of workers that fits beside those in a roster, trying lightly used workers
 // first.
 
+part proofs/search
+
 import random { Rng }
 import ./counting { in_zone, is_distinct, is_subset, overlap }
 import ./roster as rosters { Roster, count_shared }
@@ -17,14 +19,15 @@ pub Refusal is Shown {
   }
 }
 
-// Stands for every set that can be made by adding some of the candidates to the chosen workers. Any
-// one candidate could be added without breaking a limit.
+// Stands for every set that can be made by adding some of the candidates to the chosen workers.
 type Branch { chosen: List<Size>, candidates: List<Size> }
 
+// Whether any one candidate could be added without breaking a limit.
 spec fn Branch.is_sound(self, roster: Roster) -> Bool {
   roster.fits(@chosen) and every worker in @candidates { roster.fits(@chosen + [worker]) }
 }
 
+// Whether this is one of the sets that the branch stands for.
 spec fn Branch.covers(self, set: [Size]) -> Bool {
   is_subset(@chosen, set) and every worker in set { @chosen.has(worker) or @candidates.has(worker) }
 }
@@ -192,32 +195,6 @@ spec fn is_barred_by(roster: Roster, chosen: [Size], newest: Size, worker: Int) 
   }
 }
 
-proof fn when_both_fit(roster: Roster, earlier: [Size], newest: Size, worker: Size) {
-  require roster.fits(earlier + [newest]), roster.fits(earlier + [worker])
-
-  spec chosen = earlier + [newest]
-  claim worker < roster.zone_of.size
-    and roster.fits(chosen + [worker])
-      == (worker != newest
-        and not is_barred_by(roster, chosen, newest, worker)
-        and in_zone(roster.zone_of, chosen, roster.zone_of[worker]) < roster.limits.max_per_zone)
-
-  prove every set in roster.sets {
-    overlap(chosen + [worker], set) == overlap(chosen, set) + Int(set.has(worker))
-  }
-}
-
-proof fn any_next_fits(roster: Roster, chosen: [Size], set: [Size]) {
-  require roster.fits(set), is_distinct(chosen), is_subset(chosen, set)
-  claim every worker in set { chosen.has(worker) or roster.fits(chosen + [worker]) }
-
-  prove every worker in set {
-    if not chosen.has(worker) { roster.fits(chosen + [worker]) }
-  } by {
-    rosters.subset_fits(roster, chosen + [worker], set)
-  }
-}
-
 // Marks the workers of each tenant that has the newest worker, and already shares as many of the
 // chosen ones as it may. The other tenants share no more than they did before.
 fn barred_workers(roster: Roster, chosen: [Size], newest: Size) -> List<Bool> {
@@ -271,20 +248,6 @@ fn Branch.has_enough(self, roster: Roster) -> Bool {
   }
 
   largest_set(zone_sizes, roster.limits.max_per_zone) >= roster.limits.set_size
-}
-
-proof fn zones_limit_size(roster: Roster, set: [Size], workers: [Size], zone_sizes: [Size]) {
-  require roster.fits(set), is_subset(set, workers), zone_sizes.size == roster.zone_count
-  require every zone, size in zone_sizes { size == in_zone(roster.zone_of, workers, zone) }
-  claim set.size <= zone_sizes.sum(size => min(size, roster.limits.max_per_zone))
-
-  prove every zone, size in zone_sizes {
-    in_zone(roster.zone_of, set, zone) <= min(size, roster.limits.max_per_zone)
-  } by {
-    counting.subset_has_fewer_in_zone(roster.zone_of, set, workers, zone)
-  }
-
-  counting.first_zones_limit_size(roster.zone_of, set, zone_sizes, roster.limits.max_per_zone)
 }
 
 // Returns how many workers a set could take from zones of these sizes.
