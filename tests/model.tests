@@ -1,7 +1,7 @@
 // Compares the package with a model that tries every subset of the workers.
 
 import random
-import shards { Impact, Loss, Settings, Shards }
+import shards { BadInput, Impact, Loss, Refusal, Settings, Shards }
 import ./helpers { zones_of }
 
 // A worker's zone is the first letter of its name.
@@ -48,6 +48,27 @@ fn Model.impact(self, failed: [Text]) -> Impact {
 }
 
 const plenty = 1_000_000
+
+// A smaller budget either runs out and changes nothing, or ends just as a large one does.
+fn check_budget(
+  shards: Shards,
+  budget: Size,
+  call: fn(edit Shards, Size) fails Refusal | BadInput,
+) {
+  var hurried = copy shards, patient = copy shards
+  hurried_end = ending(() => call(edit hurried, budget))
+  patient_end = ending(() => call(edit patient, plenty))
+  if hurried_end == :out_of_budget {
+    expect hurried.assignments() == shards.assignments() and hurried.zones() == shards.zones()
+  } else {
+    expect hurried_end == patient_end and hurried.assignments() == patient.assignments()
+  }
+}
+
+fn ending(call: fn() fails Refusal | BadInput) -> Refusal? {
+  call() catch Refusal(refusal) { return refusal }
+  none
+}
 
 fn check_assign(edit shards: Shards, edit model: Model, tenant: Str) {
   if model.sets.get(tenant) is some(set) {
@@ -121,11 +142,17 @@ fn run_calls(seed: Int) {
   var shards = Shards(zones, settings)
   for step in 0..40 {
     tenant = "t{rng.below(8)}"
+    retired = rng.sample(model.workers, rng.between(1, 2))
+    check_budget(shards, rng.below(6), (edit trial, budget) => { _ = trial.assign(tenant, budget) })
+    check_budget(shards, rng.below(12), (edit trial, budget) => {
+      _ = trial.retire(retired, budget)
+    })
+
     match rng.below(10) {
       0..=4 => check_assign(edit shards, edit model, tenant)
       5 => check_restore(edit shards, edit model, tenant, rng.sample(model.workers, set_size))
       6 => expect shards.release(tenant) == (model.sets.swap_remove(tenant) is not none)
-      7 => check_retire(edit shards, edit model, rng.sample(model.workers, rng.between(1, 2)))
+      7 => check_retire(edit shards, edit model, retired)
       else => if model.workers.size < 8 {
         zone = ["a", "b", "c"][rng.below(3)]
         shards.add_worker("{zone}-{step}", zone)

@@ -1,4 +1,4 @@
-import shards { Replacement, Settings, Shards }
+import shards { Replacement, Settings, Shards, default_budget }
 import ./helpers { count_in_zone, zones_of }
 
 const pairs = Settings { set_size: 2, max_shared: 1 }
@@ -77,4 +77,11 @@ test "a full fleet can be renewed by adding a worker before each one is retired"
   }
 
   expect shards.assignments().all((_, set) => set.all(worker => worker.ends_with("-new")))
+}
+
+test "the default budget grows with the number of places to fill" {
+  var shards = with_tenants(6000, [1], Settings { set_size: 1, max_shared: 1 })
+  for number in 1..100 { shards.add_worker("a{number}", "a") }
+  expect shards.retire(["a0"], budget: default_budget) fails :out_of_budget
+  expect shards.retire(["a0"]).size == 6000
 }
