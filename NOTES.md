@@ -6,7 +6,8 @@
   default that's the tightest limit that the first workers allow, so one very small zone can limit
   how many tenants fit. The caller can set a looser one.
 - **What if a retired worker can't be replaced for some tenant?** The whole retirement is refused,
-  and the worker stays in service. The other reading would leave that tenant with a short set.
+  and the worker stays in service. The other readings would leave that tenant with a short set, or
+  move it off workers that are healthy.
 
 ## Rules that always hold
 1. No two tenants ever share more workers than the limit allows.
@@ -18,3 +19,14 @@
    only if it did. No search takes more steps than its budget.
 6. A failure's report names exactly the tenants that lose a worker, and calls a tenant wholly cut off
    only if it has none left.
+
+## Other rules
+- A worker's name is unique across zones, and can be used again once it's retired.
+- Zones that have the same name are one zone. A zone stays known when it has no workers.
+- A worker that's listed twice in a retirement or a failure counts once. An unknown one is an error.
+- `max_per_zone` never changes, even when zones are added or emptied.
+- With the default `max_per_zone`, there have to be `set_size` workers at the start. With a given one,
+  a fleet may start smaller, and rules every tenant out until it has grown.
+- A `max_shared` of `set_size` or more lets two tenants have the same set.
+- The same seed, workers and calls give the same sets. The order of a set's workers means nothing.
+- Replacements and failures' reports are in order of the tenants' names, compared as bytes.
