@@ -22,7 +22,9 @@ pub fn refilled(take roster: Roster, seed: Int, budget: Size) -> Roster fails Re
   var gaps = List<Gap>(), steps_left = budget
   for tenant, set in roster.sets {
     invariant every gap in gaps {
-      gap.tenant < tenant and gap.kept == start.sets[gap.tenant].size
+      gap.tenant < tenant
+        and gap.kept != start.limits.set_size
+        and gap.kept == start.sets[gap.tenant].size
     }
 
     invariant every i in 0..gaps.size {
@@ -54,6 +56,9 @@ pub fn refilled(take roster: Roster, seed: Int, budget: Size) -> Roster fails Re
       roster.sets[tenant] == set or any gap in first { gap.tenant == tenant }
     }
 
+    invariant at >= 0 and every gap in gaps { gap.kept != start.limits.set_size }
+    decreases (steps_left, at)
+
     if advance(edit roster, gaps[at], seed, edit steps_left) {
       gaps[at].tried += 1
       at += 1
@@ -72,7 +77,11 @@ pub fn refilled(take roster: Roster, seed: Int, budget: Size) -> Roster fails Re
 fn advance(edit roster: Roster, gap: Gap, seed: Int, edit steps_left: Size) -> Bool fails Refusal {
   proved require gap.tenant < roster.sets.size and gap.kept <= roster.sets[gap.tenant].size
   spec before = old roster.sets[gap.tenant][..gap.kept]
-  claim roster.has_workers_of(old roster)
+  claim roster.has_workers_of(old roster) and steps_left <= old steps_left
+  claim if succeeds and result and gap.kept != roster.limits.set_size {
+    steps_left < old steps_left
+  }
+
   claim if succeeds {
     roster.sets.size == old roster.sets.size
       and roster.sets == (old roster.sets).with_item_at(gap.tenant, roster.sets[gap.tenant])
@@ -85,7 +94,13 @@ fn advance(edit roster: Roster, gap: Gap, seed: Int, edit steps_left: Size) -> B
   // The search is run again from its start, since keeping one for each tenant would take too much
   // memory. It finds the same sets in the same order, as the tenants before this one haven't moved.
   var search = Search(roster, kept, random.stream(seed, gap.tenant))
-  for _ in 0..gap.tried { _ = search.next(roster, edit steps_left) }
+  for _ in 0..gap.tried {
+    invariant gap.kept == roster.limits.set_size
+      or search.needs_a_step(roster)
+      or steps_left < old steps_left
+
+    _ = search.next(roster, edit steps_left)
+  }
 
   set = search.next(roster, edit steps_left) catch :ruled_out {
     roster.give(gap.tenant, kept)

@@ -46,10 +46,16 @@ pub spec fn Search.covers(self, set: [Size]) -> Bool {
   any branch in @branches { branch.covers(set) }
 }
 
+// Whether no set can be found without trying a worker.
+pub spec fn Search.needs_a_step(self, roster: Roster) -> Bool {
+  every branch in @branches { branch.chosen.size != roster.limits.set_size }
+}
+
 // Starts a search for the sets that have all the kept workers, which have to fit the roster.
 pub fn Search.new(roster: Roster, kept: [Size], take rng: Rng) -> Search {
   proved require roster.fits(kept)
   claim result.is_sound(roster) and result.kept == kept
+  claim kept.size == roster.limits.set_size or result.needs_a_step(roster)
   claim every set: List<Size> {
     if roster.fits_in_full(set) and is_subset(kept, set) { result.covers(set) }
   }
@@ -79,9 +85,14 @@ pub fn Search.next(edit self, roster: Roster, edit steps_left: Size) -> List<Siz
   }
 
   claim steps_left <= old steps_left and if fails :out_of_budget { steps_left == 0 }
+  claim if succeeds and (old self).needs_a_step(roster) { steps_left < old steps_left }
 
   while @branches.pop() is some(branch) {
     invariant @is_sound(roster)
+    invariant if (old self).needs_a_step(roster) {
+      @needs_a_step(roster) or steps_left < old steps_left
+    }
+
     invariant every set: List<Size> {
       if roster.fits_in_full(set) and (old self).covers(set) { @covers(set) }
     }
