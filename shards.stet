@@ -166,6 +166,7 @@ pub fn Shards.add_worker(edit self, worker: Str, zone: Str) fails BadInput {
 // Gives a tenant its workers, and returns them. A tenant that already has some keeps them.
 pub fn Shards.assign(edit self, tenant: Str, budget: Size = default_budget) -> List<Text>
     fails Refusal {
+  claim terminates
   claim if succeeds { @workers_of(tenant) == result } else { identical(self, old self) }
   claim if (old self).workers_of(tenant) is not none { succeeds and identical(self, old self) }
   claim @differs_only_in(tenant, old self)
@@ -232,6 +233,7 @@ pub fn Shards.release(edit self, tenant: Str) -> Bool {
 // that many more than default_budget.
 pub fn Shards.retire(edit self, workers: [Text], budget: Size? = none) -> List<Replacement>
     fails Refusal | BadInput {
+  claim terminates
   claim if fails { identical(self, old self) }
   claim @settings() == (old self).settings()
   claim if succeeds {

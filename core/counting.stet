@@ -37,8 +37,10 @@ pub proof fn overlap_is_mutual<T: Exact>(set: [T], other: [T]) {
   require is_distinct(set), is_distinct(other)
   claim overlap(set, other) == overlap(other, set)
 
-  // Each count is at most the other.
+  // The first count is at most the second.
   subset_counts_less(set, other, worker => other.has(worker), worker => set.has(worker))
+
+  // And the second is at most the first.
   subset_counts_less(other, set, worker => set.has(worker), worker => other.has(worker))
 }
 

@@ -56,7 +56,6 @@ pub fn refilled(take roster: Roster, seed: Int, budget: Size) -> Roster fails Re
       roster.sets[tenant] == set or any gap in first { gap.tenant == tenant }
     }
 
-    invariant at >= 0 and every gap in gaps { gap.kept != start.limits.set_size }
     decreases (steps_left, at)
 
     if advance(edit roster, gaps[at], seed, edit steps_left) {
