@@ -1,0 +1,48 @@
+// Searches whose number of steps is known, so that a budget can be checked to the step.
+
+import shards { Settings, Shards, default_budget }
+import ./helpers { zones_of }
+
+// Each worker in zone a is paired with b0, the only one in zone b. So a search for another pair
+// takes one step for each of them, and then has nothing left to try.
+fn full_fleet(pairs: Size) -> Shards {
+  var shards = Shards(zones_of([pairs, 1]), Settings { set_size: 2, max_shared: 1 })
+  for number in 0..pairs { shards.restore("t{number}", ["a{number}", "b0"]) }
+  shards
+}
+
+test "the first set takes one step for each of its workers" {
+  set_size: Size = each(1, 2, 7, 101, 300)
+  var shards = Shards(zones_of([300]), Settings { set_size, max_shared: 0 })
+  expect shards.assign("ann", budget: set_size - 1) fails :out_of_budget
+  expect shards.assign("ann", budget: set_size).size == set_size
+}
+
+test "a tenant is ruled out on the step that tries the last candidate, and no sooner" {
+  steps: Size = each(2, 3, 101, 1500)
+  var shards = full_fleet(steps)
+  expect shards.assign("late", budget: steps - 1) fails :out_of_budget
+  expect shards.assign("late", budget: steps) fails :ruled_out
+}
+
+// Every tenant has only a0, and any number of them can move to a1.
+fn crowded_worker(tenants: Size) -> Shards {
+  var shards = Shards(zones_of([2]), Settings { set_size: 1, max_shared: 1 })
+  for number in 0..tenants { shards.restore("t{number}", ["a0"]) }
+  shards
+}
+
+test "a retirement that never backs up takes two steps for each place" {
+  places: Size = each(1, 2, 101, 700)
+  var shards = crowded_worker(places)
+  expect shards.retire(["a0"], budget: 2 * places - 1) fails :out_of_budget
+  expect shards.retire(["a0"], budget: 2 * places).size == places
+}
+
+test "the largest budget is allowed" {
+  var shards = crowded_worker(1)
+  expect shards.assign("ann", budget: 1 << 56) == ["a1"]
+  expect shards.retire(["a0"], budget: 1 << 56).size == 1
+}
+
+expect default_budget == 10_000
