@@ -85,3 +85,20 @@ test "the default budget grows with the number of places to fill" {
   expect shards.retire(["a0"], budget: default_budget) fails :out_of_budget
   expect shards.retire(["a0"]).size == 6000
 }
+
+// Returns where these tenants go when the worker that they all have is retired. Every other worker
+// is unused, so only the seed decides.
+fn moves(tenants: Size, seed: Int) -> List<Text> {
+  var shards = Shards(zones_of([50]), Settings { set_size: 1, max_shared: 1, seed })
+  for number in 0..tenants { shards.restore("t{number}", ["a0"]) }
+  shards.retire(["a0"]).flat_map(each => each.added)
+}
+
+test "the seed decides between replacements that are equally used" {
+  seed = each(0..10)
+  expect moves(5, seed) == moves(5, seed) and moves(5, seed) != moves(5, seed + 1)
+}
+
+test "a retired worker's tenants are spread over the least used workers" {
+  expect Set.of(moves(49, each(0..5))).size == 49
+}
