@@ -168,3 +168,42 @@ test "random calls agree with the model" {
   set_time_limit(120s)
   for seed in 0..1500 { run_calls(seed) }
 }
+
+// Gives most of the sets that fit to tenants, and then retires some workers. Their tenants compete
+// for the few sets that are left, so the search has to back up, often over several of them.
+fn retire_from_crowded_fleet(seed: Int) {
+  var rng = random.new(seed)
+  set_size = rng.between(2, 3)
+  zones = zones_of([rng.between(5, 7)])
+  var model = Model {
+    set_size,
+    max_shared: set_size - 1,
+    max_per_zone: set_size,
+    workers: zones[0].workers,
+  }
+
+  var shards = Shards(zones, Settings { set_size, max_shared: set_size - 1, seed })
+  retired = rng.sample(model.workers, rng.between(1, 2))
+  var sets = subsets(model.workers, set_size)
+  rng.shuffle(edit sets)
+
+  // There are about as many tenants to move as there are sets for them to move to.
+  moving = sets.filter(set => set.any(worker => retired.has(worker))).first_items(rng.between(3, 6))
+  others = sets.filter(set => not set.any(worker => retired.has(worker)))
+  for number, set in moving + others[min(moving.size + rng.below(2), others.size)..] {
+    check_restore(edit shards, edit model, "t{number}", set)
+  }
+
+  check_retire(edit shards, edit model, retired)
+  check_state(shards, model, [])
+}
+
+test "retirements from crowded fleets agree with the model" {
+  set_time_limit(120s)
+  for seed in 0..500 { retire_from_crowded_fleet(seed) }
+}
+
+test "so do other seeds, for as long as `stet test --for` runs" (seed: Int) {
+  run_calls(seed)
+  retire_from_crowded_fleet(seed)
+}
