@@ -4,8 +4,9 @@ import random
 import ./roster as rosters { Roster }
 import ./search { Refusal, Search }
 
-// A tenant whose set is short. It had `kept` workers left, and has been given `tried` full sets.
-type Gap { tenant: Size, kept: Size, tried: Size = 0 }
+// A tenant whose set is short, since it has only `kept` workers left. Its dead ends are the full
+// sets that left no way to fill the later tenants, given what the earlier ones have now.
+type Gap { tenant: Size, kept: Size, dead_ends: Set<List<Size>> = Set() }
 
 // Returns the roster with every set full. One tenant's replacements can rule out another's, so
 // when a tenant has no sets left to try, the one before it moves on to its next set.
@@ -48,7 +49,7 @@ pub fn refilled(take roster: Roster, seed: Int, budget: Size) -> Roster fails Re
   }
 
   var at = 0
-  spec first = gaps  // Only `tried` changes from here on.
+  spec first = gaps  // Only the dead ends change from here on.
   while at < gaps.size {
     invariant roster.has_workers_of(start) and is_extended(roster, start)
     invariant every i in 0..at { roster.sets[first[i].tenant].size == start.limits.set_size }
@@ -59,19 +60,19 @@ pub fn refilled(take roster: Roster, seed: Int, budget: Size) -> Roster fails Re
     decreases (steps_left, at)
 
     if advance(edit roster, gaps[at], seed, edit steps_left) {
-      gaps[at].tried += 1
       at += 1
     } else {
       if at == 0 { fail :ruled_out }
-      gaps[at].tried = 0
+      gaps[at].dead_ends.clear()
       at -= 1
+      gaps[at].dead_ends.add(roster.sets[gaps[at].tenant])
     }
   }
 
   roster
 }
 
-// Gives a tenant the first full set that it hasn't tried. If there's none, this leaves it with the
+// Gives a tenant the first full set that isn't a dead end. If there's none, this leaves it with the
 // workers that it kept, and returns false.
 fn advance(edit roster: Roster, gap: Gap, seed: Int, edit steps_left: Size) -> Bool fails Refusal {
   proved require gap.tenant < roster.sets.size and gap.kept <= roster.sets[gap.tenant].size
@@ -91,23 +92,24 @@ fn advance(edit roster: Roster, gap: Gap, seed: Int, edit steps_left: Size) -> B
   kept = take_back_kept(edit roster, gap)
 
   // The search is run again from its start, since keeping one for each tenant would take too much
-  // memory. It finds the same sets in the same order, as the tenants before this one haven't moved.
+  // memory.
   var search = Search(roster, kept, random.stream(seed, gap.tenant))
-  for _ in 0..gap.tried {
+  loop {
     invariant gap.kept == roster.limits.set_size
       or search.needs_a_step(roster)
       or steps_left < old steps_left
 
-    _ = search.next(roster, edit steps_left)
+    decreases (steps_left, search.branch_count())
+
+    set = search.next(roster, edit steps_left) catch :ruled_out { break }
+    if not gap.dead_ends.has(set) {
+      roster.give(gap.tenant, set)
+      return true
+    }
   }
 
-  set = search.next(roster, edit steps_left) catch :ruled_out {
-    roster.give(gap.tenant, kept)
-    return false
-  }
-
-  roster.give(gap.tenant, set)
-  true
+  roster.give(gap.tenant, kept)
+  false
 }
 
 // Leaves a tenant with no workers, and returns those that it kept. A search adds its own after

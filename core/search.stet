@@ -51,6 +51,8 @@ pub spec fn Search.needs_a_step(self, roster: Roster) -> Bool {
   every branch in @branches { branch.chosen.size != roster.limits.set_size }
 }
 
+pub spec fn Search.branch_count(self) -> Int { @branches.size }
+
 // Starts a search for the sets that have all the kept workers, which have to fit the roster.
 pub fn Search.new(roster: Roster, kept: [Size], take rng: Rng) -> Search {
   proved require roster.fits(kept)
@@ -86,9 +88,13 @@ pub fn Search.next(edit self, roster: Roster, edit steps_left: Size) -> List<Siz
 
   claim steps_left <= old steps_left and if fails :out_of_budget { steps_left == 0 }
   claim if succeeds and (old self).needs_a_step(roster) { steps_left < old steps_left }
+  claim if succeeds {
+    steps_left < old steps_left or @branch_count() < (old self).branch_count()
+  }
 
   while @branches.pop() is some(branch) {
     invariant @is_sound(roster)
+    invariant steps_left < old steps_left or @branch_count() <= (old self).branch_count()
     invariant if (old self).needs_a_step(roster) {
       @needs_a_step(roster) or steps_left < old steps_left
     }
