@@ -1,7 +1,10 @@
 // Fills the places that retired workers have left in the tenants' sets.
 
+part proofs/refill
+
 import random
-import ./roster as rosters { Roster }
+import ./counting { is_subset, overlap }
+import ./roster as rosters { Limits, Roster, is_spread }
 import ./search { Refusal, Search }
 
 // A tenant whose set is short, since it has only `kept` workers left. Its dead ends are the full
@@ -19,57 +22,116 @@ pub fn refilled(take roster: Roster, seed: Int, budget: Size) -> Roster fails Re
     every set in result.sets { set.size == result.limits.set_size }
   }
 
+  claim if fails :ruled_out {
+    every plan: List<List<Size>> { not is_refill(plan, old roster) }
+  }
+
   spec start = roster
-  var gaps = List<Gap>(), steps_left = budget
-  for tenant, set in roster.sets {
-    invariant every gap in gaps {
-      gap.tenant < tenant
-        and gap.kept != start.limits.set_size
-        and gap.kept == start.sets[gap.tenant].size
-    }
-
-    invariant every i in 0..gaps.size {
-      every j in 0..i { gaps[j].tenant < gaps[i].tenant }
-    }
-
-    invariant every each in 0..tenant {
-      start.sets[each].size == start.limits.set_size or any gap in gaps { gap.tenant == each }
-    }
-
-    if set.size != roster.limits.set_size { gaps.push(Gap { tenant, kept: set.size }) }
-  }
-
-  // If a tenant is stuck whatever the others take, there's no need to try all their combinations.
-  for gap in gaps {
-    invariant roster.has_workers_of(start) and roster.sets == start.sets
-
-    if not advance(edit roster, gap, seed, edit steps_left) { fail :ruled_out }
-    kept = take_back_kept(edit roster, gap)
-    roster.give(gap.tenant, kept)
-  }
+  var gaps = gaps_in(roster), steps_left = budget
+  try_each_alone(edit roster, gaps, seed, edit steps_left)
 
   var at = 0
   spec first = gaps  // Only the dead ends change from here on.
   while at < gaps.size {
     invariant roster.has_workers_of(start) and is_extended(roster, start)
     invariant every i in 0..at { roster.sets[first[i].tenant].size == start.limits.set_size }
+    invariant gaps.size == first.size and every i, gap in gaps {
+      gap.tenant == first[i].tenant
+        and gap.kept == first[i].kept
+        and (i <= at or gap.dead_ends.is_empty())
+    }
+
     invariant every tenant, set in start.sets {
-      roster.sets[tenant] == set or any gap in first { gap.tenant == tenant }
+      roster.sets[tenant] == set or is_among_first(tenant, first, at + 1)
+    }
+
+    invariant every plan: List<List<Size>> {
+      if is_refill(plan, start) { is_open(plan, roster.sets, gaps) }
     }
 
     decreases (steps_left, at)
 
-    if advance(edit roster, gaps[at], seed, edit steps_left) {
+    spec sets_before = roster.sets
+    is_filled = advance(edit roster, gaps[at], seed, edit steps_left)
+    prove every plan: List<List<Size>> {
+      if is_refill(plan, start) { is_open(plan, roster.sets, gaps) }
+    } by {
+      later_sets_dont_matter(plan, sets_before, roster.sets, gaps, at)
+    }
+
+    if is_filled {
       at += 1
     } else {
+      prove roster.sets[gaps[at].tenant] == start.sets[gaps[at].tenant]
+      prove every tenant, set in start.sets {
+        roster.sets[tenant] == set or is_among_first(tenant, gaps, at)
+      }
+
+      // So the earlier tenants' sets are in no plan together.
+      prove every plan: List<List<Size>> {
+        if is_refill(plan, start) { at > 0 and not agrees(plan, roster.sets, gaps, at) }
+      } by {
+        prove gaps[at].tenant < plan.size
+        prove if is_refill(plan, roster) { gaps[at].is_dead_end(plan[gaps[at].tenant]) }
+        stuck_plan_differs(plan, start, roster, gaps, at)
+      }
+
       if at == 0 { fail :ruled_out }
+      spec gaps_before = gaps
       gaps[at].dead_ends.clear()
       at -= 1
       gaps[at].dead_ends.add(roster.sets[gaps[at].tenant])
+      prove every plan: List<List<Size>> {
+        if is_refill(plan, start) { is_open(plan, roster.sets, gaps) }
+      } by {
+        backing_up_keeps_open(plan, roster.sets, gaps_before, gaps, at)
+      }
     }
   }
 
   roster
+}
+
+fn gaps_in(roster: Roster) -> List<Gap> {
+  claim are_gaps_up_to(result, roster, roster.sets.size)
+
+  var gaps = List<Gap>()
+  for tenant, set in roster.sets {
+    invariant are_gaps_up_to(gaps, roster, tenant)
+
+    if set.size != roster.limits.set_size { gaps.push(Gap { tenant, kept: set.size }) }
+  }
+
+  gaps
+}
+
+// If a tenant is stuck whatever the others take, there's no need to try all their combinations.
+fn try_each_alone(edit roster: Roster, gaps: [Gap], seed: Int, edit steps_left: Size)
+    fails Refusal {
+  proved require are_gaps_up_to(gaps, roster, roster.sets.size)
+  claim if succeeds {
+    roster.has_workers_of(old roster) and roster.sets == old roster.sets
+  }
+
+  claim if fails :ruled_out {
+    every plan: List<List<Size>> { not is_refill(plan, old roster) }
+  }
+
+  for gap in gaps {
+    invariant roster.has_workers_of(old roster) and roster.sets == old roster.sets
+
+    if not advance(edit roster, gap, seed, edit steps_left) {
+      prove roster.sets == old roster.sets
+      prove every plan: List<List<Size>> {
+        if is_refill(plan, old roster) { is_refill(plan, roster) }
+      }
+
+      fail :ruled_out
+    }
+
+    kept = take_back_kept(edit roster, gap)
+    roster.give(gap.tenant, kept)
+  }
 }
 
 // Gives a tenant the first full set that isn't a dead end. If there's none, this leaves it with the
@@ -89,7 +151,14 @@ fn advance(edit roster: Roster, gap: Gap, seed: Int, edit steps_left: Size) -> B
       and roster.sets[gap.tenant].size == if result { roster.limits.set_size } else { gap.kept }
   }
 
+  claim if succeeds and not result {
+    every plan: List<List<Size>> {
+      if is_refill(plan, roster) { gap.is_dead_end(plan[gap.tenant]) }
+    }
+  }
+
   kept = take_back_kept(edit roster, gap)
+  spec emptied = roster
 
   // The search is run again from its start, since keeping one for each tenant would take too much
   // memory.
@@ -98,6 +167,12 @@ fn advance(edit roster: Roster, gap: Gap, seed: Int, edit steps_left: Size) -> B
     invariant gap.kept == roster.limits.set_size
       or search.needs_a_step(roster)
       or steps_left < old steps_left
+
+    invariant every set: List<Size> {
+      if roster.fits_in_full(set) and is_subset(kept, set) {
+        search.covers(set) or gap.is_dead_end(set)
+      }
+    }
 
     decreases (steps_left, search.branch_count())
 
@@ -109,6 +184,14 @@ fn advance(edit roster: Roster, gap: Gap, seed: Int, edit steps_left: Size) -> B
   }
 
   roster.give(gap.tenant, kept)
+  prove every plan: List<List<Size>> {
+    if is_refill(plan, roster) { gap.is_dead_end(plan[gap.tenant]) }
+  } by {
+    prove is_refill(plan, emptied)
+    planned_set_fits(emptied, plan, gap.tenant)
+    prove is_subset(kept, plan[gap.tenant])
+  }
+
   false
 }
 
@@ -128,4 +211,25 @@ fn take_back_kept(edit roster: Roster, gap: Gap) -> List<Size> {
 pub spec fn is_extended(after: Roster, before: Roster) -> Bool {
   after.sets.size == before.sets.size
     and every tenant, set in before.sets { set.is_prefix_of(after.sets[tenant]) }
+}
+
+// Whether a plan, which is a set for each tenant, would fill every set and keep to the limits.
+pub spec fn is_refill(plan: [List<Size>], roster: Roster) -> Bool {
+  fills(plan, roster.sets, roster.limits, roster.zone_of)
+}
+
+pub spec fn fills(plan: [List<Size>], sets: [List<Size>], limits: Limits, zone_of: [Size]) -> Bool {
+  opaque
+
+  plan.size == sets.size
+    and (every tenant, set in plan {
+      set.size == limits.set_size
+        and is_spread(limits, zone_of, set)
+        and is_subset(sets[tenant], set)
+    })
+    and every tenant, set in plan {
+      every other, other_set in plan {
+        other == tenant or overlap(set, other_set) <= limits.max_shared
+      }
+    }
 }

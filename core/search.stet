@@ -82,6 +82,15 @@ pub fn Search.next(edit self, roster: Roster, edit steps_left: Size) -> List<Siz
   claim @is_sound(roster) and @kept == old @kept
   claim if succeeds { roster.fits_in_full(result) and @kept.is_prefix_of(result) }
 
+  // No set is passed over.
+  claim if succeeds {
+    every set: List<Size> {
+      if roster.fits_in_full(set) and (old self).covers(set) {
+        @covers(set) or is_subset(result, set)
+      }
+    }
+  }
+
   claim if fails :ruled_out {
     every set: List<Size> { not (roster.fits_in_full(set) and (old self).covers(set)) }
   }

@@ -1,0 +1,135 @@
+// Why backing up never passes over a way to fill every set.
+
+part of refill
+
+// Whether there's one new gap, in order, for each short set among the first `count`.
+spec fn are_gaps_up_to(gaps: [Gap], roster: Roster, count: Int) -> Bool {
+  count <= roster.sets.size
+    and (every gap in gaps {
+      gap.tenant < count
+        and gap.kept != roster.limits.set_size
+        and gap.kept == roster.sets[gap.tenant].size
+        and gap.dead_ends.is_empty()
+    })
+    and (every i in 0..gaps.size {
+      every j in 0..i { gaps[j].tenant < gaps[i].tenant }
+    })
+    and every tenant in 0..count {
+      roster.sets[tenant].size == roster.limits.set_size or any gap in gaps { gap.tenant == tenant }
+    }
+}
+
+spec fn is_among_first(tenant: Int, gaps: [Gap], count: Int) -> Bool {
+  any at, gap in gaps { at < count and gap.tenant == tenant }
+}
+
+spec fn Gap.is_dead_end(self, set: [Size]) -> Bool {
+  any dead_end in @dead_ends { is_subset(dead_end, set) }
+}
+
+// Whether a plan gives these gaps' tenants the workers that they have now.
+spec fn agrees(plan: [List<Size>], sets: [List<Size>], gaps: [Gap], count: Int) -> Bool {
+  every at, gap in gaps {
+    if at < count {
+      gap.tenant < sets.size
+        and gap.tenant < plan.size
+        and is_subset(sets[gap.tenant], plan[gap.tenant])
+    }
+  }
+}
+
+// Whether the search has yet to rule a plan out, by making one of its sets a dead end.
+spec fn is_open(plan: [List<Size>], sets: [List<Size>], gaps: [Gap]) -> Bool {
+  opaque
+
+  every at, gap in gaps {
+    gap.tenant < plan.size
+      and not (agrees(plan, sets, gaps, at) and gap.is_dead_end(plan[gap.tenant]))
+  }
+}
+
+// Each of a plan's sets fits beside what the other tenants have so far.
+proof fn planned_set_fits(roster: Roster, plan: [List<Size>], tenant: Size) {
+  require is_refill(plan, roster), tenant < roster.sets.size, roster.sets[tenant].is_empty()
+  claim roster.fits_in_full(plan[tenant])
+
+  prove every other, set in roster.sets {
+    overlap(plan[tenant], set) <= roster.limits.max_shared
+  } by {
+    spec planned = plan[other]
+    counting.subset_counts_less(
+      plan[tenant],
+      plan[tenant],
+      worker => set.has(worker),
+      worker => planned.has(worker),
+    )
+  }
+}
+
+// Dead ends only depend on the earlier tenants, so the last tenant that has any can change its set.
+proof fn later_sets_dont_matter(
+  plan: [List<Size>],
+  before: [List<Size>],
+  after: [List<Size>],
+  gaps: [Gap],
+  at: Int,
+) {
+  require is_open(plan, before, gaps), before.size == after.size
+  require every i, gap in gaps {
+    gap.tenant < before.size
+      and (i >= at or after[gap.tenant] == before[gap.tenant])
+      and (i <= at or gap.dead_ends.is_empty())
+  }
+
+  claim is_open(plan, after, gaps)
+
+  prove every i in 0..=at {
+    if agrees(plan, after, gaps, i) { agrees(plan, before, gaps, i) }
+  }
+}
+
+// If a plan differs from the sets up to `at`, then making the last of those a dead end leaves it
+// open.
+proof fn backing_up_keeps_open(
+  plan: [List<Size>],
+  sets: [List<Size>],
+  before: [Gap],
+  after: [Gap],
+  at: Int,
+) {
+  require is_open(plan, sets, before),
+    not agrees(plan, sets, before, at + 1),
+    before.size == after.size
+  require every i, gap in after {
+    gap.tenant == before[i].tenant and gap.tenant < sets.size and every set in gap.dead_ends {
+      before[i].dead_ends.has(set) or (i == at and set == sets[gap.tenant])
+    }
+  }
+
+  claim is_open(plan, sets, after)
+
+  prove every i in 0..after.size {
+    if agrees(plan, sets, after, i) { agrees(plan, sets, before, i) }
+  }
+}
+
+// If a plan's set for the next tenant is a dead end, the plan can't have the earlier tenants' sets.
+proof fn stuck_plan_differs(
+  plan: [List<Size>],
+  start: Roster,
+  roster: Roster,
+  gaps: [Gap],
+  at: Size,
+) {
+  require is_refill(plan, start), is_open(plan, roster.sets, gaps), at < gaps.size
+  require roster.has_workers_of(start), roster.sets.size == start.sets.size
+  require gaps[at].tenant < plan.size,
+    if is_refill(plan, roster) { gaps[at].is_dead_end(plan[gaps[at].tenant]) }
+  require every tenant, set in start.sets {
+    roster.sets[tenant] == set or is_among_first(tenant, gaps, at)
+  }
+
+  claim at > 0 and not agrees(plan, roster.sets, gaps, at)
+
+  prove if agrees(plan, roster.sets, gaps, at) { is_refill(plan, roster) }
+}
