@@ -3,13 +3,16 @@
 
 pub module
 
+must only panic explicitly
+must terminate
+
 part laws
 
 import random
 import ./core/counting { in_zone, is_distinct, overlap }
 import ./core/refill { refilled }
 import ./core/roster { Limits, Roster }
-import ./core/search { Search, largest_set }
+import ./core/search { Search, can_fill }
 
 // How many steps a search may take, unless the caller says. A step is one worker tried in a set.
 pub const default_budget: Size = 10_000
@@ -134,12 +137,13 @@ fn positive(number: Int) -> Size? {
 fn tightest_spread(zones: [Zone], set_size: Size) -> Size? {
   var size_by_name = Map<Text, Size>()
   for zone in zones {
-    size_by_name.get_or_insert(zone.name, 0) += zone.workers.size
+    edit size = size_by_name.get_or_insert(zone.name, 0)
+    size = size.plus_capped(zone.workers.size)
   }
 
   sizes = size_by_name.values()
   for max_per_zone in 1..=try sizes.max() {
-    if largest_set(sizes, max_per_zone) >= set_size { return max_per_zone }
+    if can_fill(sizes, set_size, max_per_zone) { return max_per_zone }
   }
 
   none
@@ -255,12 +259,18 @@ pub fn Shards.retire(edit self, workers: [Text], budget: Size? = none) -> List<R
 
   retired = numbers_of(@worker_names, workers)
   losses = @roster.losses(retired)
-  places = losses.values().sum()
   old_sets = losses.map((tenant, _) => (tenant, names_of(@worker_names, @roster.sets[tenant])))
 
   staying = @roster.workers_except(retired)
-  @keep_only(staying, budget else (default_budget + 2 * places))
+  @keep_only(staying, budget else default_budget_for(losses))
   @replacements_since(old_sets)
+}
+
+fn default_budget_for(losses: Map<Size, Size>) -> Size {
+  var budget = default_budget
+  for _, places in losses { budget = budget.plus_capped(places).plus_capped(places) }
+
+  budget
 }
 
 // Drops all the other workers, and fills the places that they leave.
@@ -306,6 +316,8 @@ spec fn Shards.stays(self, worker: Text, staying: [Size]) -> Bool {
 }
 
 fn Shards.replacements_since(self, old_sets: [(Size, List<Text>)]) -> List<Replacement> {
+  proved require every old_set in old_sets { old_set.0 < @roster.sets.size }
+
   var replacements = List<Replacement>()
   for (number, before) in old_sets {
     after = names_of(@worker_names, @roster.sets[number])

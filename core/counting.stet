@@ -171,6 +171,14 @@ pub proof fn first_zones_limit_size(zone_of: [Size], set: [Size], sizes: [Size],
   }
 }
 
+// The first few zones' counts add up to the number of workers that are in them.
+pub proof fn first_zones_add_up(zone_of: [Size], set: [Size], sizes: [Size]) {
+  require every zone, size in sizes { size == in_zone(zone_of, set, zone) }
+  claim sizes.sum() == in_first_zones(zone_of, set, sizes.size)
+
+  if sizes.size > 0 { first_zones_add_up(zone_of, set, sizes[..sizes.size - 1]) }
+}
+
 pub spec fn in_first_zones(zone_of: [Size], set: [Size], zones: Int) -> Int {
   set.count(worker => worker < zone_of.size and zone_of[worker] < zones)
 }

@@ -14,6 +14,7 @@ type Gap { tenant: Size, kept: Size, dead_ends: Set<List<Size>> = Set() }
 // Returns the roster with every set full. One tenant's replacements can rule out another's, so
 // when a tenant has no sets left to try, the one before it moves on to its next set.
 pub fn refilled(take roster: Roster, seed: Int, budget: Size) -> Roster fails Refusal {
+  proved require every set in roster.sets { set.size <= roster.limits.set_size }
   claim if succeeds {
     result.has_workers_of(old roster) and is_extended(result, old roster)
   }
@@ -93,6 +94,7 @@ pub fn refilled(take roster: Roster, seed: Int, budget: Size) -> Roster fails Re
 }
 
 fn gaps_in(roster: Roster) -> List<Gap> {
+  proved require every set in roster.sets { set.size <= roster.limits.set_size }
   claim are_gaps_up_to(result, roster, roster.sets.size)
 
   var gaps = List<Gap>()
@@ -138,12 +140,10 @@ fn try_each_alone(edit roster: Roster, gaps: [Gap], seed: Int, edit steps_left: 
 // workers that it kept, and returns false.
 fn advance(edit roster: Roster, gap: Gap, seed: Int, edit steps_left: Size) -> Bool fails Refusal {
   proved require gap.tenant < roster.sets.size and gap.kept <= roster.sets[gap.tenant].size
+  proved require gap.kept < roster.limits.set_size
   spec before = old roster.sets[gap.tenant][..gap.kept]
   claim roster.has_workers_of(old roster) and steps_left <= old steps_left
-  claim if succeeds and result and gap.kept != roster.limits.set_size {
-    steps_left < old steps_left
-  }
-
+  claim if succeeds and result { steps_left < old steps_left }
   claim if succeeds {
     roster.sets.size == old roster.sets.size
       and roster.sets == (old roster.sets).with_item_at(gap.tenant, roster.sets[gap.tenant])
@@ -164,9 +164,7 @@ fn advance(edit roster: Roster, gap: Gap, seed: Int, edit steps_left: Size) -> B
   // memory.
   var search = Search(roster, kept, random.stream(seed, gap.tenant))
   loop {
-    invariant gap.kept == roster.limits.set_size
-      or search.needs_a_step(roster)
-      or steps_left < old steps_left
+    invariant search.needs_a_step(roster) or steps_left < old steps_left
 
     invariant every set: List<Size> {
       if roster.fits_in_full(set) and is_subset(kept, set) {

@@ -80,9 +80,14 @@ pub fn Roster.new(limits: Limits) -> Roster { Roster { limits } }
 
 pub fn Roster.worker_count(self) -> Size { @zone_of.size }
 
-pub fn Roster.load(self, worker: Size) -> Size { @tenants_of[worker].size }
+pub fn Roster.load(self, worker: Size) -> Size {
+  proved require worker < @zone_of.size
+
+  @tenants_of[worker].size
+}
 
 pub fn Roster.add_worker(edit self, zone: Size) {
+  proved require zone < Size.largest()
   claim @zone_of == old @zone_of + [zone] and @zone_count == max(old @zone_count, zone + 1)
   claim @sets == old @sets and @limits == old @limits
 
@@ -168,7 +173,9 @@ pub fn Roster.with_only(self, staying: [Size]) -> Roster {
   claim result.zone_of.size == staying.size
     and every at, worker in staying { result.zone_of[at] == @zone_of[worker] }
   claim result.sets.size == @sets.size
-  claim every tenant, set in @sets { is_renumbered(result.sets[tenant], set, staying) }
+  claim every tenant, set in @sets {
+    is_renumbered(result.sets[tenant], set, staying) and result.sets[tenant].size <= set.size
+  }
 
   var smaller = Roster(@limits), new_number = List<Size?>.filled(@worker_count(), none)
   for at, worker in staying {
@@ -218,6 +225,7 @@ pub fn count_shared(set: [Size], other: [Size]) -> Size {
 
 // Returns how many of these workers are in each zone.
 pub fn Roster.count_by_zone(self, workers: [Size]) -> List<Size> {
+  proved require every worker in workers { worker < @zone_of.size }
   claim result.size == @zone_count
   claim every zone, count in result { count == in_zone(@zone_of, workers, zone) }
 
@@ -239,6 +247,7 @@ pub fn Roster.workers_except(self, left_out: [Size]) -> List<Size> {
 
 // Returns how many of the failed workers each tenant has, for the tenants that have any.
 pub fn Roster.losses(self, failed: [Size]) -> Map<Size, Size> {
+  proved require every worker in failed { worker < @zone_of.size }
   claim @are_true_losses(result, failed)
   claim every tenant, set in @sets { result.has(tenant) or overlap(set, failed) == 0 }
 

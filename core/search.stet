@@ -24,7 +24,9 @@ type Branch { chosen: List<Size>, candidates: List<Size> }
 
 // Whether any one candidate could be added without breaking a limit.
 spec fn Branch.is_sound(self, roster: Roster) -> Bool {
-  roster.fits(@chosen) and every worker in @candidates { roster.fits(@chosen + [worker]) }
+  roster.fits(@chosen)
+    and @chosen.size <= roster.limits.set_size
+    and every worker in @candidates { roster.fits(@chosen + [worker]) }
 }
 
 // Whether this is one of the sets that the branch stands for.
@@ -55,7 +57,7 @@ pub spec fn Search.branch_count(self) -> Int { @branches.size }
 
 // Starts a search for the sets that have all the kept workers, which have to fit the roster.
 pub fn Search.new(roster: Roster, kept: [Size], take rng: Rng) -> Search {
-  proved require roster.fits(kept)
+  proved require roster.fits(kept) and kept.size <= roster.limits.set_size
   claim result.is_sound(roster) and result.kept == kept
   claim kept.size == roster.limits.set_size or result.needs_a_step(roster)
   claim every set: List<Size> {
@@ -167,6 +169,7 @@ fn Branch.without_worker(self, worker: Size) -> Branch {
 // Chooses a candidate, and drops the others that could no longer be added.
 fn Branch.with_worker(take self, roster: Roster, worker: Size) -> Branch {
   proved require @is_sound(roster) and roster.fits(@chosen + [worker])
+  proved require @chosen.size < roster.limits.set_size
   claim result.is_sound(roster) and result.chosen == old @chosen + [worker]
   claim every set: List<Size> {
     if roster.fits_in_full(set) and (old self).covers(set) and set.has(worker) {
@@ -224,6 +227,7 @@ spec fn is_barred_by(roster: Roster, chosen: [Size], newest: Size, worker: Int) 
 // Marks the workers of each tenant that has the newest worker, and already shares as many of the
 // chosen ones as it may. The other tenants share no more than they did before.
 fn barred_workers(roster: Roster, chosen: [Size], newest: Size) -> List<Bool> {
+  proved require newest < roster.zone_of.size
   claim result.size == roster.zone_of.size
   claim every worker in 0..result.size {
     result[worker] == is_barred_by(roster, chosen, newest, worker)
@@ -261,7 +265,9 @@ fn barred_workers(roster: Roster, chosen: [Size], newest: Size) -> List<Bool> {
 // Whether the zones have enough candidates to fill the set. Without this test, a search that lacks
 // a whole zone would try every combination of the others before it gave up.
 fn Branch.has_enough(self, roster: Roster) -> Bool {
+  proved require @is_sound(roster)
   claim result or every set: List<Size> { not (roster.fits_in_full(set) and @covers(set)) }
+  claim if result { @chosen.size + @candidates.size >= roster.limits.set_size }
 
   workers = @chosen + @candidates
   zone_sizes = roster.count_by_zone(workers)
@@ -273,17 +279,20 @@ fn Branch.has_enough(self, roster: Roster) -> Bool {
     zones_limit_size(roster, set, workers, zone_sizes)
   }
 
-  largest_set(zone_sizes, roster.limits.max_per_zone) >= roster.limits.set_size
+  proof counting.first_zones_add_up(roster.zone_of, workers, zone_sizes)
+  can_fill(zone_sizes, roster.limits.set_size, roster.limits.max_per_zone)
 }
 
-// Returns how many workers a set could take from zones of these sizes.
-pub fn largest_set(zone_sizes: [Size], max_per_zone: Size) -> Int {
-  zone_sizes.sum(size => min(size, max_per_zone))
+// Whether a set could take enough workers from zones of these sizes.
+pub fn can_fill(zone_sizes: [Size], set_size: Size, max_per_zone: Size) -> Bool {
+  claim result == (zone_sizes.sum(size => min(size, max_per_zone)) >= set_size)
+
+  zone_sizes.sum(size => i128(min(size, max_per_zone))) >= set_size
 }
 
 // Ties are broken at random, or the same workers would keep being chosen together.
 fn least_used(roster: Roster, candidates: [Size], edit rng: Rng) -> Size {
-  require candidates.size > 0
+  proved require candidates.size > 0 and every worker in candidates { worker < roster.zone_of.size }
   claim candidates.has(result)
   claim every worker in candidates { roster.load(result) <= roster.load(worker) }
 
@@ -292,6 +301,8 @@ fn least_used(roster: Roster, candidates: [Size], edit rng: Rng) -> Size {
     invariant every earlier in candidates[..at] {
       earlier < roster.tenants_of.size and least <= roster.tenants_of[earlier].size
     }
+
+    invariant any each in candidates { roster.tenants_of[each].size == least }
 
     least = min(least, roster.load(worker))
   }

@@ -7,7 +7,7 @@ spec fn are_gaps_up_to(gaps: [Gap], roster: Roster, count: Int) -> Bool {
   count <= roster.sets.size
     and (every gap in gaps {
       gap.tenant < count
-        and gap.kept != roster.limits.set_size
+        and gap.kept < roster.limits.set_size
         and gap.kept == roster.sets[gap.tenant].size
         and gap.dead_ends.is_empty()
     })

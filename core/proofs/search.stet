@@ -30,7 +30,7 @@ proof fn any_next_fits(roster: Roster, chosen: [Size], set: [Size]) {
   }
 }
 
-// A set drawn from these workers is no larger than largest_set says.
+// A set drawn from these workers has no more of them than can_fill counts.
 proof fn zones_limit_size(roster: Roster, set: [Size], workers: [Size], zone_sizes: [Size]) {
   require roster.fits(set), is_subset(set, workers), zone_sizes.size == roster.zone_count
   require every zone, size in zone_sizes { size == in_zone(roster.zone_of, workers, zone) }
