@@ -5,7 +5,7 @@ part proofs/refill
 import random
 import ./counting { is_subset, overlap }
 import ./roster as rosters { Limits, Roster, is_spread }
-import ./search { Refusal, Search }
+import ./search { Refusal, Search, is_among }
 
 // A tenant whose set is short, since it has only `kept` workers left. Its dead ends are the full
 // sets that left no way to fill the later tenants, given what the earlier ones have now.
@@ -163,34 +163,21 @@ fn advance(edit roster: Roster, gap: Gap, seed: Int, edit steps_left: Size) -> B
   // The search is run again from its start, since keeping one for each tenant would take too much
   // memory.
   var search = Search(roster, kept, random.stream(seed, gap.tenant))
-  loop {
-    invariant search.needs_a_step(roster) or steps_left < old steps_left
-
-    invariant every set: List<Size> {
-      if roster.fits_in_full(set) and is_subset(kept, set) {
-        search.covers(set) or gap.is_dead_end(set)
-      }
+  set = search.next(roster, edit steps_left, skipped: gap.dead_ends) catch :ruled_out {
+    roster.give(gap.tenant, kept)
+    prove every plan: List<List<Size>> {
+      if is_refill(plan, roster) { gap.is_dead_end(plan[gap.tenant]) }
+    } by {
+      prove is_refill(plan, emptied)
+      planned_set_fits(emptied, plan, gap.tenant)
+      prove is_subset(kept, plan[gap.tenant])
     }
 
-    decreases (steps_left, search.branch_count())
-
-    set = search.next(roster, edit steps_left) catch :ruled_out { break }
-    if not gap.dead_ends.has(set) {
-      roster.give(gap.tenant, set)
-      return true
-    }
+    return false
   }
 
-  roster.give(gap.tenant, kept)
-  prove every plan: List<List<Size>> {
-    if is_refill(plan, roster) { gap.is_dead_end(plan[gap.tenant]) }
-  } by {
-    prove is_refill(plan, emptied)
-    planned_set_fits(emptied, plan, gap.tenant)
-    prove is_subset(kept, plan[gap.tenant])
-  }
-
-  false
+  roster.give(gap.tenant, set)
+  true
 }
 
 // Leaves a tenant with no workers, and returns those that it kept. A search adds its own after

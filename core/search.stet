@@ -53,7 +53,10 @@ pub spec fn Search.needs_a_step(self, roster: Roster) -> Bool {
   every branch in @branches { branch.chosen.size != roster.limits.set_size }
 }
 
-pub spec fn Search.branch_count(self) -> Int { @branches.size }
+// Whether a full set is one of these, in any order.
+pub spec fn is_among(set: [Size], sets: Set<List<Size>>) -> Bool {
+  any other in sets { is_subset(other, set) }
+}
 
 // Starts a search for the sets that have all the kept workers, which have to fit the roster.
 pub fn Search.new(roster: Roster, kept: [Size], take rng: Rng) -> Search {
@@ -78,45 +81,46 @@ pub fn Search.new(roster: Roster, kept: [Size], take rng: Rng) -> Search {
   Search { branches: [branch], rng, kept: proof_only(copy kept) }
 }
 
-// Finds a set that this search hasn't found before. Each worker that it tries takes one step.
-pub fn Search.next(edit self, roster: Roster, edit steps_left: Size) -> List<Size> fails Refusal {
+// Finds a set that this search hasn't found before, and that isn't to be skipped. Each worker that
+// it tries takes one step.
+pub fn Search.next(
+  edit self,
+  roster: Roster,
+  edit steps_left: Size,
+  skipped: Set<List<Size>> = Set(),
+) -> List<Size> fails Refusal {
   proved require @is_sound(roster)
   claim @is_sound(roster) and @kept == old @kept
   claim if succeeds { roster.fits_in_full(result) and @kept.is_prefix_of(result) }
 
-  // No set is passed over.
-  claim if succeeds {
-    every set: List<Size> {
-      if roster.fits_in_full(set) and (old self).covers(set) {
-        @covers(set) or is_subset(result, set)
-      }
-    }
-  }
-
   claim if fails :ruled_out {
-    every set: List<Size> { not (roster.fits_in_full(set) and (old self).covers(set)) }
+    every set: List<Size> {
+      if roster.fits_in_full(set) and (old self).covers(set) { is_among(set, skipped) }
+    }
   }
 
   claim steps_left <= old steps_left and if fails :out_of_budget { steps_left == 0 }
   claim if succeeds and (old self).needs_a_step(roster) { steps_left < old steps_left }
-  claim if succeeds {
-    steps_left < old steps_left or @branch_count() < (old self).branch_count()
-  }
 
   while @branches.pop() is some(branch) {
     invariant @is_sound(roster)
-    invariant steps_left < old steps_left or @branch_count() <= (old self).branch_count()
     invariant if (old self).needs_a_step(roster) {
       @needs_a_step(roster) or steps_left < old steps_left
     }
 
     invariant every set: List<Size> {
-      if roster.fits_in_full(set) and (old self).covers(set) { @covers(set) }
+      if roster.fits_in_full(set) and (old self).covers(set) {
+        @covers(set) or is_among(set, skipped)
+      }
     }
 
     decreases (steps_left, @branches.size)
 
-    if branch.chosen.size == roster.limits.set_size { return branch.chosen }
+    if branch.chosen.size == roster.limits.set_size {
+      if skipped.has(branch.chosen) { continue }
+      return branch.chosen
+    }
+
     if not branch.has_enough(roster) { continue }
     if steps_left == 0 {
       @branches.push(branch)

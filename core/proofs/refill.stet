@@ -23,9 +23,7 @@ spec fn is_among_first(tenant: Int, gaps: [Gap], count: Int) -> Bool {
   any at, gap in gaps { at < count and gap.tenant == tenant }
 }
 
-spec fn Gap.is_dead_end(self, set: [Size]) -> Bool {
-  any dead_end in @dead_ends { is_subset(dead_end, set) }
-}
+spec fn Gap.is_dead_end(self, set: [Size]) -> Bool { is_among(set, @dead_ends) }
 
 // Whether a plan gives these gaps' tenants the workers that they have now.
 spec fn agrees(plan: [List<Size>], sets: [List<Size>], gaps: [Gap], count: Int) -> Bool {
