@@ -99,6 +99,33 @@ proof fn room_is_in_roster(shards: Shards, named: List<Text>) {
   prove shards.roster.fits_in_full(set)
 }
 
+// How many places these workers have in all the tenants' sets.
+pub spec fn Shards.places_of(self, workers: [Text]) -> Int {
+  spec names = @worker_names.keys()
+  @roster.sets.sum(set => set.count(worker => worker < names.size and workers.has(names[worker])))
+}
+
+proof fn losses_add_up(shards: Shards, workers: [Text], numbers: [Size], losses: Map<Size, Size>) {
+  require counting.is_named(workers, numbers, shards.worker_names.keys())
+  require shards.roster.are_true_losses(losses, numbers)
+  require every tenant, set in shards.roster.sets {
+    losses.has(tenant) or overlap(set, numbers) == 0
+  }
+
+  claim losses.values().sum() == shards.places_of(workers)
+
+  spec names = shards.worker_names.keys()
+  prove every set in shards.roster.sets {
+    set.count(worker => worker < names.size and workers.has(names[worker])) == overlap(set, numbers)
+  }
+
+  counting.sum_at_positions(
+    shards.roster.sets.map(set => overlap(set, numbers)),
+    losses.keys(),
+    losses.values(),
+  )
+}
+
 // Whether a report names just the tenants that have a failed worker, each with what it would lose.
 pub spec fn Shards.is_impact(self, impact: Impact, failed: [Text]) -> Bool {
   @has_only_true_losses(impact.wholly, impact.partly, failed) and every tenant: Text {

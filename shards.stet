@@ -12,7 +12,7 @@ import random
 import ./core/counting { in_zone, is_distinct, overlap }
 import ./core/refill { refilled }
 import ./core/roster { Limits, Roster }
-import ./core/search { Search, can_fill }
+import ./core/search { Search, can_fill, steps_taken }
 
 // How many steps a search may take, unless the caller says. A step is one worker tried in a set.
 pub const default_budget: Size = 10_000
@@ -174,6 +174,7 @@ pub fn Shards.assign(edit self, tenant: Str, budget: Size = default_budget) -> L
   claim if succeeds { @workers_of(tenant) == result } else { identical(self, old self) }
   claim if (old self).workers_of(tenant) is not none { succeeds and identical(self, old self) }
   claim @differs_only_in(tenant, old self)
+  claim steps_taken() <= budget and if fails :out_of_budget { steps_taken() == budget }
   claim if fails :ruled_out {
     every set: List<Text> { not @has_room_for(set) }
   }
@@ -246,6 +247,9 @@ pub fn Shards.retire(edit self, workers: [Text], budget: Size? = none) -> List<R
     }
   }
 
+  spec allowed = budget else min(default_budget + 2 * (old self).places_of(workers), Size.largest())
+  claim steps_taken() <= allowed and if fails :out_of_budget { steps_taken() == allowed }
+
   // Every tenant keeps each of its workers that isn't retired.
   claim every tenant: Text {
     (@workers_of(tenant) is none) == ((old self).workers_of(tenant) is none)
@@ -259,6 +263,7 @@ pub fn Shards.retire(edit self, workers: [Text], budget: Size? = none) -> List<R
 
   retired = numbers_of(@worker_names, workers)
   losses = @roster.losses(retired)
+  proof losses_add_up(self, workers, retired, losses)
   old_sets = losses.map((tenant, _) => (tenant, names_of(@worker_names, @roster.sets[tenant])))
 
   staying = @roster.workers_except(retired)
@@ -267,6 +272,8 @@ pub fn Shards.retire(edit self, workers: [Text], budget: Size? = none) -> List<R
 }
 
 fn default_budget_for(losses: Map<Size, Size>) -> Size {
+  claim result == min(default_budget + 2 * losses.values().sum(), Size.largest())
+
   var budget = default_budget
   for _, places in losses { budget = budget.plus_capped(places).plus_capped(places) }
 
@@ -277,6 +284,7 @@ fn default_budget_for(losses: Map<Size, Size>) -> Size {
 fn Shards.keep_only(edit self, staying: [Size], budget: Size) fails Refusal {
   proved require is_distinct(staying) and every worker in staying { worker < @worker_names.size }
   claim if fails { identical(self, old self) }
+  claim steps_taken() <= budget and if fails :out_of_budget { steps_taken() == budget }
   claim @settings() == (old self).settings() and identical(@tenant_names, old @tenant_names)
   claim if succeeds {
     every worker: Text {

@@ -182,3 +182,16 @@ pub proof fn first_zones_add_up(zone_of: [Size], set: [Size], sizes: [Size]) {
 pub spec fn in_first_zones(zone_of: [Size], set: [Size], zones: Int) -> Int {
   set.count(worker => worker < zone_of.size and zone_of[worker] < zones)
 }
+
+// A sum over a list is the sum at some of its positions, if all the others add nothing.
+pub proof fn sum_at_positions(counts: [Int], positions: [Size], values: [Size]) {
+  require is_distinct(positions), values.size == positions.size
+  require every i, at in positions { at < counts.size and counts[at] == values[i] }
+  require every at, count in counts { count == 0 or positions.has(at) }
+  claim counts.sum() == values.sum()
+
+  if positions.size > 0 {
+    spec last = positions.size - 1
+    sum_at_positions(counts.with_item_at(positions[last], 0), positions[..last], values[..last])
+  }
+}

@@ -5,7 +5,7 @@ part proofs/refill
 import random
 import ./counting { is_subset, overlap }
 import ./roster as rosters { Limits, Roster, is_spread }
-import ./search { Refusal, Search, is_among }
+import ./search { Refusal, Search, is_among, steps_taken }
 
 // A tenant whose set is short, since it has only `kept` workers left. Its dead ends are the full
 // sets that left no way to fill the later tenants, given what the earlier ones have now.
@@ -26,6 +26,8 @@ pub fn refilled(take roster: Roster, seed: Int, budget: Size) -> Roster fails Re
   claim if fails :ruled_out {
     every plan: List<List<Size>> { not is_refill(plan, old roster) }
   }
+
+  claim steps_taken() <= budget and if fails :out_of_budget { steps_taken() == budget }
 
   spec start = roster
   var gaps = gaps_in(roster), steps_left = budget
@@ -50,6 +52,7 @@ pub fn refilled(take roster: Roster, seed: Int, budget: Size) -> Roster fails Re
       if is_refill(plan, start) { is_open(plan, roster.sets, gaps) }
     }
 
+    invariant steps_left + steps_taken() == budget
     decreases (steps_left, at)
 
     spec sets_before = roster.sets
@@ -116,6 +119,7 @@ fn gaps_in(roster: Roster) -> List<Gap> {
 fn try_each_alone(edit roster: Roster, gaps: [Gap], seed: Int, edit steps_left: Size)
     fails Refusal {
   proved require are_gaps_up_to(gaps, roster, roster.sets.size)
+  claim steps_left + steps_taken() == old steps_left and if fails :out_of_budget { steps_left == 0 }
   claim if succeeds {
     roster.has_workers_of(old roster) and roster.sets == old roster.sets
   }
@@ -126,6 +130,7 @@ fn try_each_alone(edit roster: Roster, gaps: [Gap], seed: Int, edit steps_left: 
 
   for gap in gaps {
     invariant roster.has_workers_of(old roster) and roster.sets == old roster.sets
+    invariant steps_left + steps_taken() == old steps_left
 
     if not advance(edit roster, gap, seed, edit steps_left) {
       prove roster.sets == old roster.sets
@@ -148,6 +153,7 @@ fn advance(edit roster: Roster, gap: Gap, seed: Int, edit steps_left: Size) -> B
   proved require gap.kept < roster.limits.set_size
   spec before = old roster.sets[gap.tenant][..gap.kept]
   claim roster.has_workers_of(old roster) and steps_left <= old steps_left
+  claim steps_left + steps_taken() == old steps_left and if fails :out_of_budget { steps_left == 0 }
   claim if succeeds and result { steps_left < old steps_left }
   claim if succeeds {
     roster.sets.size == old roster.sets.size

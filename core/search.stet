@@ -19,6 +19,9 @@ pub Refusal is Shown {
   }
 }
 
+// How many workers have been picked to try, during the call that a claim is about.
+pub spec fn steps_taken() -> Int { least_used.calls.size }
+
 // Stands for every set that can be made by adding some of the candidates to the chosen workers.
 type Branch { chosen: List<Size>, candidates: List<Size> }
 
@@ -99,11 +102,12 @@ pub fn Search.next(
     }
   }
 
-  claim steps_left <= old steps_left and if fails :out_of_budget { steps_left == 0 }
+  claim steps_left <= old steps_left
+  claim steps_left + steps_taken() == old steps_left and if fails :out_of_budget { steps_left == 0 }
   claim if succeeds and (old self).needs_a_step(roster) { steps_left < old steps_left }
 
   while @branches.pop() is some(branch) {
-    invariant @is_sound(roster)
+    invariant @is_sound(roster) and steps_left + steps_taken() == old steps_left
     invariant if (old self).needs_a_step(roster) {
       @needs_a_step(roster) or steps_left < old steps_left
     }
