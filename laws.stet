@@ -49,81 +49,49 @@ pub proof fn no_set_crowds_a_zone(shards: Shards, tenant: Text, zone: Text) {
   }
 }
 
-// Whether a new tenant could have this set without breaking a rule.
-pub spec fn Shards.has_room_for(self, set: [Text]) -> Bool {
+// Whether a set has the right number of different workers, all in service, and spread over zones.
+pub spec fn Shards.is_full_set(self, set: [Text]) -> Bool {
   settings = @settings()
   set.size == settings.set_size
     and is_distinct(set)
     and (every worker in set { @zone_of(worker) is not none })
-    and (every zone: Text {
+    and every zone: Text {
       settings.max_per_zone is some(most) and set.count(worker => @zone_of(worker) == zone) <= most
-    })
-    and every tenant: Text {
-      if @workers_of(tenant) is some(other) { overlap(set, other) <= settings.max_shared }
     }
 }
 
-proof fn room_is_in_roster(shards: Shards, named: List<Text>) {
-  require shards.has_room_for(named)
-  claim any numbers: List<Size> { shards.roster.fits_in_full(numbers) }
-
-  spec names = shards.worker_names.keys()
-  spec zone_of = shards.roster.zone_of
-  spec set: List<Size> = named.map(name => shards.worker_names.position(name) else 0)
-  prove counting.is_named(named, set, names)
-  prove is_distinct(set)
-  prove every zone, zone_name in shards.zone_names.keys() {
-    in_zone(zone_of, set, zone) == named.count(name => shards.zone_of(name) == zone_name)
-  } by {
-    counting.naming_keeps_count(
-      names,
-      set,
-      named,
-      worker => worker < zone_of.size and zone_of[worker] == zone,
-      name => shards.zone_of(name) == zone_name,
-    )
+// Whether a new tenant could have this set without breaking a rule.
+pub spec fn Shards.has_room_for(self, set: [Text]) -> Bool {
+  @is_full_set(set) and every tenant: Text {
+    if @workers_of(tenant) is some(other) { overlap(set, other) <= @settings().max_shared }
   }
+}
 
-  prove every zone: Size {
-    in_zone(zone_of, set, zone) <= shards.roster.limits.max_per_zone
+// Whether these could be the tenants' sets after a retirement, without breaking a rule.
+pub spec fn Shards.could_retire(self, retired: [Text], sets: Map<Text, List<Text>>) -> Bool {
+  opaque
+
+  @keep_to_limits(sets) and every tenant: Text {
+    if @workers_of(tenant) is some(before) {
+      sets.get(tenant) is some(after)
+        and (every worker in after { not retired.has(worker) })
+        and every worker in before { retired.has(worker) or after.has(worker) }
+    }
   }
+}
 
-  prove every tenant, other in shards.roster.sets {
-    overlap(set, other) <= shards.roster.limits.max_shared
-  } by {
-    prove shards.workers_of(shards.tenant_names.keys()[tenant])
-      == names_of(shards.worker_names, other)
-    counting.naming_keeps_overlap(names, set, other, named, names_of(shards.worker_names, other))
+spec fn Shards.keep_to_limits(self, sets: Map<Text, List<Text>>) -> Bool {
+  every tenant, set in sets {
+    @is_full_set(set) and every other, other_set in sets {
+      other == tenant or overlap(set, other_set) <= @settings().max_shared
+    }
   }
-
-  prove shards.roster.fits_in_full(set)
 }
 
 // How many places these workers have in all the tenants' sets.
 pub spec fn Shards.places_of(self, workers: [Text]) -> Int {
   spec names = @worker_names.keys()
   @roster.sets.sum(set => set.count(worker => worker < names.size and workers.has(names[worker])))
-}
-
-proof fn losses_add_up(shards: Shards, workers: [Text], numbers: [Size], losses: Map<Size, Size>) {
-  require counting.is_named(workers, numbers, shards.worker_names.keys())
-  require shards.roster.are_true_losses(losses, numbers)
-  require every tenant, set in shards.roster.sets {
-    losses.has(tenant) or overlap(set, numbers) == 0
-  }
-
-  claim losses.values().sum() == shards.places_of(workers)
-
-  spec names = shards.worker_names.keys()
-  prove every set in shards.roster.sets {
-    set.count(worker => worker < names.size and workers.has(names[worker])) == overlap(set, numbers)
-  }
-
-  counting.sum_at_positions(
-    shards.roster.sets.map(set => overlap(set, numbers)),
-    losses.keys(),
-    losses.values(),
-  )
 }
 
 // Whether a report names just the tenants that have a failed worker, each with what it would lose.

@@ -6,12 +6,12 @@ pub module
 must only panic explicitly
 must terminate
 
-part laws
+part laws, proofs/shards
 
 import random
-import ./core/counting { in_zone, is_distinct, overlap }
-import ./core/refill { refilled }
-import ./core/roster { Limits, Roster }
+import ./core/counting { in_zone, is_distinct, is_named, is_renumbered, is_subset, overlap }
+import ./core/refill { is_refill, refilled }
+import ./core/roster { Limits, Roster, is_spread }
 import ./core/search { Search, can_fill, steps_taken }
 
 // How many steps a search may take, unless the caller says. A step is one worker tried in a set.
@@ -250,6 +250,11 @@ pub fn Shards.retire(edit self, workers: [Text], budget: Size? = none) -> List<R
   spec allowed = budget else min(default_budget + 2 * (old self).places_of(workers), Size.largest())
   claim steps_taken() <= allowed and if fails :out_of_budget { steps_taken() == allowed }
 
+  claim (fails BadInput) == workers.any(worker => (old self).zone_of(worker) is none)
+  claim if fails :ruled_out {
+    every sets: Map<Text, List<Text>> { not @could_retire(workers, sets) }
+  }
+
   // Every tenant keeps each of its workers that isn't retired.
   claim every tenant: Text {
     (@workers_of(tenant) is none) == ((old self).workers_of(tenant) is none)
@@ -267,6 +272,12 @@ pub fn Shards.retire(edit self, workers: [Text], budget: Size? = none) -> List<R
   old_sets = losses.map((tenant, _) => (tenant, names_of(@worker_names, @roster.sets[tenant])))
 
   staying = @roster.workers_except(retired)
+  prove every sets: Map<Text, List<Text>> {
+    if @could_retire(workers, sets) { @could_keep_only(staying, sets) }
+  } by {
+    retiring_keeps_the_rest(self, workers, staying, sets)
+  }
+
   @keep_only(staying, budget else default_budget_for(losses))
   @replacements_since(old_sets)
 }
@@ -299,9 +310,21 @@ fn Shards.keep_only(edit self, staying: [Size], budget: Size) fails Refusal {
     }
   }
 
+  claim if fails :ruled_out {
+    every sets: Map<Text, List<Text>> { not @could_keep_only(staying, sets) }
+  }
+
   spec start = self
   smaller = @roster.with_only(staying)
   spec short = smaller
+  prove every sets: Map<Text, List<Text>> {
+    if @could_keep_only(staying, sets) {
+      any plan: List<List<Size>> { is_refill(plan, short) }
+    }
+  } by {
+    sets_make_a_plan(self, staying, short, sets)
+  }
+
   roster = refilled(smaller, @seed, budget)
   names = names_of(@worker_names, staying)
   prove is_distinct(names)
@@ -317,10 +340,6 @@ fn Shards.keep_only(edit self, staying: [Size], budget: Size) fails Refusal {
       if set.has(number) { short.sets[tenant].has(at) and @roster.sets[tenant].has(at) }
     }
   }
-}
-
-spec fn Shards.stays(self, worker: Text, staying: [Size]) -> Bool {
-  @worker_names.position(worker) is some(number) and staying.has(number)
 }
 
 fn Shards.replacements_since(self, old_sets: [(Size, List<Text>)]) -> List<Replacement> {

@@ -166,16 +166,25 @@ pub fn Roster.take_back(edit self, tenant: Size) -> List<Size> {
   set
 }
 
+// Whether this is what's left of a roster if only these workers stay.
+pub spec fn Roster.is_only(self, staying: [Size], whole: Roster) -> Bool {
+  @limits == whole.limits
+    and @zone_count <= whole.zone_count
+    and is_distinct(staying)
+    and @zone_of.size == staying.size
+    and (every at, worker in staying {
+      worker < whole.zone_of.size and @zone_of[at] == whole.zone_of[worker]
+    })
+    and @sets.size == whole.sets.size
+    and every tenant, set in whole.sets {
+      is_renumbered(@sets[tenant], set, staying) and @sets[tenant].size <= set.size
+    }
+}
+
 // Returns a roster of just the workers that stay, each numbered by its position in that list.
 pub fn Roster.with_only(self, staying: [Size]) -> Roster {
   proved require is_distinct(staying) and every worker in staying { worker < @zone_of.size }
-  claim result.limits == @limits and result.zone_count <= @zone_count
-  claim result.zone_of.size == staying.size
-    and every at, worker in staying { result.zone_of[at] == @zone_of[worker] }
-  claim result.sets.size == @sets.size
-  claim every tenant, set in @sets {
-    is_renumbered(result.sets[tenant], set, staying) and result.sets[tenant].size <= set.size
-  }
+  claim result.is_only(staying, self)
 
   var smaller = Roster(@limits), new_number = List<Size?>.filled(@worker_count(), none)
   for at, worker in staying {

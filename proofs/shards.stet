@@ -1,0 +1,209 @@
+// Carries facts between the names that callers use and the numbers that a roster does.
+
+part of shards
+
+spec fn Shards.stays(self, worker: Text, staying: [Size]) -> Bool {
+  @worker_names.position(worker) is some(number) and staying.has(number)
+}
+
+// Like could_retire, but given the workers that stay.
+spec fn Shards.could_keep_only(self, staying: [Size], sets: Map<Text, List<Text>>) -> Bool {
+  opaque
+
+  @keep_to_limits(sets) and every tenant: Text {
+    if @workers_of(tenant) is some(before) {
+      sets.get(tenant) is some(after)
+        and (every worker in after { @stays(worker, staying) })
+        and every worker in before { after.has(worker) or not @stays(worker, staying) }
+    }
+  }
+}
+
+// Each worker's position among the names.
+spec fn numbered(named: [Text], names: [Text]) -> List<Size> {
+  claim if is_subset(named, names) and names.size <= Size.largest() {
+    is_named(named, result, names)
+  }
+
+  named.map(name => Size.of(names.find(name) else 0) else 0)
+}
+
+// Whether a roster has the same limits, and each of its workers is in the zone that its name is.
+spec fn Shards.matches(self, roster: Roster, names: [Text]) -> Bool {
+  roster.limits == @roster.limits
+    and is_distinct(names)
+    and names.size == roster.zone_of.size
+    and every at, zone in roster.zone_of {
+      zone < @zone_names.size and @zone_of(names[at]) == @zone_names.keys()[zone]
+    }
+}
+
+proof fn naming_keeps_spread(
+  shards: Shards,
+  roster: Roster,
+  names: [Text],
+  set: [Size],
+  named: [Text],
+) {
+  require shards.matches(roster, names), is_named(named, set, names)
+  claim shards.is_full_set(named)
+    == (set.size == roster.limits.set_size and is_spread(roster.limits, roster.zone_of, set))
+
+  spec zone_of = roster.zone_of
+  prove is_distinct(set) == is_distinct(named)
+  prove every zone, zone_name in shards.zone_names.keys() {
+    in_zone(zone_of, set, zone) == named.count(name => shards.zone_of(name) == zone_name)
+  } by {
+    counting.naming_keeps_count(
+      names,
+      set,
+      named,
+      worker => worker < zone_of.size and zone_of[worker] == zone,
+      name => shards.zone_of(name) == zone_name,
+    )
+  }
+
+  if shards.is_full_set(named) {
+    prove every zone: Size { in_zone(zone_of, set, zone) <= roster.limits.max_per_zone }
+  } else if is_spread(roster.limits, zone_of, set) {
+    prove every zone: Text {
+      named.count(name => shards.zone_of(name) == zone) <= roster.limits.max_per_zone
+    } by {
+      cases shards.zone_names.has(zone)
+    }
+  }
+}
+
+proof fn naming_keeps_room(shards: Shards, set: [Size], named: [Text]) {
+  require is_named(named, set, shards.worker_names.keys())
+  claim shards.has_room_for(named) == shards.roster.fits_in_full(set)
+
+  spec names = shards.worker_names.keys()
+  naming_keeps_spread(shards, shards.roster, names, set, named)
+  prove every tenant, other in shards.roster.sets {
+    shards.workers_of(shards.tenant_names.keys()[tenant]) is some(other_named)
+      and overlap(named, other_named) == overlap(set, other)
+  } by {
+    counting.naming_keeps_overlap(names, set, other, named, names_of(shards.worker_names, other))
+  }
+}
+
+proof fn room_is_in_roster(shards: Shards, named: List<Text>) {
+  require shards.has_room_for(named)
+  claim any numbers: List<Size> { shards.roster.fits_in_full(numbers) }
+
+  spec set = numbered(named, shards.worker_names.keys())
+  naming_keeps_room(shards, set, named)
+  prove shards.roster.fits_in_full(set)
+}
+
+proof fn losses_add_up(shards: Shards, workers: [Text], numbers: [Size], losses: Map<Size, Size>) {
+  require counting.is_named(workers, numbers, shards.worker_names.keys())
+  require shards.roster.are_true_losses(losses, numbers)
+  require every tenant, set in shards.roster.sets {
+    losses.has(tenant) or overlap(set, numbers) == 0
+  }
+
+  claim losses.values().sum() == shards.places_of(workers)
+
+  spec names = shards.worker_names.keys()
+  prove every set in shards.roster.sets {
+    set.count(worker => worker < names.size and workers.has(names[worker])) == overlap(set, numbers)
+  }
+
+  counting.sum_at_positions(
+    shards.roster.sets.map(set => overlap(set, numbers)),
+    losses.keys(),
+    losses.values(),
+  )
+}
+
+proof fn retiring_keeps_the_rest(
+  shards: Shards,
+  retired: [Text],
+  staying: [Size],
+  sets: Map<Text, List<Text>>,
+) {
+  require shards.could_retire(retired, sets)
+  require every worker: Text {
+    shards.stays(worker, staying)
+      == (shards.zone_of(worker) is not none and not retired.has(worker))
+  }
+
+  claim shards.could_keep_only(staying, sets)
+}
+
+spec fn set_in(sets: Map<Text, List<Text>>, tenant: [u8]) -> [Text] {
+  if sets.get(tenant) is some(set) { set } else { [] }
+}
+
+// Sets that would do for a retirement are a plan for the roster of the workers that stay.
+proof fn sets_make_a_plan(
+  shards: Shards,
+  staying: [Size],
+  short: Roster,
+  sets: Map<Text, List<Text>>,
+) {
+  require shards.could_keep_only(staying, sets), short.is_only(staying, shards.roster)
+  claim any plan: List<List<Size>> { is_refill(plan, short) }
+
+  spec names = names_of(shards.worker_names, staying)
+  spec tenants = shards.tenant_names.keys()
+  spec named = tenants.map(tenant => set_in(sets, tenant))
+  spec plan = named.map(set => numbered(set, names))
+  prove shards.matches(short, names)
+  prove every at, tenant in tenants {
+    sets.get(tenant) == named[at]
+      and shards.is_full_set(named[at])
+      and is_named(named[at], plan[at], names)
+      and is_subset(short.sets[at], plan[at])
+  } by {
+    one_set_is_planned(shards, staying, short, sets, at)
+  }
+
+  prove every at, set in plan {
+    set.size == short.limits.set_size and is_spread(short.limits, short.zone_of, set)
+  } by {
+    naming_keeps_spread(shards, short, names, set, named[at])
+  }
+
+  prove every at, set in plan {
+    every other, other_set in plan {
+      other == at or overlap(set, other_set) <= short.limits.max_shared
+    }
+  } by {
+    counting.naming_keeps_overlap(names, set, other_set, named[at], named[other])
+  }
+
+  prove is_refill(plan, short)
+}
+
+proof fn one_set_is_planned(
+  shards: Shards,
+  staying: [Size],
+  short: Roster,
+  sets: Map<Text, List<Text>>,
+  tenant: Size,
+) {
+  require shards.could_keep_only(staying, sets), short.is_only(staying, shards.roster)
+  require tenant < shards.tenant_names.size
+
+  spec names = names_of(shards.worker_names, staying)
+  claim sets.get(shards.tenant_names.keys()[tenant]) is some(named)
+    and shards.is_full_set(named)
+    and is_named(named, numbered(named, names), names)
+    and is_subset(short.sets[tenant], numbered(named, names))
+
+  spec before = names_of(shards.worker_names, shards.roster.sets[tenant])
+  prove shards.workers_of(shards.tenant_names.keys()[tenant]) == before
+  if sets.get(shards.tenant_names.keys()[tenant]) is some(named) {
+    prove is_distinct(names)
+    prove every name in named { shards.stays(name, staying) }
+    prove is_subset(named, names)
+    prove every at in short.sets[tenant] {
+      before.has(names[at]) and shards.stays(names[at], staying)
+    }
+
+    prove every at in short.sets[tenant] { named.has(names[at]) }
+  }
+}
