@@ -49,6 +49,19 @@ pub proof fn no_set_crowds_a_zone(shards: Shards, tenant: Text, zone: Text) {
   }
 }
 
+// Whether these are all the zones, and all the workers in service, each in its own zone.
+pub spec fn Shards.has_just(self, zones: [Zone]) -> Bool {
+  (every name: Text {
+    @zone_names.has(name) == any zone in zones { zone.name == name }
+  })
+    and (every zone in zones {
+      every worker in zone.workers { @zone_of(worker) == zone.name }
+    })
+    and every worker: Text {
+      @zone_of(worker) is none or any zone in zones { zone.workers.has(worker) }
+    }
+}
+
 // Whether a set has the right number of different workers, all in service, and spread over zones.
 pub spec fn Shards.is_full_set(self, set: [Text]) -> Bool {
   settings = @settings()

@@ -105,14 +105,34 @@ pub fn Shards.new(zones: [Zone], settings: Settings) -> Shards fails BadInput {
   claim if succeeds {
     result.settings().set_size == settings.set_size
       and result.settings().max_shared == settings.max_shared
+      and result.settings().seed == settings.seed
       and (settings.max_per_zone is none or result.settings().max_per_zone == settings.max_per_zone)
+  }
+
+  claim if succeeds {
+    result.has_just(zones) and every tenant: Text { result.workers_of(tenant) is none }
   }
 
   roster = Roster(limits_for(zones, settings))
   var shards = Shards { roster, seed: settings.seed }
-  for zone in zones {
+  spec empty = shards
+  for at, zone in zones {
+    invariant shards.settings() == empty.settings() and shards.tenant_names.size == 0
+    invariant shards.has_just(zones[..at])
+
     shards.zone_names.add(zone.name)
-    for worker in zone.workers { shards.add_worker(worker, zone.name) }
+    spec before = shards
+    for done, worker in zone.workers {
+      invariant shards.settings() == empty.settings() and shards.tenant_names.size == 0
+      invariant every name: Text { shards.zone_names.has(name) == before.zone_names.has(name) }
+      invariant every each in zone.workers[..done] { before.zone_of(each) is none }
+      invariant every each: Text {
+        shards.zone_of(each)
+          == if zone.workers[..done].has(each) { some(zone.name) } else { before.zone_of(each) }
+      }
+
+      shards.add_worker(worker, zone.name)
+    }
   }
 
   shards
@@ -159,6 +179,11 @@ pub fn Shards.add_worker(edit self, worker: Str, zone: Str) fails BadInput {
 
   claim every tenant: Text { @workers_of(tenant) == (old self).workers_of(tenant) }
   claim @settings() == (old self).settings()
+  claim if succeeds {
+    every name: Text {
+      @zone_names.has(name) == (name == zone or (old @zone_names).has(name))
+    }
+  }
 
   if @worker_names.has(worker) { fail :duplicate_worker(worker) }
   zone_number = @zone_names.position(zone) else @zone_names.size
@@ -205,11 +230,13 @@ pub fn Shards.restore(edit self, tenant: Str, workers: [Text]) fails BadInput {
     identical(self, old self)
   }
 
+  claim succeeds == ((old self).workers_of(tenant) is none and (old self).has_room_for(workers))
   claim @differs_only_in(tenant, old self)
 
   if @tenant_names.has(tenant) { fail :duplicate_tenant(tenant) }
   if workers.size != @roster.limits.set_size { fail :wrong_set_size }
   set = numbers_of(@worker_names, workers)
+  proof naming_keeps_room(self, set, workers)
   match @roster.conflict(set) {
     some(:repeats(worker)) => fail :duplicate_worker(@worker_names.key_at(worker))
     some(:crowds(zone)) => fail :too_many_in_zone(@zone_names.key_at(zone))
@@ -240,7 +267,7 @@ pub fn Shards.retire(edit self, workers: [Text], budget: Size? = none) -> List<R
     fails Refusal | BadInput {
   claim terminates
   claim if fails { identical(self, old self) }
-  claim @settings() == (old self).settings()
+  claim @settings() == (old self).settings() and identical(@zone_names, old @zone_names)
   claim if succeeds {
     every worker: Text {
       @zone_of(worker) == if workers.has(worker) { none } else { (old self).zone_of(worker) }
@@ -369,8 +396,19 @@ pub fn Shards.zone_of(self, worker: Str) -> Text? {
 
 // Returns every tenant's workers.
 pub fn Shards.assignments(self) -> Map<Text, List<Text>> {
+  claim every tenant: Text { result.get(tenant) == @workers_of(tenant) }
+
   var all = Map<Text, List<Text>>()
   for number, set in @roster.sets {
+    invariant every tenant: Text {
+      all.get(tenant)
+        == if @tenant_names.position(tenant) is some(at) and at < number {
+          @workers_of(tenant)
+        } else {
+          none
+        }
+    }
+
     all[@tenant_names.key_at(number)] = names_of(@worker_names, set)
   }
 
@@ -379,8 +417,23 @@ pub fn Shards.assignments(self) -> Map<Text, List<Text>> {
 
 // Returns the workers that are in service.
 pub fn Shards.zones(self) -> List<Zone> {
+  claim @has_just(result)
+  claim result.map(zone => zone.name) == @zone_names.keys()
+  claim every zone in result {
+    zone.workers == @worker_names.keys().filter(worker => @zone_of(worker) == zone.name)
+  }
+
   var zones = @zone_names.map(name => Zone { name, workers: [] })
-  for worker, zone in @roster.zone_of { zones[zone].workers.push(@worker_names.key_at(worker)) }
+  for worker, zone in @roster.zone_of {
+    invariant zones.size == @zone_names.size and every at, each in zones {
+      each.name == @zone_names.keys()[at]
+        and each.workers
+          == @worker_names.keys()[..worker].filter(name => @zone_of(name) == each.name)
+    }
+
+    zones[zone].workers.push(@worker_names.key_at(worker))
+  }
+
   zones
 }
 
