@@ -101,6 +101,25 @@ spec fn Shards.keep_to_limits(self, sets: Map<Text, List<Text>>) -> Bool {
   }
 }
 
+// Whether this is how a tenant's set differs from what it was.
+pub spec fn Shards.is_replacement(self, change: Replacement, earlier: Shards) -> Bool {
+  earlier.workers_of(change.tenant) is some(before)
+    and @workers_of(change.tenant) is some(after)
+    and change.is_between(before, after)
+}
+
+spec fn Replacement.is_between(self, before: [Text], after: [Text]) -> Bool {
+  @removed == before.filter(worker => not after.has(worker))
+    and @added == after.filter(worker => not before.has(worker))
+}
+
+// Whether names are in order, with none twice.
+pub spec fn is_in_order(names: [Text]) -> Bool {
+  every j in 0..names.size {
+    every i in 0..j { names[i] < names[j] }
+  }
+}
+
 // How many places these workers have in all the tenants' sets.
 pub spec fn Shards.places_of(self, workers: [Text]) -> Int {
   spec names = @worker_names.keys()

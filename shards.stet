@@ -293,10 +293,25 @@ pub fn Shards.retire(edit self, workers: [Text], budget: Size? = none) -> List<R
     }
   }
 
+  // The result has each tenant that lost a worker, once, with just how its set changed.
+  claim if succeeds {
+    is_in_order(result.map(change => change.tenant))
+      and every change in result { @is_replacement(change, old self) }
+  }
+
+  claim if succeeds {
+    every tenant: Text {
+      if (old self).workers_of(tenant) is some(before) {
+        (any change in result { change.tenant == tenant }) == (overlap(before, workers) > 0)
+      }
+    }
+  }
+
+  spec start = self
   retired = numbers_of(@worker_names, workers)
   losses = @roster.losses(retired)
   proof losses_add_up(self, workers, retired, losses)
-  old_sets = losses.map((tenant, _) => (tenant, names_of(@worker_names, @roster.sets[tenant])))
+  old_sets = @sets_of(losses.keys())
 
   staying = @roster.workers_except(retired)
   prove every sets: Map<Text, List<Text>> {
@@ -306,6 +321,25 @@ pub fn Shards.retire(edit self, workers: [Text], budget: Size? = none) -> List<R
   }
 
   @keep_only(staying, budget else default_budget_for(losses))
+  prove every number, set in start.roster.sets {
+    start.workers_of(start.tenant_names.keys()[number]) is some(named)
+      and overlap(named, workers) == overlap(set, retired)
+  } by {
+    counting.naming_keeps_overlap(
+      start.worker_names.keys(),
+      set,
+      retired,
+      names_of(start.worker_names, set),
+      workers,
+    )
+  }
+
+  prove every tenant: Text {
+    if start.workers_of(tenant) is some(before) {
+      old_sets.has(tenant) == (overlap(before, workers) > 0)
+    }
+  }
+
   @replacements_since(old_sets)
 }
 
@@ -369,19 +403,62 @@ fn Shards.keep_only(edit self, staying: [Size], budget: Size) fails Refusal {
   }
 }
 
-fn Shards.replacements_since(self, old_sets: [(Size, List<Text>)]) -> List<Replacement> {
-  proved require every old_set in old_sets { old_set.0 < @roster.sets.size }
-
-  var replacements = List<Replacement>()
-  for (number, before) in old_sets {
-    after = names_of(@worker_names, @roster.sets[number])
-    removed = before.filter(worker => not after.has(worker))
-    added = after.filter(worker => not before.has(worker))
-    replacements.push(Replacement { tenant: @tenant_names.key_at(number), removed, added })
+fn Shards.sets_of(self, tenants: [Size]) -> Map<Text, List<Text>> {
+  proved require every number in tenants { number < @roster.sets.size }
+  claim every tenant: Text {
+    result.get(tenant)
+      == if @tenant_names.position(tenant) is some(number) and tenants.has(number) {
+        @workers_of(tenant)
+      } else {
+        none
+      }
   }
 
-  replacements.sort_by(replacement => replacement.tenant[..])
+  var sets = Map<Text, List<Text>>()
+  for at, number in tenants {
+    invariant every tenant: Text {
+      sets.get(tenant)
+        == if @tenant_names.position(tenant) is some(each) and tenants[..at].has(each) {
+          @workers_of(tenant)
+        } else {
+          none
+        }
+    }
+
+    sets[@tenant_names.key_at(number)] = names_of(@worker_names, @roster.sets[number])
+  }
+
+  sets
+}
+
+fn Shards.replacements_since(self, old_sets: Map<Text, List<Text>>) -> List<Replacement> {
+  proved require every tenant, _ in old_sets { @tenant_names.has(tenant) }
+  claim is_in_order(result.map(change => change.tenant))
+  claim every tenant: Text {
+    old_sets.has(tenant) == any change in result { change.tenant == tenant }
+  }
+
+  claim every change in result {
+    old_sets.get(change.tenant) is some(before)
+      and @workers_of(change.tenant) is some(after)
+      and change.is_between(before, after)
+  }
+
+  tenants = old_sets.keys().sorted()
+  prove is_in_order(tenants)
+  replacements = tenants.map(
+    tenant => Replacement.between(tenant, old_sets[tenant], @workers_of(tenant) else never)
+  )
+  prove replacements.map(change => change.tenant) == tenants
   replacements
+}
+
+fn Replacement.between(tenant: Str, before: [Text], after: [Text]) -> Replacement {
+  claim result.tenant == tenant and result.is_between(before, after)
+
+  removed = before.filter(worker => not after.has(worker))
+  added = after.filter(worker => not before.has(worker))
+  Replacement { tenant, removed, added }
 }
 
 // Returns a tenant's workers, or none if it hasn't been given any.
