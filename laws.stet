@@ -126,13 +126,17 @@ pub spec fn Shards.places_of(self, workers: [Text]) -> Int {
   @roster.sets.sum(set => set.count(worker => worker < names.size and workers.has(names[worker])))
 }
 
-// Whether a report names just the tenants that have a failed worker, each with what it would lose.
+// Whether a report names just the tenants that have a failed worker, once each and in order, with
+// what they would lose.
 pub spec fn Shards.is_impact(self, impact: Impact, failed: [Text]) -> Bool {
-  @has_only_true_losses(impact.wholly, impact.partly, failed) and every tenant: Text {
-    if @workers_of(tenant) is some(set) and overlap(set, failed) > 0 {
-      is_listed(tenant, impact.wholly, impact.partly)
+  is_in_order(impact.wholly)
+    and is_in_order(impact.partly.map(loss => loss.tenant))
+    and @has_only_true_losses(impact.wholly, impact.partly, failed)
+    and every tenant: Text {
+      if @workers_of(tenant) is some(set) and overlap(set, failed) > 0 {
+        is_listed(tenant, impact.wholly, impact.partly)
+      }
     }
-  }
 }
 
 spec fn Shards.has_only_true_losses(self, wholly: [Text], partly: [Loss], failed: [Text]) -> Bool {

@@ -590,6 +590,11 @@ pub fn Shards.impact_of_workers(self, workers: [Text]) -> Impact fails BadInput 
       _rest.has(done) or is_listed(@tenant_names.keys()[done], wholly, partly)
     }
 
+    invariant is_distinct(wholly) and partly.all_distinct(loss => loss.tenant)
+    invariant every later, _ in losses {
+      not (_rest.has(later) and is_listed(@tenant_names.keys()[later], wholly, partly))
+    }
+
     tenant = @tenant_names.key_at(number)
     left = @roster.limits.set_size - lost
     if left == 0 { wholly.push(tenant) } else { partly.push(Loss { tenant, lost, left }) }
@@ -597,6 +602,9 @@ pub fn Shards.impact_of_workers(self, workers: [Text]) -> Impact fails BadInput 
 
   wholly.sort()
   partly.sort_by(loss => loss.tenant[..])
+  prove is_in_order(wholly)
+  prove partly.all_distinct(loss => loss.tenant)
+  prove is_in_order(partly.map(loss => loss.tenant))
   Impact { wholly, partly }
 }
 
