@@ -85,6 +85,22 @@ test "bad settings are refused" {
   expect Shards(zones + zones, pairs) fails :duplicate_worker("a0")
 }
 
+test "the largest settings are accepted, and larger ones refused" {
+  most = 1 << 56
+  settings = Settings {
+    set_size: most,
+    max_shared: most,
+    max_per_zone: most,
+    seed: Int.min_value(),
+  }
+
+  var shards = Shards(zones_of([2, 2]), settings)
+  expect shards.assign("ann") fails :ruled_out
+  expect Shards([], Settings { ..settings, set_size: most + 1 }) fails :bad_set_size
+  expect Shards([], Settings { ..settings, max_shared: most + 1 }) fails :bad_max_shared
+  expect Shards([], Settings { ..settings, max_per_zone: most + 1 }) fails :bad_max_per_zone
+}
+
 test "a released tenant's set can be given to another, and nobody else's changes" {
   var shards = Shards(zones_of([2, 2]), pairs)
   for number in 0..4 { _ = shards.assign("t{number}") }

@@ -1,7 +1,7 @@
 // Compares the package with a model that tries every subset of the workers.
 
 import random
-import shards { BadInput, Impact, Loss, Refusal, Settings, Shards }
+import shards { BadInput, Impact, Loss, Refusal, Settings, Shards, Zone }
 import ./helpers { zones_of }
 
 // A worker's zone is the first letter of its name.
@@ -34,6 +34,8 @@ fn Model.can_fill(self, partial: [List<Text>], full: [List<Text>]) -> Bool {
     @allows(set, full + partial[1..]) and @can_fill(partial[1..], full + [set])
   })
 }
+
+fn Model.load(self, worker: Text) -> Int { @sets.count((_, set) => set.has(worker)) }
 
 fn Model.impact(self, failed: [Text]) -> Impact {
   var impact = Impact { wholly: [], partly: [] }
@@ -74,7 +76,13 @@ fn check_assign(edit shards: Shards, edit model: Model, tenant: Str) {
   if model.sets.get(tenant) is some(set) {
     expect shards.assign(tenant) == set
   } else if model.can_fill([[]], model.sets.values()) {
-    model.sets[tenant] = shards.assign(tenant, plenty)
+    set = shards.assign(tenant, plenty)
+
+    // No worker that could have been in the set is less used than all of those that are.
+    usable = model.workers.filter(worker => model.can_fill([[worker]], model.sets.values()))
+    expect set.map(worker => model.load(worker)).min()
+      == usable.map(worker => model.load(worker)).min()
+    model.sets[tenant] = set
   } else {
     expect shards.assign(tenant, plenty) fails :ruled_out
   }
@@ -120,6 +128,13 @@ fn check_state(shards: Shards, model: Model, failed: [Text]) {
   if model.sets.get("t0") is some(set) { expect shards.impact_of_tenant("t0") == model.impact(set) }
 }
 
+fn saved_and_restored(shards: Shards) -> Shards {
+  var restored = Shards(shards.zones(), shards.settings())
+  for tenant, workers in shards.assignments() { restored.restore(tenant, workers) }
+  expect restored.zones() == shards.zones() and restored.settings() == shards.settings()
+  restored
+}
+
 // Runs random calls on a fleet that's small enough to fill up.
 fn run_calls(seed: Int) {
   var rng = random.new(seed)
@@ -162,6 +177,8 @@ fn run_calls(seed: Int) {
 
     check_state(shards, model, rng.sample(model.workers, rng.below(5)))
   }
+
+  check_state(saved_and_restored(shards), model, [])
 }
 
 test "random calls agree with the model" {
@@ -206,4 +223,27 @@ test "retirements from crowded fleets agree with the model" {
 test "so do other seeds, for as long as `stet test --for` runs" (seed: Int) {
   run_calls(seed)
   retire_from_crowded_fleet(seed)
+}
+
+test "the default max_per_zone is the smallest that allows a set" {
+  zones = zones_of([each(0..4), each(0..4), each(0..4)])
+  workers = zones.flat_map(zone => zone.workers)
+
+  // Each zone is also given in two parts, which have to count as one.
+  parts = zones.map(zone => Zone { ..zone, workers: zone.workers.first_items(1) })
+    + zones.map(zone => Zone { ..zone, workers: zone.workers[min(1, zone.workers.size)..] })
+
+  for set_size in 1..=workers.size {
+    settings = Settings { set_size, max_shared: 0 }
+    most = Shards(zones, settings).settings().max_per_zone else panic("it's filled in")
+    model = Model { set_size, max_shared: 0, max_per_zone: most, workers }
+    expect model.can_fill([[]], [])
+      and not Model { ..model, max_per_zone: most - 1 }.can_fill([[]], [])
+    expect Shards(parts, settings).settings().max_per_zone == most
+  }
+
+  expect Shards(zones, Settings {
+    set_size: workers.size + 1,
+    max_shared: 0,
+  }) fails :too_few_workers
 }
