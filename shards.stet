@@ -123,7 +123,6 @@ pub fn Shards.new(zones: [Zone], settings: Settings) -> Shards fails BadInput {
     shards.zone_names.add(zone.name)
     spec before = shards
     for done, worker in zone.workers {
-      invariant shards.settings() == empty.settings() and shards.tenant_names.size == 0
       invariant every name: Text { shards.zone_names.has(name) == before.zone_names.has(name) }
       invariant every each in zone.workers[..done] { before.zone_of(each) is none }
       invariant every each: Text {
@@ -446,11 +445,9 @@ fn Shards.replacements_since(self, old_sets: Map<Text, List<Text>>) -> List<Repl
 
   tenants = old_sets.keys().sorted()
   prove is_in_order(tenants)
-  replacements = tenants.map(
+  tenants.map(
     tenant => Replacement.between(tenant, old_sets[tenant], @workers_of(tenant) else never)
   )
-  prove replacements.map(change => change.tenant) == tenants
-  replacements
 }
 
 fn Replacement.between(tenant: Str, before: [Text], after: [Text]) -> Replacement {

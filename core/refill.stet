@@ -179,7 +179,6 @@ fn advance(edit roster: Roster, gap: Gap, seed: Int, edit steps_left: Size) -> B
     prove every plan: List<List<Size>> {
       if is_refill(plan, roster) { gap.is_dead_end(plan[gap.tenant]) }
     } by {
-      prove is_refill(plan, emptied)
       planned_set_fits(emptied, plan, gap.tenant)
       prove is_subset(kept, plan[gap.tenant])
     }

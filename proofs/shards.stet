@@ -94,7 +94,6 @@ proof fn room_is_in_roster(shards: Shards, named: List<Text>) {
 
   spec set = numbered(named, shards.worker_names.keys())
   naming_keeps_room(shards, set, named)
-  prove shards.roster.fits_in_full(set)
 }
 
 proof fn losses_add_up(shards: Shards, workers: [Text], numbers: [Size], losses: Map<Size, Size>) {

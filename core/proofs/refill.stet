@@ -50,18 +50,6 @@ spec fn is_open(plan: [List<Size>], sets: [List<Size>], gaps: [Gap]) -> Bool {
 proof fn planned_set_fits(roster: Roster, plan: [List<Size>], tenant: Size) {
   require is_refill(plan, roster), tenant < roster.sets.size, roster.sets[tenant].is_empty()
   claim roster.fits_in_full(plan[tenant])
-
-  prove every other, set in roster.sets {
-    overlap(plan[tenant], set) <= roster.limits.max_shared
-  } by {
-    spec planned = plan[other]
-    counting.subset_counts_less(
-      plan[tenant],
-      plan[tenant],
-      worker => set.has(worker),
-      worker => planned.has(worker),
-    )
-  }
 }
 
 // Dead ends only depend on the earlier tenants, so the last tenant that has any can change its set.
@@ -80,10 +68,6 @@ proof fn later_sets_dont_matter(
   }
 
   claim is_open(plan, after, gaps)
-
-  prove every i in 0..=at {
-    if agrees(plan, after, gaps, i) { agrees(plan, before, gaps, i) }
-  }
 }
 
 // If a plan differs from the sets up to `at`, then making the last of those a dead end leaves it
@@ -105,10 +89,6 @@ proof fn backing_up_keeps_open(
   }
 
   claim is_open(plan, sets, after)
-
-  prove every i in 0..after.size {
-    if agrees(plan, sets, after, i) { agrees(plan, sets, before, i) }
-  }
 }
 
 // If a plan's set for the next tenant is a dead end, the plan can't have the earlier tenants' sets.
@@ -129,5 +109,6 @@ proof fn stuck_plan_differs(
 
   claim at > 0 and not agrees(plan, roster.sets, gaps, at)
 
+  // Otherwise the plan would fill the sets as they are now, and so be both open and a dead end.
   prove if agrees(plan, roster.sets, gaps, at) { is_refill(plan, roster) }
 }
