@@ -19,6 +19,8 @@
    only if it did. No search takes more steps than its budget.
 6. A failure's report names exactly the tenants that lose a worker, and calls a tenant wholly cut off
    only if it has none left.
+7. What a call returns agrees with what's kept: `retire` lists exactly the changes that it made, and
+   what `zones`, `settings` and `assignments` return is enough to restore every tenant.
 
 ## Other rules
 - A worker's name is unique across zones, and can be used again once it's retired.

@@ -276,6 +276,7 @@ pub fn Shards.retire(edit self, workers: [Text], budget: Size? = none) -> List<R
   spec allowed = budget else min(default_budget + 2 * (old self).places_of(workers), Size.largest())
   claim steps_taken() <= allowed and if fails :out_of_budget { steps_taken() == allowed }
 
+  // It's only refused for a reason that's true.
   claim (fails BadInput) == workers.any(worker => (old self).zone_of(worker) is none)
   claim if fails :ruled_out {
     every sets: Map<Text, List<Text>> { not @could_retire(workers, sets) }

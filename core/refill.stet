@@ -62,6 +62,7 @@ pub fn refilled(take roster: Roster, seed: Int, budget: Size) -> Roster fails Re
     // This is proved not to happen. It's here for `stet add`, which doesn't use claims to see that
     // a loop ends.
     if steps_left + Int(is_filled) > steps_before { never }
+
     prove every plan: List<List<Size>> {
       if is_refill(plan, start) { is_open(plan, roster.sets, gaps) }
     } by {
