@@ -52,6 +52,12 @@ test "a looser max_per_zone lets tenants do without a small zone" {
   expect loose.assign("bo").size == 2
 }
 
+test "a small zone doesn't have tenants refused while there's plenty of room" {
+  // Each of zone c's 6 pairs can go to 50 tenants, which makes 300 at best.
+  var shards = Shards(zones_of([100, 100, 4]), Settings { set_size: 6, max_shared: 2 })
+  for number in 0..280 { expect shards.assign("t{number}") succeeds }
+}
+
 test "zones with one name are one zone" {
   zones = [Zone { name: "a", workers: ["a0"] }, Zone { name: "a", workers: ["a1"] }]
   var shards = Shards(zones, pairs)
