@@ -1,0 +1,72 @@
+// A search that wasted its budget would still meet every claim. So this checks, on fleets that are
+// too large to try every subset of, that tenants aren't refused while sets are easy to find.
+
+import random { Rng }
+import shards { Settings, Shards }
+import ./helpers { count_in_zone, zones_of }
+
+// Goes through the workers in a random order, and takes each one that keeps to the limits. It never
+// backs up, so the set may be short.
+fn lucky_set(
+  workers: [Text],
+  tenants_of: Map<Text, List<Text>>,
+  settings: Settings,
+  edit rng: Rng,
+) -> List<Text> {
+  max_per_zone = settings.max_per_zone else panic("it's filled in")
+  var set = List<Text>(), shared = Map<Text, Int>()
+  for worker in rng.sample(workers, workers.size) {
+    if set.size == settings.set_size or count_in_zone(set, worker[..1]) == max_per_zone { continue }
+    if tenants_of[worker].any(tenant => shared.get(tenant) == settings.max_shared) { continue }
+    for tenant in tenants_of[worker] { shared.increment(tenant) }
+    set.push(worker)
+  }
+
+  set
+}
+
+// Returns how many more tenants a few hundred lucky guesses find sets for.
+fn easy_room(take shards: Shards, edit rng: Rng) -> Int {
+  workers = shards.zones().flat_map(zone => zone.workers)
+  var tenants_of = Map.of(workers, worker => (copy worker, List<Text>())), found = 0
+  for tenant, set in shards.assignments() {
+    for worker in set { tenants_of[worker].push(tenant) }
+  }
+
+  for guess in 0..300 {
+    set = lucky_set(workers, tenants_of, shards.settings(), edit rng)
+    if set.size < shards.settings().set_size { continue }
+    shards.restore("lucky{guess}", set)
+    for worker in set { tenants_of[worker].push("lucky{guess}") }
+    found += 1
+  }
+
+  found
+}
+
+// Draws a fleet that has small zones among large ones, and sets that have to use most of them.
+fn uneven_fleet(edit rng: Rng) -> Shards {
+  var sizes = List<Size>.filled_by(rng.between(2, 3), _ => rng.between(30, 80))
+  per_zone = rng.between(2, 3)
+  set_size = sizes.size * per_zone + rng.between(1, per_zone)
+  for _ in 0..rng.between(1, 2) { sizes.push(rng.between(3, 6)) }
+  rng.shuffle(edit sizes)
+  Shards(zones_of(sizes), Settings {
+    set_size,
+    max_shared: rng.between(1, 2),
+    max_per_zone: per_zone,
+    seed: rng.below(1000),
+  })
+}
+
+test "by the time that a tenant is refused, little room is easy to find" {
+  set_time_limit(120s)
+  var rng = random.new(each(0..40))
+  var shards = uneven_fleet(edit rng)
+  for tenants in 0..1000 {
+    _ = shards.assign("t{tenants}") catch _ {
+      expect easy_room(shards, edit rng) <= 1 + tenants / 50
+      break
+    }
+  }
+}
