@@ -30,5 +30,7 @@
 - With the default `max_per_zone`, there have to be `set_size` workers at the start. With a given one,
   a fleet may start smaller, and rules every tenant out until it has grown.
 - A `max_shared` of `set_size` or more lets two tenants have the same set.
+- A search starts with the least used worker. Then it takes the least used in the small zones that the
+  set can't do without, and only then turns to the larger ones.
 - The same seed, workers and calls give the same sets. The order of a set's workers means nothing.
 - Replacements and failures' reports are in order of the tenants' names, compared as bytes.

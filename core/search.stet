@@ -133,7 +133,7 @@ pub fn Search.next(
 
     // A set either has this worker or doesn't, and those that have it are tried first.
     steps_left -= 1
-    worker = least_used(roster, branch.candidates, edit @rng)
+    worker = least_used(roster, branch.next_to_try(roster), edit @rng)
     @branches.push(branch.without_worker(worker))
     @branches.push(branch.with_worker(roster, worker))
   }
@@ -296,6 +296,40 @@ pub fn can_fill(zone_sizes: [Size], set_size: Size, max_per_zone: Size) -> Bool 
   claim result == (zone_sizes.sum(size => min(size, max_per_zone)) >= set_size)
 
   zone_sizes.sum(size => i128(min(size, max_per_zone))) >= set_size
+}
+
+// Returns the candidates that the next worker is picked from. Any can be the first, so that a set
+// has the least used worker that it could. After that the scarce ones go first. They tend to be the
+// most used, and if they were left until last, a search that had barred them all would try every
+// combination of the others before it backed up far enough.
+fn Branch.next_to_try(self, roster: Roster) -> List<Size> {
+  proved require @is_sound(roster) and @candidates.size > 0
+  claim result.size > 0 and is_subset(result, @candidates)
+
+  if @chosen.is_empty() { @candidates } else { @scarce_candidates(roster) }
+}
+
+// Returns the candidates in the smallest zones, taking just enough zones that the set couldn't be
+// filled from the larger ones.
+fn Branch.scarce_candidates(self, roster: Roster) -> List<Size> {
+  proved require @is_sound(roster) and @candidates.size > 0
+  claim result.size > 0 and is_subset(result, @candidates)
+
+  sizes = roster.count_by_zone(@candidates)
+  taken = roster.count_by_zone(@chosen)
+  zones = List<Size>.filled_by(sizes.size, zone => zone).filter(zone => sizes[zone] > 0)
+
+  var places_left: Int = roster.limits.set_size - @chosen.size, scarce_size = Size.largest()
+  for zone in zones.sorted_by(zone => -sizes[zone]) {
+    invariant any worker in @candidates { sizes[roster.zone_of[worker]] <= scarce_size }
+
+    prove any worker in @candidates { roster.zone_of[worker] == zone }
+    scarce_size = sizes[zone]
+    places_left -= min(sizes[zone], roster.limits.max_per_zone - taken[zone])
+    if places_left <= 0 { break }
+  }
+
+  @candidates.filter(worker => sizes[roster.zone_of[worker]] <= scarce_size)
 }
 
 // Ties are broken at random, or the same workers would keep being chosen together.

@@ -40,6 +40,13 @@ test "the least used workers are tried first" {
   expect first_set(roster, 2, seed: each(0..20)).sorted() == [1, 5]
 }
 
+test "after the first worker, those in a zone that the set can't do without are tried first" {
+  // Workers 8 and 9 are the most used, and every set needs one of them.
+  limits = Limits { set_size: 3, max_shared: 2, max_per_zone: 1 }
+  roster = roster_of(limits, [0, 0, 0, 0, 1, 1, 1, 1, 2, 2], [[0, 4, 8], [1, 5, 9]])
+  expect first_set(roster, 3, seed: each(0..20)).map(worker => roster.load(worker)) == [0, 1, 0]
+}
+
 test "a step is one worker tried" {
   roster = roster_of(pairs, [0, 1])
   expect first_set(roster, each(0, 1)) fails :out_of_budget
