@@ -27,3 +27,12 @@ test "a set that would break a rule isn't restored" {
   expect shards.restore("bo", ["b0", "a0"]) fails :too_many_shared_with("ann")
   expect shards.assignments().keys() == ["ann"]
 }
+
+test "a hundred thousand tenants on sixteen workers can be restored" {
+  var first = Shards(zones_of([8, 8]), Settings { set_size: 4, max_shared: 4 })
+  for number in 0..100_000 { _ = first.assign("t{number}") }
+
+  var second = Shards(first.zones(), first.settings())
+  for tenant, workers in first.assignments() { second.restore(tenant, workers) }
+  expect second.assignments() == first.assignments()
+}
