@@ -1,0 +1,27 @@
+// Fleets in which a worker has most of the tenants. These take a second or two, but would take far
+// longer than a test's time limit if each call looked at all of that worker's tenants.
+
+import shards { Settings, Shards }
+import ./helpers { zones_of }
+
+test "a few workers can have many tenants, if tenants may have the same set" {
+  set_size = each(1, 3)
+  var first = Shards(zones_of([2, 2]), Settings { set_size, max_shared: set_size + each(0, 1) })
+  for number in 0..40_000 { _ = first.assign("t{number}") }
+
+  var second = Shards(first.zones(), first.settings())
+  for tenant, workers in first.assignments() { second.restore(tenant, workers) }
+  expect second.assignments() == first.assignments()
+}
+
+test "so can the only worker in a zone, wherever it comes in a saved set" {
+  position = each(0..3)
+  var shards = Shards(zones_of([200, 200, 1]), Settings { set_size: 3, max_shared: 2 })
+  for number in 0..40_000 {
+    var workers: List<Text> = ["a{number % 200}", "b{number / 200}"]
+    workers.insert(position, "c0")
+    shards.restore("t{number}", workers)
+  }
+
+  expect shards.restore("late", ["c0", "b0", "a7"]) fails :too_many_shared_with("t7")
+}
