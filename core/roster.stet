@@ -306,12 +306,44 @@ pub fn Roster.conflict(self, set: [Size]) -> Conflict? {
     if count > @limits.max_per_zone { return :crowds(zone) }
   }
 
-  prove every other in @sets { overlap(other, set) == overlap(set, other) } by {
-    counting.overlap_is_mutual(set, other)
+  :overlaps(try @overlapping_tenant(set))
+}
+
+// Returns a tenant that has more than max_shared of these workers, if there is one.
+fn Roster.overlapping_tenant(self, set: [Size]) -> Size? {
+  proved require is_distinct(set) and every worker in set { worker < @zone_of.size }
+  claim if result is some(tenant) {
+    tenant < @sets.size and overlap(set, @sets[tenant]) > @limits.max_shared
+  } else {
+    every other in @sets { overlap(set, other) <= @limits.max_shared }
   }
 
-  for tenant, count in @losses(set) {
-    if count > @limits.max_shared { return :overlaps(tenant) }
+  // Such a tenant still has one of them if max_shared are left out, so the busiest can be.
+  busiest_first = set.sorted_by(worker => -@load(worker))
+  skipped = min(@limits.max_shared, set.size)
+  for at, worker in busiest_first[skipped..] {
+    invariant every done in busiest_first[skipped..][..at] {
+      every tenant in @tenants_of[done] { overlap(set, @sets[tenant]) <= @limits.max_shared }
+    }
+
+    for tenant in @tenants_of[worker] {
+      if count_shared(set, @sets[tenant]) > @limits.max_shared { return tenant }
+    }
+  }
+
+  prove every other in @sets { overlap(set, other) <= @limits.max_shared } by {
+    if overlap(set, other) > @limits.max_shared {
+      prove every worker in set {
+        if other.has(worker) { busiest_first[..skipped].has(worker) }
+      }
+
+      counting.subset_counts_less(
+        set,
+        busiest_first[..skipped],
+        worker => other.has(worker),
+        _ => true,
+      )
+    }
   }
 
   none
