@@ -235,21 +235,38 @@ spec fn is_barred_by(roster: Roster, chosen: [Size], newest: Size, worker: Int) 
 // Marks the workers of each tenant that has the newest worker, and already shares as many of the
 // chosen ones as it may. The other tenants share no more than they did before.
 fn barred_workers(roster: Roster, chosen: [Size], newest: Size) -> List<Bool> {
-  proved require newest < roster.zone_of.size
+  proved require chosen.has(newest) and every worker in chosen { worker < roster.zone_of.size }
   claim result.size == roster.zone_of.size
   claim every worker in 0..result.size {
     result[worker] == is_barred_by(roster, chosen, newest, worker)
   }
 
+  // Choosing a busy worker doesn't slow a search, until it has more than max_shared.
+  claim if chosen.size <= roster.limits.max_shared {
+    every worker in chosen { count_shared.calls.size <= roster.load(worker) }
+  }
+
   var is_barred = List.filled(roster.worker_count(), false)
   if chosen.size < roster.limits.max_shared { return is_barred }
 
-  for at, tenant in roster.tenants_of[newest] {
+  // With just max_shared chosen, such a tenant has them all, so the shortest list will do.
+  common = if chosen.size == roster.limits.max_shared {
+    chosen.sorted_by(worker => roster.load(worker))[0]
+  } else {
+    newest
+  }
+
+  prove every set in roster.sets {
+    if overlap(chosen, set) >= roster.limits.max_shared { set.has(common) == set.has(newest) }
+  }
+
+  for at, tenant in roster.tenants_of[common] {
+    invariant count_shared.calls.size == at
     invariant every worker in 0..is_barred.size {
       if is_barred[worker] { is_barred_by(roster, chosen, newest, worker) }
     }
 
-    invariant every done in roster.tenants_of[newest][..at] {
+    invariant every done in roster.tenants_of[common][..at] {
       overlap(chosen, roster.sets[done]) < roster.limits.max_shared
         or every worker in roster.sets[done] { is_barred[worker] }
     }
