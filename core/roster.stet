@@ -254,20 +254,30 @@ pub fn Roster.workers_except(self, left_out: [Size]) -> List<Size> {
   List<Size>.filled_by(@worker_count(), worker => worker).filter(worker => not excluded.has(worker))
 }
 
+// Returns whether each worker is one of these.
+fn Roster.marks(self, workers: [Size]) -> List<Bool> {
+  proved require every worker in workers { worker < @zone_of.size }
+  claim result.size == @zone_of.size
+  claim every worker in 0..result.size { result[worker] == workers.has(worker) }
+
+  var is_marked = List.filled(@worker_count(), false)
+  for at, worker in workers {
+    invariant is_marked.size == @zone_of.size
+    invariant every each in 0..is_marked.size { is_marked[each] == workers[..at].has(each) }
+
+    is_marked[worker] = true
+  }
+
+  is_marked
+}
+
 // Returns how many of the failed workers each tenant has, for the tenants that have any.
 pub fn Roster.losses(self, failed: [Size]) -> Map<Size, Size> {
   proved require every worker in failed { worker < @zone_of.size }
   claim @are_true_losses(result, failed)
   claim every tenant, set in @sets { result.has(tenant) or overlap(set, failed) == 0 }
 
-  var is_failed = List.filled(@worker_count(), false)
-  for at, worker in failed {
-    invariant is_failed.size == @zone_of.size
-    invariant every each in 0..is_failed.size { is_failed[each] == failed[..at].has(each) }
-
-    is_failed[worker] = true
-  }
-
+  is_failed = @marks(failed)
   var losses = Map<Size, Size>()
   for at, worker in failed {
     invariant @are_true_losses(losses, failed)
@@ -318,6 +328,11 @@ fn Roster.overlapping_tenant(self, set: [Size]) -> Size? {
     every other in @sets { overlap(set, other) <= @limits.max_shared }
   }
 
+  is_in_set = @marks(set)
+  prove every other in @sets { other.count(its => is_in_set[its]) == overlap(set, other) } by {
+    counting.overlap_is_mutual(set, other)
+  }
+
   // Such a tenant still has one of them if max_shared are left out, so the busiest can be.
   busiest_first = set.sorted_by(worker => -@load(worker))
   skipped = min(@limits.max_shared, set.size)
@@ -327,7 +342,7 @@ fn Roster.overlapping_tenant(self, set: [Size]) -> Size? {
     }
 
     for tenant in @tenants_of[worker] {
-      if count_shared(set, @sets[tenant]) > @limits.max_shared { return tenant }
+      if @sets[tenant].count(its => is_in_set[its]) > @limits.max_shared { return tenant }
     }
   }
 
