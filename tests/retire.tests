@@ -102,3 +102,8 @@ test "the seed decides between replacements that are equally used" {
 test "a retired worker's tenants are spread over the least used workers" {
   expect Set.of(moves(49, each(0..5))).size == 49
 }
+
+test "a worker that has 50,000 tenants can be retired" {
+  var shards = with_tenants(200_000, [8, 8], Settings { set_size: 4, max_shared: 4 })
+  expect shards.retire(["a0"]).size == 50_000
+}
