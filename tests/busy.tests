@@ -25,3 +25,24 @@ test "so can the only worker in a zone, wherever it comes in a saved set" {
 
   expect shards.restore("late", ["c0", "b0", "a7"]) fails :too_many_shared_with("t7")
 }
+
+// Every tenant has all of the first workers.
+fn all_on_the_same_workers(set_size: Size) -> Shards {
+  var shards = Shards(zones_of([set_size]), Settings { set_size, max_shared: set_size })
+  for number in 0..100_000 { _ = shards.assign("t{number}") }
+  shards
+}
+
+test "they can all be released, in either order" {
+  var shards = all_on_the_same_workers(2)
+  is_oldest_first = each(true, false)
+  for count in 0..100_000 {
+    expect shards.release("t{if is_oldest_first { count } else { 99_999 - count }}")
+  }
+}
+
+test "they can all be moved, whether or not they keep a busy worker" {
+  var shards = all_on_the_same_workers(each(1, 2))
+  shards.add_worker("new", "a")
+  expect shards.retire(["a0"]).size == 100_000
+}
