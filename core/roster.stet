@@ -13,7 +13,7 @@ pub type Roster {
   // Each tenant's workers.
   pub readonly sets: List<List<Size>> = [],
   // Each worker's tenants, so that nothing has to look at every set.
-  pub readonly tenants_of: List<List<Size>> = [],
+  pub readonly tenants_of: List<Set<Size>> = [],
 }
   claim every zone in @zone_of { zone < @zone_count }
   claim every set in @sets { is_spread(@limits, @zone_of, set) }
@@ -93,7 +93,7 @@ pub fn Roster.add_worker(edit self, zone: Size) {
 
   @zone_count = max(@zone_count, zone + 1)
   @zone_of.push(zone)
-  @tenants_of.push([])
+  @tenants_of.push(Set())
 }
 
 pub fn Roster.add_tenant(edit self, set: [Size]) {
@@ -129,16 +129,15 @@ pub fn Roster.give(edit self, tenant: Size, set: [Size]) {
   }
 
   for at, worker in set {
+    invariant @tenants_of.size == @zone_of.size
     invariant every each, tenants in @tenants_of {
-      tenants
-        == if set[..at].has(each) {
-          old @tenants_of[each] + [tenant]
-        } else {
-          old @tenants_of[each]
-        }
+      every other: Size {
+        tenants.has(other)
+          == ((old @tenants_of)[each].has(other) or (other == tenant and set[..at].has(each)))
+      }
     }
 
-    @tenants_of[worker].push(tenant)
+    @tenants_of[worker].add(tenant)
   }
 
   @sets[tenant] = copy set
@@ -160,7 +159,7 @@ pub fn Roster.take_back(edit self, tenant: Size) -> List<Size> {
       }
     }
 
-    @tenants_of[worker].retain(other => other != tenant)
+    @tenants_of[worker].swap_remove(tenant)
   }
 
   set
@@ -285,10 +284,8 @@ pub fn Roster.losses(self, failed: [Size]) -> Map<Size, Size> {
       done < @tenants_of.size and every tenant in @tenants_of[done] { losses.has(tenant) }
     }
 
-    for position, tenant in @tenants_of[worker] {
+    for tenant in @tenants_of[worker] {
       invariant @are_true_losses(losses, failed)
-
-      invariant every each in @tenants_of[worker][..position] { losses.has(each) }
 
       if not losses.has(tenant) { losses[tenant] = @sets[tenant].count(its => is_failed[its]) }
     }

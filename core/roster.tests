@@ -9,7 +9,7 @@ test "each worker lists its tenants" {
   roster.add_tenant([0, 2])
   roster.add_tenant([1, 2])
   expect roster.sets == [[0, 2], [1, 2]]
-  expect roster.tenants_of == [[0], [1], [0, 1], []]
+  expect roster.tenants_of.map(tenants => tenants.keys()) == [[0], [1], [0, 1], []]
   expect roster.load(2) == 2
 }
 
@@ -19,7 +19,7 @@ test "a set that's taken back no longer loads its workers" {
   roster.add_tenant([1, 2])
   expect roster.take_back(0) == [0, 2]
   expect roster.sets == [[], [1, 2]]
-  expect roster.tenants_of == [[], [1], [1], []]
+  expect roster.tenants_of.map(tenants => tenants.keys()) == [[], [1], [1], []]
 }
 
 expect count_shared([1, 2, 3], [3, 4, 1]) == 2

@@ -161,7 +161,7 @@ fn Branch.root(roster: Roster) -> Branch {
     if roster.fits(set) {
       every worker in set {
         if roster.tenants_of[worker].size > 0 {
-          overlap(set, roster.sets[roster.tenants_of[worker][0]]) > 0
+          overlap(set, roster.sets[roster.tenants_of[worker].keys()[0]]) > 0
         }
       }
     }
@@ -260,14 +260,16 @@ fn barred_workers(roster: Roster, chosen: [Size], newest: Size) -> List<Bool> {
     if overlap(chosen, set) >= roster.limits.max_shared { set.has(common) == set.has(newest) }
   }
 
-  for at, tenant in roster.tenants_of[common] {
-    invariant count_shared.calls.size == at
+  tenants = roster.tenants_of[common]
+  for tenant in tenants {
+    invariant count_shared.calls.size + _rest.size() == tenants.size
     invariant every worker in 0..is_barred.size {
       if is_barred[worker] { is_barred_by(roster, chosen, newest, worker) }
     }
 
-    invariant every done in roster.tenants_of[common][..at] {
-      overlap(chosen, roster.sets[done]) < roster.limits.max_shared
+    invariant every done in tenants {
+      _rest.has(done)
+        or overlap(chosen, roster.sets[done]) < roster.limits.max_shared
         or every worker in roster.sets[done] { is_barred[worker] }
     }
 
