@@ -4,10 +4,21 @@
 - **Is "across zones" a rule or a preference?** It's taken as a rule: a set has at most
   `max_per_zone` workers in one zone, and a tenant is refused sooner than packed into one zone. By
   default that's the tightest limit that the first workers allow, so one very small zone can limit
-  how many tenants fit. The caller can set a looser one.
+  how many tenants fit: zones of 100, 100, 100 and 1 take 100 tenants, with sets of 4 and 1 shared,
+  and all of them have that one worker. The caller can set a looser limit, but then nothing prefers a
+  set that spans more zones.
+- **Should a zone that's added later spread new sets further?** It doesn't, since `max_per_zone` is
+  fixed. If a fleet starts in one zone and gains a second, new tenants go wholly into the second, whose
+  workers are the least used, and its failure cuts them off. The alternative is to prefer a zone that
+  the set doesn't have yet, at some cost in even load.
 - **What if a retired worker can't be replaced for some tenant?** The whole retirement is refused,
   and the worker stays in service. The other readings would leave that tenant with a short set, or
   move it off workers that are healthy.
+- **Should `retire` be told which new worker stands in for which old one?** It searches for each
+  tenant's replacements, and backs up one tenant at a time. So adding three workers and retiring three
+  can run out of budget, though swapping them would do: with four zones of 10, sets of 4, 2 shared and
+  550 tenants, a million steps aren't enough. One at a time works. The alternative is a call that
+  swaps workers, which needs no search.
 
 ## Rules that always hold
 1. No two tenants ever share more workers than the limit allows.
