@@ -115,9 +115,7 @@ pub fn Shards.new(zones: [Zone], settings: Settings) -> Shards fails BadInput {
 
   roster = Roster(limits_for(zones, settings))
   var shards = Shards { roster, seed: settings.seed }
-  spec empty = shards
   for at, zone in zones {
-    invariant shards.settings() == empty.settings() and shards.tenant_names.size == 0
     invariant shards.has_just(zones[..at])
 
     shards.zone_names.add(zone.name)

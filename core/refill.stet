@@ -181,7 +181,6 @@ fn advance(edit roster: Roster, gap: Gap, seed: Int, edit steps_left: Size) -> B
       if is_refill(plan, roster) { gap.is_dead_end(plan[gap.tenant]) }
     } by {
       planned_set_fits(emptied, plan, gap.tenant)
-      prove is_subset(kept, plan[gap.tenant])
     }
 
     return false

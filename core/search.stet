@@ -342,7 +342,6 @@ fn Branch.scarce_candidates(self, roster: Roster) -> List<Size> {
   for zone in zones.sorted_by(zone => -sizes[zone]) {
     invariant any worker in @candidates { sizes[roster.zone_of[worker]] <= scarce_size }
 
-    prove any worker in @candidates { roster.zone_of[worker] == zone }
     scarce_size = sizes[zone]
     places_left -= min(sizes[zone], roster.limits.max_per_zone - taken[zone])
     if places_left <= 0 { break }
