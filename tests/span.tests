@@ -1,0 +1,63 @@
+// Fleets whose max_per_zone would let a whole set be in one zone.
+
+import shards { Replacement, Settings, Shards, Zone }
+import ./helpers { count_in_zone, zones_of }
+
+fn pairs(seed: Int) -> Settings {
+  Settings { set_size: 2, max_shared: 1, max_per_zone: 2, seed }
+}
+
+test "once there's a second zone, new tenants have workers in both" {
+  var shards = Shards(zones_of([12]), Settings { set_size: 3, max_shared: 1, seed: each(0..20) })
+  for number in 0..10 { _ = shards.assign("early{number}") }
+  early = shards.assignments()
+
+  for number in 0..12 { shards.add_worker("b{number}", "b") }
+  for number in 0..6 {
+    set = shards.assign("late{number}")
+    expect count_in_zone(set, "a") > 0 and count_in_zone(set, "b") > 0
+  }
+
+  expect shards.impact_of_zone("b").wholly == []
+  expect early.all((tenant, set) => shards.workers_of(tenant) == set)
+
+  var restored = Shards(shards.zones(), shards.settings())
+  for tenant, workers in shards.assignments() { restored.restore(tenant, workers) }
+  expect restored.assignments() == shards.assignments() and restored.assignments().size == 16
+}
+
+test "the sets that span are given out first, and then those in one zone" {
+  zones = [Zone { name: "a", workers: ["a1", "a2", "a3"] }, Zone { name: "b", workers: ["b1"] }]
+  var shards = Shards(zones, pairs(each(0..20)))
+  sets = List.filled_by(6, number => shards.assign("t{number}").sorted())
+  expect sets[..3].sorted() == [["a1", "b1"], ["a2", "b1"], ["a3", "b1"]]
+  expect sets[3..].sorted() == [["a1", "a2"], ["a1", "a3"], ["a2", "a3"]]
+  expect shards.assign("late") fails :ruled_out
+}
+
+test "nobody is refused because the second zone is used up" {
+  var shards = Shards(zones_of([100]), Settings { set_size: 6, max_shared: 2, seed: each(0..3) })
+  shards.add_worker("b1", "b")
+  expect shards.assign("t0", budget: 200).has("b1")
+
+  // No more than 495 of them could have b1.
+  for number in 1..600 { expect shards.assign("t{number}", budget: 200) succeeds }
+}
+
+fn with_ann_in_both_zones(seed: Int) -> Shards {
+  zones = [Zone { name: "a", workers: ["a1", "a2"] }, Zone { name: "b", workers: ["b1", "b2"] }]
+  var shards = Shards(zones, pairs(seed))
+  shards.restore("ann", ["a1", "b1"])
+  shards
+}
+
+test "a retirement keeps a tenant in two zones" {
+  var shards = with_ann_in_both_zones(each(0..20))
+  expect shards.retire(["b1"]) == [Replacement { tenant: "ann", removed: ["b1"], added: ["b2"] }]
+}
+
+test "a retirement leaves a tenant in one zone if that's all there is" {
+  var shards = with_ann_in_both_zones(each(0..20))
+  shards.restore("bo", ["a1", "b2"])
+  expect shards.retire(["b1"]) == [Replacement { tenant: "ann", removed: ["b1"], added: ["a2"] }]
+}
