@@ -80,6 +80,32 @@ pub spec fn Shards.has_room_for(self, set: [Text]) -> Bool {
   }
 }
 
+// Whether a set has workers in at least two zones.
+pub spec fn Shards.spans(self, set: [Text]) -> Bool {
+  any worker in set {
+    any other in set { @zone_of(worker) != @zone_of(other) }
+  }
+}
+
+// Whether a tenant could have this set in place of its own, with everyone else as they are. It has
+// to keep those of its earlier workers that are still in service.
+pub spec fn Shards.could_have(self, tenant: [u8], set: [Text], earlier: [Text]) -> Bool {
+  @is_full_set(set)
+    and (every worker in earlier { set.has(worker) or @zone_of(worker) is none })
+    and every other: Text {
+      if other != tenant and @workers_of(other) is some(other_set) {
+        overlap(set, other_set) <= @settings().max_shared
+      }
+    }
+}
+
+// Whether a tenant's set spans, or else no set that it could have does.
+pub spec fn Shards.spans_if_it_can(self, tenant: [u8], earlier: [Text]) -> Bool {
+  @workers_of(tenant) is some(own) and (@spans(own) or every set: List<Text> {
+    not (@could_have(tenant, set, earlier) and @spans(set))
+  })
+}
+
 // Whether these could be the tenants' sets after a retirement, without breaking a rule.
 pub spec fn Shards.could_retire(self, retired: [Text], sets: Map<Text, List<Text>>) -> Bool {
   opaque

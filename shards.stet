@@ -201,6 +201,11 @@ pub fn Shards.assign(edit self, tenant: Str, budget: Size = default_budget) -> L
     every set: List<Text> { not @has_room_for(set) }
   }
 
+  // A new tenant isn't put in one zone needlessly, while there are steps left.
+  claim if succeeds and (old self).workers_of(tenant) is none and steps_taken() < budget {
+    @spans_if_it_can(tenant, [])
+  }
+
   prove every set: List<Text> {
     if @has_room_for(set) {
       any numbers: List<Size> { @roster.fits_in_full(numbers) }
@@ -288,6 +293,15 @@ pub fn Shards.retire(edit self, workers: [Text], budget: Size? = none) -> List<R
   claim every tenant: Text {
     if (old self).workers_of(tenant) is some(before) and @workers_of(tenant) is some(after) {
       every worker in before { workers.has(worker) or after.has(worker) }
+    }
+  }
+
+  // No tenant that moves is left in one zone needlessly, while there are steps left.
+  claim if succeeds and steps_taken() < allowed {
+    every tenant: Text {
+      if (old self).workers_of(tenant) is some(before) and overlap(before, workers) > 0 {
+        @spans_if_it_can(tenant, before)
+      }
     }
   }
 

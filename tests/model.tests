@@ -35,6 +35,16 @@ fn Model.can_fill(self, partial: [List<Text>], full: [List<Text>]) -> Bool {
   })
 }
 
+fn spans(set: [Text]) -> Bool { set.any(worker => set.any(other => other[0] != worker[0])) }
+
+// Returns every set that has the kept workers and fits beside the other tenants'.
+fn Model.choices(self, tenant: Str, kept: [Text]) -> List<List<Text>> {
+  others = @sets.filter((other, _) => other != tenant).values()
+  subsets(@workers, @set_size - kept.size)
+    .map(added => kept + added)
+    .filter(set => @allows(set, others))
+}
+
 fn Model.load(self, worker: Text) -> Int { @sets.count((_, set) => set.has(worker)) }
 
 fn Model.impact(self, failed: [Text]) -> Impact {
@@ -78,8 +88,11 @@ fn check_assign(edit shards: Shards, edit model: Model, tenant: Str) {
   } else if model.can_fill([[]], model.sets.values()) {
     set = shards.assign(tenant, plenty)
 
-    // No worker that could have been in the set is less used than all of those that are.
-    usable = model.workers.filter(worker => model.can_fill([[worker]], model.sets.values()))
+    choices = model.choices(tenant, [])
+    expect spans(set) == choices.any(choice => spans(choice))
+
+    // No worker that could have been in such a set is less used than all of those that are.
+    usable = choices.filter(choice => spans(choice) == spans(set)).flat_map(choice => choice)
     expect set.map(worker => model.load(worker)).min()
       == usable.map(worker => model.load(worker)).min()
     model.sets[tenant] = set
@@ -114,6 +127,12 @@ fn check_retire(edit shards: Shards, edit model: Model, retired: [Text]) {
     edit set = model.sets[each.tenant]
     expect each.removed == set.filter(worker => retired.has(worker))
     set = set.filter(worker => not retired.has(worker)) + each.added
+  }
+
+  for each in replacements {
+    set = model.sets[each.tenant]
+    choices = model.choices(each.tenant, set.filter(worker => not each.added.has(worker)))
+    expect spans(set) == choices.any(choice => spans(choice))
   }
 }
 
@@ -220,9 +239,40 @@ test "retirements from crowded fleets agree with the model" {
   for seed in 0..500 { retire_from_crowded_fleet(seed) }
 }
 
+// Gives random sets to tenants in a fleet whose limit allows a set in one zone, and then retires
+// some workers. One tenant's replacements are often all that stops another from spanning.
+fn retire_from_loose_fleet(seed: Int) {
+  var rng = random.new(seed)
+  set_size = rng.between(2, 3)
+  zones = zones_of([rng.between(4, 7), rng.between(2, 4)])
+  var model = Model {
+    set_size,
+    max_shared: rng.between(0, set_size - 1),
+    max_per_zone: set_size,
+    workers: zones.flat_map(zone => zone.workers),
+  }
+
+  settings = Settings { set_size, max_shared: model.max_shared, max_per_zone: set_size, seed }
+  var shards = Shards(zones, settings)
+  for number in 0..rng.between(2, 8) {
+    check_restore(edit shards, edit model, "t{number}", rng.sample(model.workers, set_size))
+  }
+
+  retired = rng.sample(model.workers, rng.between(1, 3))
+  check_budget(shards, rng.below(20), (edit trial, budget) => { _ = trial.retire(retired, budget) })
+  check_retire(edit shards, edit model, retired)
+  check_state(shards, model, [])
+}
+
+test "retirements from fleets that allow a set in one zone agree with the model" {
+  set_time_limit(120s)
+  for seed in 0..3000 { retire_from_loose_fleet(seed) }
+}
+
 test "so do other seeds, for as long as `stet test --for` runs" (seed: Int) {
   run_calls(seed)
   retire_from_crowded_fleet(seed)
+  retire_from_loose_fleet(seed)
 }
 
 test "the default max_per_zone is the smallest that allows a set" {
