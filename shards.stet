@@ -13,6 +13,7 @@ import ./core/counting { in_zone, is_distinct, is_named, is_renumbered, is_subse
 import ./core/refill { is_refill, refilled }
 import ./core/roster { Limits, Roster, is_spread }
 import ./core/search { Search, can_fill, steps_taken }
+import ./core/span { try_to_span }
 
 // How many steps a search may take, unless the caller says. A step is one worker tried in a set.
 pub const default_budget: Size = 10_000
@@ -189,7 +190,8 @@ pub fn Shards.add_worker(edit self, worker: Str, zone: Str) fails BadInput {
   @roster.add_worker(zone_number)
 }
 
-// Gives a tenant its workers, and returns them. A tenant that already has some keeps them.
+// Gives a tenant its workers, and returns them. They're in at least two zones, if such a set can be
+// found within the budget. A tenant that already has some keeps them.
 pub fn Shards.assign(edit self, tenant: Str, budget: Size = default_budget) -> List<Text>
     fails Refusal {
   claim terminates
@@ -216,11 +218,15 @@ pub fn Shards.assign(edit self, tenant: Str, budget: Size = default_budget) -> L
 
   if @workers_of(tenant) is some(workers) { return workers }
 
-  var sets = Search(@roster, [], random.stream(@seed, @tenant_names.size)), steps_left = budget
-  set = sets.next(@roster, edit steps_left)
-  @roster.add_tenant(set)
+  number = @tenant_names.size
+  var sets = Search(@roster, [], random.stream(@seed, number)), steps_left = budget
+  @roster.add_tenant(sets.next(@roster, edit steps_left))
+  if @roster.is_spanning_optional() {
+    _ = try_to_span(edit @roster, number, 0, @seed, edit steps_left)
+  }
+
   @tenant_names.add(tenant)
-  names_of(@worker_names, set)
+  names_of(@worker_names, @roster.sets[number])
 }
 
 // Gives a tenant exactly these workers, such as those that it had before a restart, if that keeps

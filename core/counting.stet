@@ -16,6 +16,15 @@ pub spec fn in_zone(zone_of: [Size], set: [Size], zone: Int) -> Int {
   set.count(worker => worker < zone_of.size and zone_of[worker] == zone)
 }
 
+// Whether a set has workers in at least two zones.
+pub spec fn is_spanning(zone_of: [Size], set: [Size]) -> Bool {
+  any worker in set {
+    any other in set {
+      worker < zone_of.size and other < zone_of.size and zone_of[worker] != zone_of[other]
+    }
+  }
+}
+
 // Whether `after` has the workers of `before` that stay, each as its position in `staying`.
 pub spec fn is_renumbered(after: [Size], before: [Size], staying: [Size]) -> Bool {
   (every at in after { at < staying.size })

@@ -1,6 +1,6 @@
 // Records which tenants have which workers. Tenants, workers and zones are all numbered from 0.
 
-import ./counting { in_zone, is_distinct, is_renumbered, is_subset, overlap }
+import ./counting { in_zone, is_distinct, is_renumbered, is_spanning, is_subset, overlap }
 
 pub data Limits { set_size: Size, max_shared: Size, max_per_zone: Size }
   where set_size > 0 and max_per_zone > 0
@@ -50,6 +50,23 @@ pub spec fn Roster.fits(self, set: [Size]) -> Bool {
 
 pub spec fn Roster.fits_in_full(self, set: [Size]) -> Bool {
   @fits(set) and set.size == @limits.set_size
+}
+
+// Whether a tenant's set spans, or else no set that has the kept workers would, beside the others.
+pub spec fn Roster.spans_if_it_can(self, tenant: Size, kept: [Size]) -> Bool {
+  tenant < @sets.size
+    and (is_spanning(@zone_of, @sets[tenant]) or every set: List<Size> {
+      not (@could_have(tenant, set) and is_subset(kept, set) and is_spanning(@zone_of, set))
+    })
+}
+
+// Whether a tenant could have this set in place of its own.
+pub spec fn Roster.could_have(self, tenant: Size, set: [Size]) -> Bool {
+  is_spread(@limits, @zone_of, set)
+    and set.size == @limits.set_size
+    and every other, other_set in @sets {
+      other == tenant or overlap(set, other_set) <= @limits.max_shared
+    }
 }
 
 // Whether two rosters differ in nothing but their tenants.
@@ -241,6 +258,23 @@ pub fn Roster.count_by_zone(self, workers: [Size]) -> List<Size> {
   for worker in workers { counts[@zone_of[worker]] += 1 }
 
   counts
+}
+
+// Whether these workers are in at least two zones.
+pub fn Roster.spans(self, workers: [Size]) -> Bool {
+  proved require every worker in workers { worker < @zone_of.size }
+  claim result == is_spanning(@zone_of, workers)
+
+  workers.any(worker => @zone_of[worker] != @zone_of[workers[0]])
+}
+
+// Whether it's up to the search if a set spans. Otherwise every full set does, or none can.
+pub fn Roster.is_spanning_optional(self) -> Bool {
+  claim result or every tenant, set in @sets {
+    set.size != @limits.set_size or every kept: List<Size> { @spans_if_it_can(tenant, kept) }
+  }
+
+  1 < @limits.set_size <= @limits.max_per_zone and @zone_of.any(zone => zone != @zone_of[0])
 }
 
 pub fn Roster.workers_except(self, left_out: [Size]) -> List<Size> {

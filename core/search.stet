@@ -4,7 +4,7 @@
 part proofs/search
 
 import random { Rng }
-import ./counting { in_zone, is_distinct, is_subset, overlap }
+import ./counting { in_zone, is_distinct, is_spanning, is_subset, overlap }
 import ./roster as rosters { Roster, count_shared }
 
 // Why a search found no workers.
@@ -84,21 +84,25 @@ pub fn Search.new(roster: Roster, kept: [Size], take rng: Rng) -> Search {
   Search { branches: [branch], rng, kept: proof_only(copy kept) }
 }
 
-// Finds a set that this search hasn't found before, and that isn't to be skipped. Each worker that
-// it tries takes one step.
+// Finds a set that this search hasn't found before, and that isn't to be skipped. With must_span,
+// it skips those in one zone too. Each worker that it tries takes one step.
 pub fn Search.next(
   edit self,
   roster: Roster,
   edit steps_left: Size,
   skipped: Set<List<Size>> = Set(),
+  must_span: Bool = false,
 ) -> List<Size> fails Refusal {
   proved require @is_sound(roster)
   claim @is_sound(roster) and @kept == old @kept
   claim if succeeds { roster.fits_in_full(result) and @kept.is_prefix_of(result) }
+  claim if succeeds and must_span { is_spanning(roster.zone_of, result) }
 
   claim if fails :ruled_out {
     every set: List<Size> {
-      if roster.fits_in_full(set) and (old self).covers(set) { is_among(set, skipped) }
+      if roster.fits_in_full(set) and (old self).covers(set) {
+        is_among(set, skipped) or (must_span and not is_spanning(roster.zone_of, set))
+      }
     }
   }
 
@@ -114,12 +118,15 @@ pub fn Search.next(
 
     invariant every set: List<Size> {
       if roster.fits_in_full(set) and (old self).covers(set) {
-        @covers(set) or is_among(set, skipped)
+        @covers(set)
+          or is_among(set, skipped)
+          or (must_span and not is_spanning(roster.zone_of, set))
       }
     }
 
     decreases (steps_left, @branches.size)
 
+    if must_span and not roster.spans(branch.chosen + branch.candidates) { continue }
     if branch.chosen.size == roster.limits.set_size {
       if skipped.has(branch.chosen) { continue }
       return branch.chosen
@@ -133,7 +140,7 @@ pub fn Search.next(
 
     // A set either has this worker or doesn't, and those that have it are tried first.
     steps_left -= 1
-    worker = least_used(roster, branch.next_to_try(roster), edit @rng)
+    worker = least_used(roster, branch.next_to_try(roster, must_span), edit @rng)
     @branches.push(branch.without_worker(worker))
     @branches.push(branch.with_worker(roster, worker))
   }
@@ -320,12 +327,19 @@ pub fn can_fill(zone_sizes: [Size], set_size: Size, max_per_zone: Size) -> Bool 
 // Returns the candidates that the next worker is picked from. Any can be the first, so that a set
 // has the least used worker that it could. After that the scarce ones go first. They tend to be the
 // most used, and if they were left until last, a search that had barred them all would try every
-// combination of the others before it backed up far enough.
-fn Branch.next_to_try(self, roster: Roster) -> List<Size> {
+// combination of the others before it backed up far enough. For the same reason, a set that has to
+// span gets its second zone as soon as it has a first.
+fn Branch.next_to_try(self, roster: Roster, must_span: Bool) -> List<Size> {
   proved require @is_sound(roster) and @candidates.size > 0
+  proved require if must_span { is_spanning(roster.zone_of, @chosen + @candidates) }
   claim result.size > 0 and is_subset(result, @candidates)
 
-  if @chosen.is_empty() { @candidates } else { @scarce_candidates(roster) }
+  first = @chosen.first() else return @candidates
+  if must_span and not roster.spans(@chosen) {
+    return @candidates.filter(worker => roster.zone_of[worker] != roster.zone_of[first])
+  }
+
+  @scarce_candidates(roster)
 }
 
 // Returns the candidates in the smallest zones, taking just enough zones that the set couldn't be

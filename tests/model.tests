@@ -61,7 +61,8 @@ fn Model.impact(self, failed: [Text]) -> Impact {
 
 const plenty = 1_000_000
 
-// A smaller budget either runs out and changes nothing, or ends just as a large one does.
+// A smaller budget either runs out and changes nothing, or ends just as a large one does, except
+// that it may leave a tenant in one zone that the large one has span.
 fn check_budget(
   shards: Shards,
   budget: Size,
@@ -73,7 +74,12 @@ fn check_budget(
   if hurried_end == :out_of_budget {
     expect hurried.assignments() == shards.assignments() and hurried.zones() == shards.zones()
   } else {
-    expect hurried_end == patient_end and hurried.assignments() == patient.assignments()
+    expect hurried_end == patient_end and hurried.zones() == patient.zones()
+    best = patient.assignments()
+    expect hurried.assignments().keys() == best.keys()
+    for tenant, set in hurried.assignments() {
+      expect set == best[tenant] or (spans(best[tenant]) and not spans(set))
+    }
   }
 }
 

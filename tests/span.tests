@@ -44,6 +44,31 @@ test "nobody is refused because the second zone is used up" {
   for number in 1..600 { expect shards.assign("t{number}", budget: 200) succeeds }
 }
 
+test "a budget that's only enough for one zone gives a tenant that" {
+  // Zone b's workers are the most used, so the first set to be found is in zone a.
+  settings = Settings { set_size: 3, max_shared: 2, max_per_zone: 3, seed: each(0..10) }
+  var shards = Shards(zones_of([9, 3]), settings)
+  shards.restore("ann", ["b0", "b1", "b2"])
+  expect shards.assign("bo", budget: 2) fails :out_of_budget
+  expect count_in_zone(shards.assign("bo", budget: each(3, 4, 5)), "a") == 3
+  expect count_in_zone(shards.assign("cy", budget: 6), "a") == 2
+}
+
+test "load stays even within each zone, though a small second zone gets busy" {
+  var shards = Shards(zones_of([30, 3]), Settings { set_size: 3, max_shared: 2, max_per_zone: 3 })
+  var loads = Map<Text, Int>()
+  for number in 0..300 {
+    for worker in shards.assign("t{number}") { loads.increment(worker) }
+  }
+
+  expect loads.size == 33
+  expect loads.all((worker, load) => if worker[0] == 'a' {
+    19 <= load <= 21
+  } else {
+    99 <= load <= 101
+  })
+}
+
 fn with_ann_in_both_zones(seed: Int) -> Shards {
   zones = [Zone { name: "a", workers: ["a1", "a2"] }, Zone { name: "b", workers: ["b1", "b2"] }]
   var shards = Shards(zones, pairs(seed))
