@@ -267,7 +267,8 @@ pub fn Shards.release(edit self, tenant: Str) -> Bool {
 }
 
 // Takes workers out of service, and gives their tenants others in their place. Either every tenant
-// gets a full set, or nothing changes. The result is in order of the tenants' names.
+// gets a full set, or nothing changes. Those that move end up in at least two zones, where that can
+// be done within the budget. The result is in order of the tenants' names.
 //
 // The budget is for the whole call. Each place takes at least two steps to fill, so by default it's
 // that many more than default_budget.

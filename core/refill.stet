@@ -6,21 +6,20 @@ import random
 import ./counting { is_subset, overlap }
 import ./roster as rosters { Limits, Roster, is_spread }
 import ./search { Refusal, Search, is_among, steps_taken }
+import ./span { try_to_span }
 
 // A tenant whose set is short, since it has only `kept` workers left. Its dead ends are the full
 // sets that left no way to fill the later tenants, given what the earlier ones have now.
 type Gap { tenant: Size, kept: Size, dead_ends: Set<List<Size>> = Set() }
 
-// Returns the roster with every set full. One tenant's replacements can rule out another's, so
-// when a tenant has no sets left to try, the one before it moves on to its next set.
+// Returns the roster with every set full. Only then does it spend steps on having the sets span.
 pub fn refilled(take roster: Roster, seed: Int, budget: Size) -> Roster fails Refusal {
   proved require every set in roster.sets { set.size <= roster.limits.set_size }
-  claim if succeeds {
-    result.has_workers_of(old roster) and is_extended(result, old roster)
-  }
-
-  claim if succeeds {
-    every set in result.sets { set.size == result.limits.set_size }
+  claim if succeeds { is_filled_from(result, old roster) }
+  claim if succeeds and steps_taken() < budget {
+    every tenant, kept in old roster.sets {
+      kept.size == result.limits.set_size or result.spans_if_it_can(tenant, kept)
+    }
   }
 
   claim if fails :ruled_out {
@@ -29,8 +28,25 @@ pub fn refilled(take roster: Roster, seed: Int, budget: Size) -> Roster fails Re
 
   claim steps_taken() <= budget and if fails :out_of_budget { steps_taken() == budget }
 
+  gaps = gaps_in(roster)
+  var steps_left = budget
+  fill_gaps(edit roster, gaps, seed, edit steps_left)
+  if roster.is_spanning_optional() { span_gaps(edit roster, gaps, seed, edit steps_left) }
+  roster
+}
+
+// One tenant's replacements can rule out another's, so when a tenant has no sets left to try, the
+// one before it moves on to its next set.
+fn fill_gaps(edit roster: Roster, take gaps: List<Gap>, seed: Int, edit steps_left: Size)
+    fails Refusal {
+  proved require are_gaps_up_to(gaps, roster, roster.sets.size)
+  claim steps_left + steps_taken() == old steps_left and if fails :out_of_budget { steps_left == 0 }
+  claim if succeeds { is_filled_from(roster, old roster) }
+  claim if fails :ruled_out {
+    every plan: List<List<Size>> { not is_refill(plan, old roster) }
+  }
+
   spec start = roster
-  var gaps = gaps_in(roster), steps_left = budget
   try_each_alone(edit roster, gaps, seed, edit steps_left)
 
   var at = 0
@@ -52,7 +68,7 @@ pub fn refilled(take roster: Roster, seed: Int, budget: Size) -> Roster fails Re
       if is_refill(plan, start) { is_open(plan, roster.sets, gaps) }
     }
 
-    invariant steps_left + steps_taken() == budget
+    invariant steps_left + steps_taken() == old steps_left
     decreases (steps_left, at)
 
     spec sets_before = roster.sets
@@ -98,8 +114,26 @@ pub fn refilled(take roster: Roster, seed: Int, budget: Size) -> Roster fails Re
       }
     }
   }
+}
 
-  roster
+// A tenant that moves can make room for one that was tried before it, so this goes round until
+// nobody moves.
+fn span_gaps(edit roster: Roster, gaps: [Gap], seed: Int, edit steps_left: Size) {
+  proved require every set in roster.sets { set.size == roster.limits.set_size }
+  proved require every gap in gaps {
+    gap.tenant < roster.sets.size and gap.kept < roster.limits.set_size
+  }
+
+  loop {
+    decreases steps_left
+
+    var has_moved = false
+    for gap in gaps {
+      if try_to_span(edit roster, gap.tenant, gap.kept, seed, edit steps_left) { has_moved = true }
+    }
+
+    if not has_moved { return }
+  }
 }
 
 fn gaps_in(roster: Roster) -> List<Gap> {
@@ -206,6 +240,12 @@ fn take_back_kept(edit roster: Roster, gap: Gap) -> List<Size> {
 pub spec fn is_extended(after: Roster, before: Roster) -> Bool {
   after.sets.size == before.sets.size
     and every tenant, set in before.sets { set.is_prefix_of(after.sets[tenant]) }
+}
+
+pub spec fn is_filled_from(after: Roster, before: Roster) -> Bool {
+  after.has_workers_of(before)
+    and is_extended(after, before)
+    and every set in after.sets { set.size == after.limits.set_size }
 }
 
 // Whether a plan, which is a set for each tenant, would fill every set and keep to the limits.
