@@ -47,7 +47,15 @@ fn fill_gaps(edit roster: Roster, take gaps: List<Gap>, seed: Int, edit steps_le
   }
 
   spec start = roster
-  try_each_alone(edit roster, gaps, seed, edit steps_left)
+
+  // Trying each tenant alone takes a step for each place. Where those steps may be needed to have
+  // the sets span, it's put off until a tenant is stuck.
+  var untried: Roster? = none
+  if roster.is_spanning_optional() {
+    untried = copy roster
+  } else {
+    try_each_alone(edit roster, gaps, seed, edit steps_left)
+  }
 
   var at = 0
   spec first = gaps  // Only the dead ends change from here on.
@@ -68,12 +76,20 @@ fn fill_gaps(edit roster: Roster, take gaps: List<Gap>, seed: Int, edit steps_le
       if is_refill(plan, start) { is_open(plan, roster.sets, gaps) }
     }
 
+    invariant if untried is some(unfilled) {
+      identical(unfilled, start) and every gap in gaps { gap.dead_ends.is_empty() }
+    }
+
     invariant steps_left + steps_taken() == old steps_left
     decreases (steps_left, at)
 
     spec sets_before = roster.sets
     steps_before = steps_left
     is_filled = advance(edit roster, gaps[at], seed, edit steps_left)
+    if not is_filled and at > 0 and edit untried is some(unfilled) {
+      try_each_alone(edit unfilled, gaps[at..], seed, edit steps_left)
+      untried = none
+    }
 
     // This is proved not to happen. It's here for `stet add`, which doesn't use claims to see that
     // a loop ends.
@@ -153,7 +169,7 @@ fn gaps_in(roster: Roster) -> List<Gap> {
 // If a tenant is stuck whatever the others take, there's no need to try all their combinations.
 fn try_each_alone(edit roster: Roster, gaps: [Gap], seed: Int, edit steps_left: Size)
     fails Refusal {
-  proved require are_gaps_up_to(gaps, roster, roster.sets.size)
+  proved require every gap in gaps { gap.is_new_in(roster) }
   claim steps_left + steps_taken() == old steps_left and if fails :out_of_budget { steps_left == 0 }
   claim if succeeds {
     roster.has_workers_of(old roster) and roster.sets == old roster.sets

@@ -86,3 +86,28 @@ test "a retirement leaves a tenant in one zone if that's all there is" {
   shards.restore("bo", ["a1", "b2"])
   expect shards.retire(["b1"]) == [Replacement { tenant: "ann", removed: ["b1"], added: ["a2"] }]
 }
+
+// Every tenant has a0 and b0. Zone b has one other worker, which is the most used of all.
+fn with_busy_second_zone(tenants: Size) -> Shards {
+  var shards = Shards(zones_of([10, 2]), Settings { set_size: 2, max_shared: 2, max_per_zone: 2 })
+  for number in 0..tenants {
+    shards.restore("moving{number}", ["a0", "b0"])
+    shards.restore("staying{number}", ["a0", "b1"])
+  }
+
+  shards
+}
+
+test "the default budget is enough for all of a busy worker's tenants to span" {
+  var shards = with_busy_second_zone(30_000)
+  expect shards.retire(["b0"]).count(each => each.added == ["b1"]) == 30_000
+}
+
+test "a retirement gives everyone a full set before it spends a step on spanning" {
+  var shards = with_busy_second_zone(20)
+  expect shards.retire(["b0"], budget: 19) fails :out_of_budget
+
+  spare: Size = each(0, 1, 19, 20)
+  replacements = shards.retire(["b0"], budget: 20 + spare)
+  expect replacements.size == 20 and replacements.count(each => each.added == ["b1"]) == spare
+}

@@ -2,15 +2,18 @@
 
 part of refill
 
+// Whether this is one of the roster's short sets, with nothing tried yet.
+spec fn Gap.is_new_in(self, roster: Roster) -> Bool {
+  @tenant < roster.sets.size
+    and @kept < roster.limits.set_size
+    and @kept == roster.sets[@tenant].size
+    and @dead_ends.is_empty()
+}
+
 // Whether there's one new gap, in order, for each short set among the first `count`.
 spec fn are_gaps_up_to(gaps: [Gap], roster: Roster, count: Int) -> Bool {
   count <= roster.sets.size
-    and (every gap in gaps {
-      gap.tenant < count
-        and gap.kept < roster.limits.set_size
-        and gap.kept == roster.sets[gap.tenant].size
-        and gap.dead_ends.is_empty()
-    })
+    and (every gap in gaps { gap.tenant < count and gap.is_new_in(roster) })
     and (every i in 0..gaps.size {
       every j in 0..i { gaps[j].tenant < gaps[i].tenant }
     })
