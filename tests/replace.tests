@@ -1,4 +1,5 @@
-import shards { Replacement, Settings, Shards }
+import random
+import shards { Replacement, Settings, Shards, Zone }
 import ./helpers { zones_of }
 
 // Has new workers take over from old ones, each in the same zone, and returns who each one moved.
@@ -11,18 +12,12 @@ fn renew(edit shards: Shards, leaving: [Text], arriving: [Text]) -> List<List<Re
   leaving.map(worker => replacements.filter(each => each.removed.has(worker)))
 }
 
-test "three workers of a full fleet can be renewed, and then put back" {
-  var shards =
-    Shards(zones_of([10, 10, 10, 10]), Settings { set_size: 4, max_shared: 2, seed: each(0..3) })
-  for number in 0..10_000 {
-    _ = shards.assign("t{number}") catch _ { break }
-  }
-
-  first = shards.assignments()
-  leaving: List<Text> = ["a1", "a2", "a3"]
-  arriving: List<Text> = ["n1", "n2", "n3"]
+// Renewing succeeds, says just who moved, and changes nothing but those workers' names.
+fn check_renewal(edit shards: Shards, leaving: [Text], arriving: [Text]) {
+  before = shards
+  sets = shards.assignments()
   for at, replacements in renew(edit shards, leaving, arriving) {
-    tenants = first.filter((_, set) => set.has(leaving[at])).keys().sorted()
+    tenants = sets.filter((_, set) => set.has(leaving[at])).keys().sorted()
     expect replacements == tenants.map(tenant => Replacement {
       tenant,
       removed: [leaving[at]],
@@ -30,14 +25,50 @@ test "three workers of a full fleet can be renewed, and then put back" {
     })
   }
 
-  expect shards.assignments().keys() == first.keys()
-  for tenant, set in first {
-    expect shards.workers_of(tenant)
-      == set.map(worker => if leaving.find(worker) is some(at) { arriving[at] } else { worker })
+  expect shards.settings() == before.settings()
+  expect shards.zones() == before.zones()
+    .map(zone => Zone { ..zone, workers: renamed(zone.workers, leaving, arriving) })
+  expect shards.assignments().keys() == sets.keys()
+  for tenant, set in sets {
+    expect shards.workers_of(tenant) == renamed(set, leaving, arriving)
   }
+}
 
+fn renamed(workers: [Text], leaving: [Text], arriving: [Text]) -> List<Text> {
+  workers.map(worker => if leaving.find(worker) is some(at) { arriving[at] } else { worker })
+}
+
+fn fill(edit shards: Shards, most: Size) {
+  for number in 0..most {
+    _ = shards.assign("t{number}") catch _ { return }
+  }
+}
+
+test "three workers of a full fleet can be renewed, and then put back" {
+  settings = Settings { set_size: 4, max_shared: 2, seed: each(0..3) }
+  var shards = Shards(zones_of([10, 10, 10, 10]), settings)
+  fill(edit shards, 10_000)
+  first = shards.assignments()
+
+  check_renewal(edit shards, ["a1", "a2", "a3"], ["n1", "n2", "n3"])
   expect shards.zone_of("n1") == "a" and shards.zone_of("a1") is none
 
-  _ = renew(edit shards, arriving, leaving)
+  check_renewal(edit shards, ["n1", "n2", "n3"], ["a1", "a2", "a3"])
   expect shards.assignments() == first
+}
+
+test "any workers of any fleet can be renewed, however full it is" {
+  var rng = random.new(each(0..200))
+  zones = zones_of(List<Size>.filled_by(rng.between(1, 4), _ => rng.between(1, 6)))
+  set_size = rng.between(1, 4)
+  var shards = Shards(zones, Settings {
+    set_size,
+    max_shared: rng.between(0, set_size),
+    max_per_zone: rng.between(1, set_size),
+    seed: rng.below(1000),
+  })
+
+  fill(edit shards, rng.between(0, 300))
+  leaving = rng.sample(zones.flat_map(zone => zone.workers), rng.between(1, 4))
+  check_renewal(edit shards, leaving, leaving.map(worker => "new-{worker}"))
 }
