@@ -139,6 +139,13 @@ spec fn Replacement.is_between(self, before: [Text], after: [Text]) -> Bool {
     and @added == after.filter(worker => not before.has(worker))
 }
 
+// Whether a set is as it was, except that the new worker is wherever the old one was.
+pub spec fn is_swapped(before: [Text], after: [Text], old_worker: [u8], new_worker: [u8]) -> Bool {
+  after.size == before.size and every at, worker in before {
+    if worker == old_worker { after[at] == new_worker } else { after[at] == worker }
+  }
+}
+
 // Whether names are in order, with none twice.
 pub spec fn is_in_order(names: [Text]) -> Bool {
   every j in 0..names.size {

@@ -478,6 +478,66 @@ fn Replacement.between(tenant: Str, before: [Text], after: [Text]) -> Replacemen
   Replacement { tenant, removed, added }
 }
 
+// Takes a worker out of service, and gives its zone and its tenants to a new one. That needs no
+// search, so it works however full the fleet is. The result is in order of the tenants' names.
+pub fn Shards.replace_worker(edit self, old_worker: Str, new_worker: Str) -> List<Replacement>
+    fails BadInput {
+  // It's only refused for a bad name.
+  spec zone = (old self).zone_of(old_worker)
+  claim if zone is none {
+    fails :unknown_worker(name) and name == old_worker
+  } else if (old self).zone_of(new_worker) is not none {
+    fails :duplicate_worker(name) and name == new_worker
+  } else {
+    succeeds
+  }
+
+  claim if fails { identical(self, old self) }
+  claim @settings() == (old self).settings() and identical(@zone_names, old @zone_names)
+  claim if succeeds {
+    @zone_of(new_worker) == zone and @zone_of(old_worker) is none
+  }
+
+  claim every other: Text {
+    other == old_worker or other == new_worker or @zone_of(other) == (old self).zone_of(other)
+  }
+
+  // Every set is as it was, but for that worker.
+  claim if succeeds {
+    every tenant: Text {
+      if (old self).workers_of(tenant) is some(before) {
+        @workers_of(tenant) is some(after) and is_swapped(before, after, old_worker, new_worker)
+      } else {
+        @workers_of(tenant) is none
+      }
+    }
+  }
+
+  // The result has each of its tenants, once.
+  claim if succeeds {
+    is_in_order(result.map(change => change.tenant)) and every change in result {
+      change.removed == [old_worker] and change.added == [new_worker]
+    }
+  }
+
+  claim if succeeds {
+    every tenant: Text {
+      (any change in result { change.tenant == tenant })
+        == ((old self).workers_of(tenant) is some(before) and before.has(old_worker))
+    }
+  }
+
+  number = @worker_names.position(old_worker) else fail :unknown_worker(old_worker)
+  if @worker_names.has(new_worker) { fail :duplicate_worker(new_worker) }
+
+  // The last name moves into the gap, so the new worker gets the old one's number.
+  @worker_names.add(new_worker)
+  @worker_names.swap_remove(old_worker)
+
+  tenants = names_of(@tenant_names, @roster.tenants_of[number].keys()).sorted()
+  tenants.map(tenant => Replacement { tenant, removed: [old_worker], added: [new_worker] })
+}
+
 // Returns a tenant's workers, or none if it hasn't been given any.
 pub fn Shards.workers_of(self, tenant: Str) -> List<Text>? {
   names_of(@worker_names, @roster.sets[try @tenant_names.position(tenant)])

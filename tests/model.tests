@@ -142,6 +142,16 @@ fn check_retire(edit shards: Shards, edit model: Model, retired: [Text]) {
   }
 }
 
+fn check_replace(edit shards: Shards, edit model: Model, leaving: Text, arriving: Text) {
+  affected = model.sets.filter((_, set) => set.has(leaving)).keys()
+  expect shards.replace_worker(leaving, arriving).map(each => each.tenant) == affected.sorted()
+  model.workers = model.workers.filter(worker => worker != leaving) + [arriving]
+  for tenant in affected {
+    edit set = model.sets[tenant]
+    set = set.map(worker => if worker == leaving { arriving } else { worker })
+  }
+}
+
 fn check_state(shards: Shards, model: Model, failed: [Text]) {
   expect shards.assignments() == model.sets
   expect shards.zones().flat_map(zone => zone.workers).sorted() == model.workers.sorted()
@@ -188,11 +198,14 @@ fn run_calls(seed: Int) {
       _ = trial.retire(retired, budget)
     })
 
-    match rng.below(10) {
+    match rng.below(11) {
       0..=4 => check_assign(edit shards, edit model, tenant)
       5 => check_restore(edit shards, edit model, tenant, rng.sample(model.workers, set_size))
       6 => expect shards.release(tenant) == (model.sets.swap_remove(tenant) is not none)
       7 => check_retire(edit shards, edit model, retired)
+      8 => if retired.first() is some(worker) {
+        check_replace(edit shards, edit model, worker, "{worker[..1]}-{step}")
+      }
       else => if model.workers.size < 8 {
         zone = ["a", "b", "c"][rng.below(3)]
         shards.add_worker("{zone}-{step}", zone)

@@ -2,27 +2,15 @@ import random
 import shards { Replacement, Settings, Shards, Zone }
 import ./helpers { zones_of }
 
-// Has new workers take over from old ones, each in the same zone, and returns who each one moved.
-fn renew(edit shards: Shards, leaving: [Text], arriving: [Text]) -> List<List<Replacement>> {
-  for at, worker in leaving {
-    shards.add_worker(arriving[at], shards.zone_of(worker) else panic("it's in service"))
-  }
-
-  replacements = shards.retire(leaving, budget: 1_000_000)
-  leaving.map(worker => replacements.filter(each => each.removed.has(worker)))
-}
-
 // Renewing succeeds, says just who moved, and changes nothing but those workers' names.
 fn check_renewal(edit shards: Shards, leaving: [Text], arriving: [Text]) {
   before = shards
   sets = shards.assignments()
-  for at, replacements in renew(edit shards, leaving, arriving) {
-    tenants = sets.filter((_, set) => set.has(leaving[at])).keys().sorted()
-    expect replacements == tenants.map(tenant => Replacement {
-      tenant,
-      removed: [leaving[at]],
-      added: [arriving[at]],
-    })
+  for at, worker in leaving {
+    replacements = shards.replace_worker(worker, arriving[at])
+    tenants = sets.filter((_, set) => set.has(worker)).keys().sorted()
+    expect replacements
+      == tenants.map(tenant => Replacement { tenant, removed: [worker], added: [arriving[at]] })
   }
 
   expect shards.settings() == before.settings()
@@ -71,4 +59,19 @@ test "any workers of any fleet can be renewed, however full it is" {
   fill(edit shards, rng.between(0, 300))
   leaving = rng.sample(zones.flat_map(zone => zone.workers), rng.between(1, 4))
   check_renewal(edit shards, leaving, leaving.map(worker => "new-{worker}"))
+}
+
+test "a bad name changes nothing, and a worker with no tenants can be replaced" {
+  zones = [Zone { name: "a", workers: ["a1", "a2"] }, Zone { name: "b", workers: ["b1", "b2"] }]
+  var shards = Shards(zones, Settings { set_size: 2, max_shared: 1, seed: each(0..3) })
+  shards.restore("ann", ["a1", "b1"])
+  before = shards.assignments()
+
+  expect shards.replace_worker("x", "b2") fails :unknown_worker("x")
+  expect shards.replace_worker("a1", "a2") fails :duplicate_worker("a2")
+  expect shards.replace_worker("a1", "a1") fails :duplicate_worker("a1")
+  expect shards.zones() == zones and shards.assignments() == before
+
+  expect shards.replace_worker("a2", "a3") == []
+  expect shards.zones() == [Zone { name: "a", workers: ["a1", "a3"] }, zones[1]]
 }
