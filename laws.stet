@@ -101,6 +101,8 @@ pub spec fn Shards.could_have(self, tenant: [u8], set: [Text], earlier: [Text]) 
 
 // Whether a tenant's set spans, or else no set that it could have does.
 pub spec fn Shards.spans_if_it_can(self, tenant: [u8], earlier: [Text]) -> Bool {
+  opaque
+
   @workers_of(tenant) is some(own)
     and (@spans(own)
       or every set: List<Text> { not (@could_have(tenant, set, earlier) and @spans(set)) })

@@ -9,9 +9,11 @@ must terminate
 part laws, proofs/shards
 
 import random
-import ./core/counting { in_zone, is_distinct, is_named, is_renumbered, is_subset, overlap }
+import ./core/counting {
+  in_zone, is_distinct, is_named, is_renumbered, is_spanning, is_subset, overlap,
+}
 import ./core/refill { is_refill, refilled }
-import ./core/roster { Limits, Roster, is_spread }
+import ./core/roster as rosters { Limits, Roster, is_spread }
 import ./core/search { Search, can_fill, steps_taken }
 import ./core/span { try_to_span }
 
@@ -225,7 +227,14 @@ pub fn Shards.assign(edit self, tenant: Str, budget: Size = default_budget) -> L
     _ = try_to_span(edit @roster, number, 0, @seed, edit steps_left)
   }
 
+  prove steps_left + steps_taken() == budget
+  prove steps_left == 0 or @roster.spans_if_it_can(number, [])
   @tenant_names.add(tenant)
+  prove @tenant_names.keys()[number] == tenant
+  prove if steps_left > 0 { @spans_if_it_can(tenant, []) } by {
+    naming_keeps_spanning(self, number, [], [])
+  }
+
   names_of(@worker_names, @roster.sets[number])
 }
 
@@ -339,6 +348,7 @@ pub fn Shards.retire(edit self, workers: [Text], budget: Size? = none) -> List<R
     retiring_keeps_the_rest(self, workers, staying, sets)
   }
 
+  prove (budget else default_budget_for(losses)) == allowed
   @keep_only(staying, budget else default_budget_for(losses))
   prove every number, set in start.roster.sets {
     start.workers_of(start.tenant_names.keys()[number]) is some(named)
@@ -357,6 +367,14 @@ pub fn Shards.retire(edit self, workers: [Text], budget: Size? = none) -> List<R
     if start.workers_of(tenant) is some(before) {
       old_sets.has(tenant) == (overlap(before, workers) > 0)
     }
+  }
+
+  prove every tenant: Text {
+    if start.workers_of(tenant) is some(before) and overlap(before, workers) > 0 {
+      any worker in before { not start.stays(worker, staying) }
+    }
+  } by {
+    prove every worker in workers { not start.stays(worker, staying) }
   }
 
   @replacements_since(old_sets)
@@ -390,6 +408,15 @@ fn Shards.keep_only(edit self, staying: [Size], budget: Size) fails Refusal {
     }
   }
 
+  claim if succeeds and steps_taken() < budget {
+    every tenant: Text {
+      if (old self).workers_of(tenant) is some(before) {
+        @spans_if_it_can(tenant, before)
+          or every worker in before { (old self).stays(worker, staying) }
+      }
+    }
+  }
+
   claim if fails :ruled_out {
     every sets: Map<Text, List<Text>> { not @could_keep_only(staying, sets) }
   }
@@ -418,6 +445,23 @@ fn Shards.keep_only(edit self, staying: [Size], budget: Size) fails Refusal {
   prove every tenant, set in start.roster.sets {
     every at, number in staying {
       if set.has(number) { short.sets[tenant].has(at) and @roster.sets[tenant].has(at) }
+    }
+  }
+
+  prove every number, tenant in @tenant_names.keys() {
+    if steps_taken() < budget and start.workers_of(tenant) is some(before) {
+      @spans_if_it_can(tenant, before) or every worker in before { start.stays(worker, staying) }
+    }
+  } by {
+    prove start.workers_of(tenant) == names_of(start.worker_names, start.roster.sets[number])
+    moved_set_is_short(start, self, staying, short, number)
+    if short.sets[number].size < short.limits.set_size {
+      naming_keeps_spanning(
+        self,
+        number,
+        short.sets[number],
+        names_of(start.worker_names, start.roster.sets[number]),
+      )
     }
   }
 }
@@ -535,6 +579,14 @@ pub fn Shards.replace_worker(edit self, old_worker: Str, new_worker: Str) -> Lis
   @worker_names.swap_remove(old_worker)
 
   tenants = names_of(@tenant_names, @roster.tenants_of[number].keys()).sorted()
+  prove is_distinct(tenants)
+  prove is_in_order(tenants)
+  prove every at, name in @tenant_names.keys() { tenants.has(name) == @roster.sets[at].has(number) }
+  prove every tenant: Text {
+    tenants.has(tenant)
+      == ((old self).workers_of(tenant) is some(before) and before.has(old_worker))
+  }
+
   tenants.map(tenant => Replacement { tenant, removed: [old_worker], added: [new_worker] })
 }
 

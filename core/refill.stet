@@ -28,11 +28,33 @@ pub fn refilled(take roster: Roster, seed: Int, budget: Size) -> Roster fails Re
 
   claim steps_taken() <= budget and if fails :out_of_budget { steps_taken() == budget }
 
+  spec start = roster
   gaps = gaps_in(roster)
   var steps_left = budget
   fill_gaps(edit roster, gaps, seed, edit steps_left)
-  if roster.is_spanning_optional() { span_gaps(edit roster, gaps, seed, edit steps_left) }
-  roster
+  if not roster.is_spanning_optional() { return roster }
+
+  // A tenant that moves can make room for one that was tried before it, so this goes round until
+  // nobody moves.
+  loop {
+    invariant is_filled_from(roster, start) and steps_left + steps_taken() == budget
+    decreases steps_left
+
+    spec steps_before = steps_left
+    var has_moved = false
+    for at, gap in gaps {
+      invariant is_filled_from(roster, start) and steps_left + steps_taken() == budget
+      invariant steps_left + Int(has_moved) <= steps_before
+      invariant has_moved
+        or steps_left == 0
+        or every done in gaps[..at] { roster.spans_if_it_can(done.tenant, start.sets[done.tenant]) }
+
+      prove roster.sets[gap.tenant][..gap.kept] == start.sets[gap.tenant]
+      if try_to_span(edit roster, gap.tenant, gap.kept, seed, edit steps_left) { has_moved = true }
+    }
+
+    if not has_moved { return roster }
+  }
 }
 
 // One tenant's replacements can rule out another's, so when a tenant has no sets left to try, the
@@ -129,26 +151,6 @@ fn fill_gaps(edit roster: Roster, take gaps: List<Gap>, seed: Int, edit steps_le
         backing_up_keeps_open(plan, roster.sets, gaps_before, gaps, at)
       }
     }
-  }
-}
-
-// A tenant that moves can make room for one that was tried before it, so this goes round until
-// nobody moves.
-fn span_gaps(edit roster: Roster, gaps: [Gap], seed: Int, edit steps_left: Size) {
-  proved require every set in roster.sets { set.size == roster.limits.set_size }
-  proved require every gap in gaps {
-    gap.tenant < roster.sets.size and gap.kept < roster.limits.set_size
-  }
-
-  loop {
-    decreases steps_left
-
-    var has_moved = false
-    for gap in gaps {
-      if try_to_span(edit roster, gap.tenant, gap.kept, seed, edit steps_left) { has_moved = true }
-    }
-
-    if not has_moved { return }
   }
 }
 

@@ -54,6 +54,8 @@ pub spec fn Roster.fits_in_full(self, set: [Size]) -> Bool {
 
 // Whether a tenant's set spans, or else no set that has the kept workers would, beside the others.
 pub spec fn Roster.spans_if_it_can(self, tenant: Size, kept: [Size]) -> Bool {
+  opaque
+
   tenant < @sets.size
     and (is_spanning(@zone_of, @sets[tenant]) or every set: List<Size> {
       not (@could_have(tenant, set) and is_subset(kept, set) and is_spanning(@zone_of, set))
@@ -87,6 +89,12 @@ pub proof fn subset_fits(roster: Roster, few: [Size], set: [Size]) {
   prove every other in roster.sets { overlap(few, other) <= overlap(set, other) } by {
     counting.subset_overlaps_less(few, set, other)
   }
+}
+
+pub proof fn any_choice_spans(roster: Roster, tenant: Size, kept: [Size], set: List<Size>) {
+  require roster.spans_if_it_can(tenant, kept), roster.could_have(tenant, set)
+  require is_subset(kept, set), is_spanning(roster.zone_of, set), set.size <= Size.max_items()
+  claim tenant < roster.sets.size and is_spanning(roster.zone_of, roster.sets[tenant])
 }
 
 // Why a set doesn't fit: it has a worker twice, has too many in a zone, or shares too many with a
@@ -272,6 +280,12 @@ pub fn Roster.spans(self, workers: [Size]) -> Bool {
 pub fn Roster.is_spanning_optional(self) -> Bool {
   claim result or every tenant, set in @sets {
     set.size != @limits.set_size or every kept: List<Size> { @spans_if_it_can(tenant, kept) }
+  }
+
+  prove every set in @sets {
+    if set.size > @limits.max_per_zone { is_spanning(@zone_of, set) }
+  } by {
+    if not is_spanning(@zone_of, set) { counting.one_zone_has_all(@zone_of, set) }
   }
 
   1 < @limits.set_size <= @limits.max_per_zone and @zone_of.any(zone => zone != @zone_of[0])

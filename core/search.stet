@@ -29,6 +29,7 @@ type Branch { chosen: List<Size>, candidates: List<Size> }
 spec fn Branch.is_sound(self, roster: Roster) -> Bool {
   roster.fits(@chosen)
     and @chosen.size <= roster.limits.set_size
+    and (@chosen.size < roster.limits.set_size or @candidates.is_empty())
     and every worker in @candidates { roster.fits(@chosen + [worker]) }
 }
 

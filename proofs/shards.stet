@@ -96,6 +96,106 @@ proof fn room_is_in_roster(shards: Shards, named: List<Text>) {
   naming_keeps_room(shards, set, named)
 }
 
+proof fn naming_keeps_zones_apart(shards: Shards, set: [Size], named: [Text]) {
+  require is_named(named, set, shards.worker_names.keys())
+  claim shards.spans(named) == is_spanning(shards.roster.zone_of, set)
+
+  prove every at, worker in set {
+    shards.zone_of(named[at]) == shards.zone_names.keys()[shards.roster.zone_of[worker]]
+  }
+}
+
+// A set that a tenant could have by name is one that it could have in the roster.
+proof fn choice_is_in_roster(
+  shards: Shards,
+  tenant: Size,
+  kept: [Size],
+  earlier: [Text],
+  named: List<Text>,
+) {
+  spec names = shards.worker_names.keys()
+
+  require tenant < shards.tenant_names.size
+  require every worker in kept { worker < names.size and earlier.has(names[worker]) }
+  require shards.could_have(shards.tenant_names.keys()[tenant], named, earlier), shards.spans(named)
+
+  spec set = numbered(named, names)
+  claim set.size == named.size
+    and shards.roster.could_have(tenant, set)
+    and is_subset(kept, set)
+    and is_spanning(shards.roster.zone_of, set)
+
+  prove is_named(named, set, names)
+  naming_keeps_spread(shards, shards.roster, names, set, named)
+  naming_keeps_zones_apart(shards, set, named)
+  prove every worker in kept { named.has(names[worker]) }
+  prove is_subset(kept, set)
+  prove every other, other_set in shards.roster.sets {
+    shards.workers_of(shards.tenant_names.keys()[other]) is some(other_named)
+      and overlap(named, other_named) == overlap(set, other_set)
+  } by {
+    counting.naming_keeps_overlap(
+      names,
+      set,
+      other_set,
+      named,
+      names_of(shards.worker_names, other_set),
+    )
+  }
+}
+
+proof fn naming_keeps_spanning(shards: Shards, tenant: Size, kept: [Size], earlier: [Text]) {
+  spec names = shards.worker_names.keys()
+
+  require tenant < shards.tenant_names.size, shards.roster.spans_if_it_can(tenant, kept)
+  require every worker in kept { worker < names.size and earlier.has(names[worker]) }
+
+  spec name = shards.tenant_names.keys()[tenant]
+  claim shards.spans_if_it_can(name, earlier)
+
+  spec own = shards.roster.sets[tenant]
+  prove shards.workers_of(name) == names_of(shards.worker_names, own)
+  naming_keeps_zones_apart(shards, own, names_of(shards.worker_names, own))
+  prove every named: List<Text> {
+    if shards.could_have(name, named, earlier) and shards.spans(named) {
+      is_spanning(shards.roster.zone_of, own)
+    }
+  } by {
+    choice_is_in_roster(shards, tenant, kept, earlier, named)
+    rosters.any_choice_spans(shards.roster, tenant, kept, numbered(named, names))
+  }
+}
+
+// A tenant that loses a worker has a short set, of workers that it had before.
+proof fn moved_set_is_short(
+  before: Shards,
+  after: Shards,
+  staying: [Size],
+  short: Roster,
+  tenant: Size,
+) {
+  require short.is_only(staying, before.roster), tenant < before.tenant_names.size
+  require after.worker_names.keys() == names_of(before.worker_names, staying)
+
+  spec set = before.roster.sets[tenant]
+  spec earlier = names_of(before.worker_names, set)
+  claim every worker in short.sets[tenant] {
+    worker < after.worker_names.size and earlier.has(after.worker_names.keys()[worker])
+  }
+
+  claim short.sets[tenant].size < set.size
+    or every worker in earlier { before.stays(worker, staying) }
+
+  counting.labels_count_less(
+    short.sets[tenant],
+    staying,
+    set,
+    _ => true,
+    worker => staying.has(worker),
+  )
+  prove short.sets[tenant].size < set.size or every worker in set { staying.has(worker) }
+}
+
 proof fn losses_add_up(shards: Shards, workers: [Text], numbers: [Size], losses: Map<Size, Size>) {
   require counting.is_named(workers, numbers, shards.worker_names.keys())
   require shards.roster.are_true_losses(losses, numbers)
