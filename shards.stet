@@ -13,7 +13,7 @@ import ./core/counting {
   in_zone, is_distinct, is_named, is_renumbered, is_spanning, is_subset, overlap,
 }
 import ./core/refill { is_refill, refilled }
-import ./core/roster as rosters { Limits, Roster, is_spread }
+import ./core/roster { Limits, Roster, is_spread }
 import ./core/search { Search, can_fill, steps_taken }
 import ./core/span { try_to_span }
 
@@ -227,10 +227,8 @@ pub fn Shards.assign(edit self, tenant: Str, budget: Size = default_budget) -> L
     _ = try_to_span(edit @roster, number, 0, @seed, edit steps_left)
   }
 
-  prove steps_left + steps_taken() == budget
   prove steps_left == 0 or @roster.spans_if_it_can(number, [])
   @tenant_names.add(tenant)
-  prove @tenant_names.keys()[number] == tenant
   prove if steps_left > 0 { @spans_if_it_can(tenant, []) } by {
     naming_keeps_spanning(self, number, [], [])
   }

@@ -76,8 +76,6 @@ pub proof fn one_zone_has_all(zone_of: [Size], set: [Size]) {
   require set.size > 0, every worker in set { worker < zone_of.size }
   require not is_spanning(zone_of, set)
   claim in_zone(zone_of, set, zone_of[set[0]]) == set.size
-
-  prove every worker in set { zone_of[worker] == zone_of[set[0]] }
 }
 
 // If the items that pass `f` have different labels, all among those that pass `g`, there are no

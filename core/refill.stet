@@ -160,8 +160,6 @@ fn gaps_in(roster: Roster) -> List<Gap> {
 
   var gaps = List<Gap>()
   for tenant, set in roster.sets {
-    invariant are_gaps_up_to(gaps, roster, tenant)
-
     if set.size != roster.limits.set_size { gaps.push(Gap { tenant, kept: set.size }) }
   }
 
@@ -186,7 +184,6 @@ fn try_each_alone(edit roster: Roster, gaps: [Gap], seed: Int, edit steps_left: 
     invariant steps_left + steps_taken() == old steps_left
 
     if not advance(edit roster, gap, seed, edit steps_left) {
-      prove roster.sets == old roster.sets
       prove every plan: List<List<Size>> {
         if is_refill(plan, old roster) { is_refill(plan, roster) }
       }

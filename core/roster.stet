@@ -91,12 +91,6 @@ pub proof fn subset_fits(roster: Roster, few: [Size], set: [Size]) {
   }
 }
 
-pub proof fn any_choice_spans(roster: Roster, tenant: Size, kept: [Size], set: List<Size>) {
-  require roster.spans_if_it_can(tenant, kept), roster.could_have(tenant, set)
-  require is_subset(kept, set), is_spanning(roster.zone_of, set), set.size <= Size.max_items()
-  claim tenant < roster.sets.size and is_spanning(roster.zone_of, roster.sets[tenant])
-}
-
 // Why a set doesn't fit: it has a worker twice, has too many in a zone, or shares too many with a
 // tenant.
 pub type Conflict = repeats(Size) | crowds(Size) | overlaps(Size)

@@ -157,7 +157,6 @@ fn Branch.root(roster: Roster) -> Branch {
 
   var candidates = List<Size>()
   for worker in 0..roster.worker_count() {
-    invariant every each in candidates { roster.fits([each]) }
     invariant every each in 0..worker {
       candidates.has(each) or (roster.limits.max_shared == 0 and roster.tenants_of[each].size > 0)
     }

@@ -99,10 +99,6 @@ proof fn room_is_in_roster(shards: Shards, named: List<Text>) {
 proof fn naming_keeps_zones_apart(shards: Shards, set: [Size], named: [Text]) {
   require is_named(named, set, shards.worker_names.keys())
   claim shards.spans(named) == is_spanning(shards.roster.zone_of, set)
-
-  prove every at, worker in set {
-    shards.zone_of(named[at]) == shards.zone_names.keys()[shards.roster.zone_of[worker]]
-  }
 }
 
 // A set that a tenant could have by name is one that it could have in the roster.
@@ -162,7 +158,6 @@ proof fn naming_keeps_spanning(shards: Shards, tenant: Size, kept: [Size], earli
     }
   } by {
     choice_is_in_roster(shards, tenant, kept, earlier, named)
-    rosters.any_choice_spans(shards.roster, tenant, kept, numbered(named, names))
   }
 }
 
@@ -193,7 +188,6 @@ proof fn moved_set_is_short(
     _ => true,
     worker => staying.has(worker),
   )
-  prove short.sets[tenant].size < set.size or every worker in set { staying.has(worker) }
 }
 
 proof fn losses_add_up(shards: Shards, workers: [Text], numbers: [Size], losses: Map<Size, Size>) {
