@@ -40,7 +40,7 @@ pub fn refilled(take roster: Roster, seed: Int, budget: Size) -> Roster fails Re
     invariant is_filled_from(roster, start) and steps_left + steps_taken() == budget
     decreases steps_left
 
-    spec steps_before = steps_left
+    steps_before = steps_left
     var has_moved = false
     for at, gap in gaps {
       invariant is_filled_from(roster, start) and steps_left + steps_taken() == budget
@@ -54,6 +54,9 @@ pub fn refilled(take roster: Roster, seed: Int, budget: Size) -> Roster fails Re
     }
 
     if not has_moved { return roster }
+
+    // A move takes a step. This tells `stet add`, which doesn't use claims to see that a loop ends.
+    if steps_left >= steps_before { never }
   }
 }
 
