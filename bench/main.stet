@@ -28,13 +28,14 @@ fn retire(edit fleet: Shards, workers: [Text]) -> Text {
   "{replacements.size} tenants moved"
 }
 
-fn run(zone_size: Size, set_size: Int, max_shared: Int, tenants: Int) {
+fn run(zone_size: Size, set_size: Int, max_shared: Int, tenants: Int, max_per_zone: Int? = none) {
   Console.print("4 zones of {zone_size}, sets of {set_size}, at most {max_shared} shared")
+  if max_per_zone is some(most) { Console.print("  with up to {most} in a zone") }
   zones = ["a", "b", "c", "d"].map(name => {
     Zone { name, workers: List.filled_by(zone_size, number => "{name}{number}") }
   })
 
-  var fleet = Shards(zones, Settings { set_size, max_shared })
+  var fleet = Shards(zones, Settings { set_size, max_shared, max_per_zone })
   timed("assign", () => fill(edit fleet, tenants))
   timed("one more", () => {
     _ = fleet.assign("late") catch refusal { return "{refusal}" }
@@ -44,6 +45,7 @@ fn run(zone_size: Size, set_size: Int, max_shared: Int, tenants: Int) {
   timed("restore", () => restore(fleet))
   impact = fleet.impact_of_tenant("t0")
   Console.print("  t0's failure touches {impact.partly.size} others")
+  timed("replace one worker", () => "{fleet.replace_worker("c0", "new").size} tenants moved")
   timed("retire one worker", () => retire(edit fleet, ["a0"]))
   timed("retire a tenth of a zone", () => retire(edit fleet, zones[1].workers[..zone_size / 10]))
 }
@@ -56,5 +58,6 @@ fn main() {
   run(100, 40, 8, 1000)
   run(512, 4, 1, 100_000)
   run(512, 4, 2, 200_000)
+  run(512, 4, 2, 200_000, max_per_zone: 4)
   run(25_000, 4, 1, 10_000)
 }

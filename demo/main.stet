@@ -27,9 +27,8 @@ fn main() {
   report("tenant1's workers fail", fleet.impact_of_tenant("tenant1"))
   report("the east zone fails", fleet.impact_of_zone("east"))
 
-  // The fleet is full, so e1's tenants need somewhere new to go.
-  fleet.add_worker("e5", "east")
-  for change in fleet.retire(["e1"]) {
+  // The fleet is full, but a new worker can always take an old one's place.
+  for change in fleet.replace_worker("e1", "e5") {
     Console.print(
       "{change.tenant} moves from {change.removed.join(", ")} to {change.added.join(", ")}"
     )
