@@ -277,8 +277,8 @@ pub fn Shards.release(edit self, tenant: Str) -> Bool {
 // gets a full set, or nothing changes. Those that move end up in at least two zones, where that can
 // be done within the budget. The result is in order of the tenants' names.
 //
-// The budget is for the whole call. Each place takes at least two steps to fill, so by default it's
-// that many more than default_budget.
+// The budget is for the whole call. Even an easy place can take two steps to fill, so by default
+// it's that many more than default_budget.
 pub fn Shards.retire(edit self, workers: [Text], budget: Size? = none) -> List<Replacement>
     fails Refusal | BadInput {
   claim terminates

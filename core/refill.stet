@@ -260,6 +260,7 @@ pub spec fn is_extended(after: Roster, before: Roster) -> Bool {
     and every tenant, set in before.sets { set.is_prefix_of(after.sets[tenant]) }
 }
 
+// Whether the rosters only differ in that every set has been filled up.
 pub spec fn is_filled_from(after: Roster, before: Roster) -> Bool {
   after.has_workers_of(before)
     and is_extended(after, before)

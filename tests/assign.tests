@@ -52,6 +52,16 @@ test "a looser max_per_zone lets tenants do without a small zone" {
   expect loose.assign("bo").size == 2
 }
 
+test "the default can put a tiny zone's worker in every set, and one more per zone avoids that" {
+  zones = zones_of([100, 100, 100, 1])
+  var tight = Shards(zones, Settings { set_size: 4, max_shared: 1 })
+  for number in 0..100 { expect tight.assign("t{number}").has("d0") }
+  expect tight.assign("late") fails :ruled_out
+
+  var loose = Shards(zones, Settings { set_size: 4, max_shared: 1, max_per_zone: 2 })
+  for number in 0..4000 { expect loose.assign("t{number}") succeeds }
+}
+
 test "a small zone doesn't have tenants refused while there's plenty of room" {
   // Each of zone c's 6 pairs can go to 50 tenants, which makes 300 at best.
   var shards = Shards(zones_of([100, 100, 4]), Settings { set_size: 6, max_shared: 2 })
