@@ -62,6 +62,11 @@ pub spec fn Shards.has_just(self, zones: [Zone]) -> Bool {
     }
 }
 
+// Whether `draining` lists this worker.
+pub spec fn Shards.is_draining(self, worker: [u8]) -> Bool {
+  @worker_names.position(worker) is some(number) and @roster.draining.has(number)
+}
+
 // Whether a set has the right number of different workers, all in service, and spread over zones.
 pub spec fn Shards.is_full_set(self, set: [Text]) -> Bool {
   settings = @settings()

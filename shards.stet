@@ -6,7 +6,7 @@ pub module
 must only panic explicitly
 must terminate
 
-part laws, proofs/shards
+part draining, laws, proofs/shards
 
 import random
 import ./core/counting {
@@ -103,6 +103,14 @@ pub spec fn Shards.differs_only_in(self, tenant: [u8], before: Shards) -> Bool {
     }
 }
 
+// Whether the settings, the workers and every tenant's set are as they were.
+pub spec fn Shards.differs_only_in_marks(self, before: Shards) -> Bool {
+  @settings() == before.settings()
+    and identical(@zone_names, before.zone_names)
+    and (every worker: Text { @zone_of(worker) == before.zone_of(worker) })
+    and every tenant: Text { @workers_of(tenant) == before.workers_of(tenant) }
+}
+
 // Starts with no tenants. Zones that have the same name are one zone.
 pub fn Shards.new(zones: [Zone], settings: Settings) -> Shards fails BadInput {
   claim if succeeds {
@@ -114,6 +122,10 @@ pub fn Shards.new(zones: [Zone], settings: Settings) -> Shards fails BadInput {
 
   claim if succeeds {
     result.has_just(zones) and every tenant: Text { result.workers_of(tenant) is none }
+  }
+
+  claim if succeeds {
+    every worker: Text { not result.is_draining(worker) }
   }
 
   roster = Roster(limits_for(zones, settings))
@@ -178,6 +190,7 @@ pub fn Shards.add_worker(edit self, worker: Str, zone: Str) fails BadInput {
   }
 
   claim every tenant: Text { @workers_of(tenant) == (old self).workers_of(tenant) }
+  claim every each: Text { @is_draining(each) == (old self).is_draining(each) }
   claim @settings() == (old self).settings()
   claim if succeeds {
     every name: Text {
@@ -290,6 +303,12 @@ pub fn Shards.retire(edit self, workers: [Text], budget: Size? = none) -> List<R
     }
   }
 
+  claim if succeeds {
+    every worker: Text {
+      @is_draining(worker) == ((old self).is_draining(worker) and not workers.has(worker))
+    }
+  }
+
   spec allowed = budget else min(default_budget + 2 * (old self).places_of(workers), Size.largest())
   claim steps_taken() <= allowed and if fails :out_of_budget { steps_taken() == allowed }
 
@@ -397,6 +416,12 @@ fn Shards.keep_only(edit self, staying: [Size], budget: Size) fails Refusal {
     every worker: Text {
       @zone_of(worker)
         == if (old self).stays(worker, staying) { (old self).zone_of(worker) } else { none }
+    }
+  }
+
+  claim if succeeds {
+    every worker: Text {
+      @is_draining(worker) == ((old self).is_draining(worker) and (old self).stays(worker, staying))
     }
   }
 
@@ -544,6 +569,12 @@ pub fn Shards.replace_worker(edit self, old_worker: Str, new_worker: Str) -> Lis
     other == old_worker or other == new_worker or @zone_of(other) == (old self).zone_of(other)
   }
 
+  claim if succeeds {
+    every worker: Text {
+      @is_draining(worker) == ((old self).is_draining(worker) and worker != old_worker)
+    }
+  }
+
   // Every set is as it was, but for that worker.
   claim if succeeds {
     every tenant: Text {
@@ -575,6 +606,7 @@ pub fn Shards.replace_worker(edit self, old_worker: Str, new_worker: Str) -> Lis
   // The last name moves into the gap, so the new worker gets the old one's number.
   @worker_names.add(new_worker)
   @worker_names.swap_remove(old_worker)
+  @roster.undrain([number])
 
   tenants = names_of(@tenant_names, @roster.tenants_of[number].keys()).sorted()
   prove is_distinct(tenants)

@@ -14,7 +14,10 @@ pub type Roster {
   pub readonly sets: List<List<Size>> = [],
   // Each worker's tenants, so that nothing has to look at every set.
   pub readonly tenants_of: List<Set<Size>> = [],
+  // The workers that no search may add to a set. They count in the limits like any other.
+  pub readonly draining: Set<Size> = Set(),
 }
+  claim every worker in @draining { worker < @zone_of.size }
   claim every zone in @zone_of { zone < @zone_count }
   claim every set in @sets { is_spread(@limits, @zone_of, set) }
 
@@ -73,7 +76,10 @@ pub spec fn Roster.could_have(self, tenant: Size, set: [Size]) -> Bool {
 
 // Whether two rosters differ in nothing but their tenants.
 pub spec fn Roster.has_workers_of(self, other: Roster) -> Bool {
-  @limits == other.limits and @zone_of == other.zone_of and @zone_count == other.zone_count
+  @limits == other.limits
+    and @zone_of == other.zone_of
+    and @zone_count == other.zone_count
+    and identical(@draining, other.draining)
 }
 
 pub proof fn subset_fits(roster: Roster, few: [Size], set: [Size]) {
@@ -108,11 +114,21 @@ pub fn Roster.load(self, worker: Size) -> Size {
 pub fn Roster.add_worker(edit self, zone: Size) {
   proved require zone < Size.largest()
   claim @zone_of == old @zone_of + [zone] and @zone_count == max(old @zone_count, zone + 1)
-  claim @sets == old @sets and @limits == old @limits
+  claim @sets == old @sets and @limits == old @limits and identical(@draining, old @draining)
 
   @zone_count = max(@zone_count, zone + 1)
   @zone_of.push(zone)
   @tenants_of.push(Set())
+}
+
+pub fn Roster.drain(edit self, workers: [Size]) {
+  proved require every worker in workers { worker < @zone_of.size }
+
+  @draining.extend(workers)
+}
+
+pub fn Roster.undrain(edit self, workers: [Size]) {
+  for worker in workers { @draining.swap_remove(worker) }
 }
 
 pub fn Roster.add_tenant(edit self, set: [Size]) {
@@ -193,6 +209,7 @@ pub spec fn Roster.is_only(self, staying: [Size], whole: Roster) -> Bool {
     and (every at, worker in staying {
       worker < whole.zone_of.size and @zone_of[at] == whole.zone_of[worker]
     })
+    and (every at, worker in staying { @draining.has(at) == whole.draining.has(worker) })
     and @sets.size == whole.sets.size
     and every tenant, set in whole.sets {
       is_renumbered(@sets[tenant], set, staying) and @sets[tenant].size <= set.size
@@ -215,6 +232,7 @@ pub fn Roster.with_only(self, staying: [Size]) -> Roster {
     }
 
     smaller.add_worker(@zone_of[worker])
+    if @draining.has(worker) { smaller.drain([at]) }
     new_number[worker] = at
   }
 

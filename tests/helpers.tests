@@ -1,4 +1,4 @@
-import shards { Zone }
+import shards { Settings, Shards, Zone }
 
 // Returns zones a, b and so on, of these sizes. Zone a has workers a0, a1 and so on.
 pub fn zones_of(sizes: [Size]) -> List<Zone> {
@@ -10,4 +10,17 @@ pub fn zones_of(sizes: [Size]) -> List<Zone> {
 
 pub fn count_in_zone(workers: [Text], zone: Str) -> Int {
   workers.count(worker => worker.starts_with(zone))
+}
+
+// Makes a fleet from workers such as "a1 a2 b1", each in the zone of its first letter, and restores
+// tenants such as "ann a1 b1".
+pub fn fleet_of(workers: Str, settings: Settings, tenants: [Text] = []) -> Shards {
+  zones = workers.words().map(worker => Zone { name: worker[..1], workers: [worker] })
+  var shards = Shards(zones, settings)
+  for tenant in tenants {
+    names: List<Text> = tenant.words().map(name => copy name)
+    shards.restore(names[0], names[1..])
+  }
+
+  shards
 }
