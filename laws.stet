@@ -67,6 +67,11 @@ pub spec fn Shards.is_draining(self, worker: [u8]) -> Bool {
   @worker_names.position(worker) is some(number) and @roster.draining.has(number)
 }
 
+// Whether a set has no draining worker, other than those that its tenant had earlier.
+pub spec fn Shards.adds_no_draining(self, set: [Text], earlier: [Text]) -> Bool {
+  every worker in set { earlier.has(worker) or not @is_draining(worker) }
+}
+
 // Whether a set has the right number of different workers, all in service, and spread over zones.
 pub spec fn Shards.is_full_set(self, set: [Text]) -> Bool {
   settings = @settings()
@@ -93,9 +98,10 @@ pub spec fn Shards.spans(self, set: [Text]) -> Bool {
 }
 
 // Whether a tenant could have this set in place of its own, with everyone else as they are. It has
-// to keep those of its earlier workers that are still in service.
+// to keep those of its earlier workers that are still in service, and can't add a draining one.
 pub spec fn Shards.could_have(self, tenant: [u8], set: [Text], earlier: [Text]) -> Bool {
   @is_full_set(set)
+    and @adds_no_draining(set, earlier)
     and (every worker in earlier { set.has(worker) or @zone_of(worker) is none })
     and every other: Text {
       if other != tenant and @workers_of(other) is some(other_set) {
@@ -120,6 +126,7 @@ pub spec fn Shards.could_retire(self, retired: [Text], sets: Map<Text, List<Text
   @keep_to_limits(sets) and every tenant: Text {
     if @workers_of(tenant) is some(before) {
       sets.get(tenant) is some(after)
+        and @adds_no_draining(after, before)
         and (every worker in after { not retired.has(worker) })
         and every worker in before { retired.has(worker) or after.has(worker) }
     }

@@ -205,8 +205,8 @@ pub fn Shards.add_worker(edit self, worker: Str, zone: Str) fails BadInput {
   @roster.add_worker(zone_number)
 }
 
-// Gives a tenant its workers, and returns them. They're in at least two zones, if such a set can be
-// found within the budget. A tenant that already has some keeps them.
+// Gives a tenant workers that aren't draining, and returns them. They're in at least two zones, if
+// such a set can be found within the budget. A tenant that already has some keeps them.
 pub fn Shards.assign(edit self, tenant: Str, budget: Size = default_budget) -> List<Text>
     fails Refusal {
   claim terminates
@@ -215,8 +215,10 @@ pub fn Shards.assign(edit self, tenant: Str, budget: Size = default_budget) -> L
   claim @differs_only_in(tenant, old self)
   claim steps_taken() <= budget and if fails :out_of_budget { steps_taken() == budget }
   claim if fails :ruled_out {
-    every set: List<Text> { not @has_room_for(set) }
+    every set: List<Text> { not (@has_room_for(set) and @adds_no_draining(set, [])) }
   }
+
+  claim if succeeds and (old self).workers_of(tenant) is none { @adds_no_draining(result, []) }
 
   // A new tenant isn't put in one zone needlessly, while there are steps left.
   claim if succeeds and (old self).workers_of(tenant) is none and steps_taken() < budget {
@@ -250,7 +252,7 @@ pub fn Shards.assign(edit self, tenant: Str, budget: Size = default_budget) -> L
 }
 
 // Gives a tenant exactly these workers, such as those that it had before a restart, if that keeps
-// to every limit.
+// to every limit. They may be draining.
 pub fn Shards.restore(edit self, tenant: Str, workers: [Text]) fails BadInput {
   claim if succeeds {
     @workers_of(tenant) is some(set) and set == workers
@@ -288,7 +290,8 @@ pub fn Shards.release(edit self, tenant: Str) -> Bool {
 
 // Takes workers out of service, and gives their tenants others in their place. Either every tenant
 // gets a full set, or nothing changes. Those that move end up in at least two zones, where that can
-// be done within the budget. The result is in order of the tenants' names.
+// be done within the budget. None of them gains a draining worker, or loses one that isn't retired.
+// The result is in order of the tenants' names.
 //
 // The budget is for the whole call. Even an easy place can take two steps to fill, so by default
 // it's that many more than default_budget.
@@ -318,14 +321,15 @@ pub fn Shards.retire(edit self, workers: [Text], budget: Size? = none) -> List<R
     every sets: Map<Text, List<Text>> { not @could_retire(workers, sets) }
   }
 
-  // Every tenant keeps each of its workers that isn't retired.
+  // Every tenant keeps each of its workers that isn't retired, and gains none that's draining.
   claim every tenant: Text {
     (@workers_of(tenant) is none) == ((old self).workers_of(tenant) is none)
   }
 
   claim every tenant: Text {
     if (old self).workers_of(tenant) is some(before) and @workers_of(tenant) is some(after) {
-      every worker in before { workers.has(worker) or after.has(worker) }
+      @adds_no_draining(after, before)
+        and every worker in before { workers.has(worker) or after.has(worker) }
     }
   }
 
@@ -427,7 +431,8 @@ fn Shards.keep_only(edit self, staying: [Size], budget: Size) fails Refusal {
 
   claim every tenant: Text {
     if (old self).workers_of(tenant) is some(before) and @workers_of(tenant) is some(after) {
-      every worker in before { after.has(worker) or not (old self).stays(worker, staying) }
+      @adds_no_draining(after, before)
+        and every worker in before { after.has(worker) or not (old self).stays(worker, staying) }
     }
   }
 

@@ -4,7 +4,7 @@ part proofs/refill
 
 import random
 import ./counting { is_subset, overlap }
-import ./roster as rosters { Limits, Roster, is_spread }
+import ./roster as rosters { Limits, Roster, builds_on, is_spread }
 import ./search { Refusal, Search, is_among, steps_taken }
 import ./span { try_to_span }
 
@@ -212,6 +212,7 @@ fn advance(edit roster: Roster, gap: Gap, seed: Int, edit steps_left: Size) -> B
     roster.sets.size == old roster.sets.size
       and roster.sets == (old roster.sets).with_item_at(gap.tenant, roster.sets[gap.tenant])
       and before.is_prefix_of(roster.sets[gap.tenant])
+      and builds_on(roster.sets[gap.tenant], before, roster.draining)
       and roster.sets[gap.tenant].size == if result { roster.limits.set_size } else { gap.kept }
   }
 
@@ -254,10 +255,11 @@ fn take_back_kept(edit roster: Roster, gap: Gap) -> List<Size> {
   set[..gap.kept]
 }
 
-// Whether each tenant still has all the workers that it had.
+// Whether each tenant still has all the workers that it had, and no other that's draining.
 pub spec fn is_extended(after: Roster, before: Roster) -> Bool {
-  after.sets.size == before.sets.size
-    and every tenant, set in before.sets { set.is_prefix_of(after.sets[tenant]) }
+  after.sets.size == before.sets.size and every tenant, set in before.sets {
+    set.is_prefix_of(after.sets[tenant]) and builds_on(after.sets[tenant], set, before.draining)
+  }
 }
 
 // Whether the rosters only differ in that every set has been filled up.
@@ -267,19 +269,26 @@ pub spec fn is_filled_from(after: Roster, before: Roster) -> Bool {
     and every set in after.sets { set.size == after.limits.set_size }
 }
 
-// Whether a plan, which is a set for each tenant, would fill every set and keep to the limits.
+// Whether a plan, which is a set for each tenant, would fill every set and keep to the limits,
+// without adding a draining worker.
 pub spec fn is_refill(plan: [List<Size>], roster: Roster) -> Bool {
-  fills(plan, roster.sets, roster.limits, roster.zone_of)
+  fills(plan, roster.sets, roster.limits, roster.zone_of, roster.draining)
 }
 
-pub spec fn fills(plan: [List<Size>], sets: [List<Size>], limits: Limits, zone_of: [Size]) -> Bool {
+pub spec fn fills(
+  plan: [List<Size>],
+  sets: [List<Size>],
+  limits: Limits,
+  zone_of: [Size],
+  draining: Set<Size>,
+) -> Bool {
   opaque
 
   plan.size == sets.size
     and (every tenant, set in plan {
       set.size == limits.set_size
         and is_spread(limits, zone_of, set)
-        and is_subset(sets[tenant], set)
+        and builds_on(set, sets[tenant], draining)
     })
     and every tenant, set in plan {
       every other, other_set in plan {

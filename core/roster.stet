@@ -55,13 +55,21 @@ pub spec fn Roster.fits_in_full(self, set: [Size]) -> Bool {
   @fits(set) and set.size == @limits.set_size
 }
 
-// Whether a tenant's set spans, or else no set that has the kept workers would, beside the others.
+// Whether a set has all the kept workers, and no other that's draining.
+pub spec fn builds_on(set: [Size], kept: [Size], draining: Set<Size>) -> Bool {
+  is_subset(kept, set) and every worker in set { kept.has(worker) or not draining.has(worker) }
+}
+
+// Whether a tenant's set spans, or else no set that builds on the kept workers would, beside the
+// others.
 pub spec fn Roster.spans_if_it_can(self, tenant: Size, kept: [Size]) -> Bool {
   opaque
 
   tenant < @sets.size
     and (is_spanning(@zone_of, @sets[tenant]) or every set: List<Size> {
-      not (@could_have(tenant, set) and is_subset(kept, set) and is_spanning(@zone_of, set))
+      not (@could_have(tenant, set)
+        and builds_on(set, kept, @draining)
+        and is_spanning(@zone_of, set))
     })
 }
 

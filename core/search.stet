@@ -5,7 +5,7 @@ part proofs/search
 
 import random { Rng }
 import ./counting { in_zone, is_distinct, is_spanning, is_subset, overlap }
-import ./roster as rosters { Roster, count_shared }
+import ./roster as rosters { Roster, builds_on, count_shared }
 
 // Why a search found no workers.
 pub type Refusal = ruled_out | out_of_budget
@@ -43,7 +43,10 @@ pub type Search { branches: List<Branch>, rng: Rng, pub readonly kept: ProofOnly
 
 pub spec fn Search.is_sound(self, roster: Roster) -> Bool {
   every branch in @branches {
-    branch.is_sound(roster) and @kept.is_prefix_of(branch.chosen)
+    branch.is_sound(roster)
+      and @kept.is_prefix_of(branch.chosen)
+      and builds_on(branch.chosen, @kept, roster.draining)
+      and every worker in branch.candidates { not roster.draining.has(worker) }
   }
 }
 
@@ -62,13 +65,14 @@ pub spec fn is_among(set: [Size], sets: Set<List<Size>>) -> Bool {
   any other in sets { is_subset(other, set) }
 }
 
-// Starts a search for the sets that have all the kept workers, which have to fit the roster.
+// Starts a search for the sets that have all the kept workers, which have to fit the roster. It
+// never adds a draining worker to those.
 pub fn Search.new(roster: Roster, kept: [Size], take rng: Rng) -> Search {
   proved require roster.fits(kept) and kept.size <= roster.limits.set_size
   claim result.is_sound(roster) and result.kept == kept
   claim kept.size == roster.limits.set_size or result.needs_a_step(roster)
   claim every set: List<Size> {
-    if roster.fits_in_full(set) and is_subset(kept, set) { result.covers(set) }
+    if roster.fits_in_full(set) and builds_on(set, kept, roster.draining) { result.covers(set) }
   }
 
   var branch = Branch.root(roster)
@@ -80,6 +84,10 @@ pub fn Search.new(roster: Roster, kept: [Size], take rng: Rng) -> Search {
 
     proof rosters.subset_fits(roster, kept[..at] + [worker], kept)
     branch = branch.with_worker(roster, worker)
+  }
+
+  if not roster.draining.is_empty() {
+    branch.candidates.retain(worker => not roster.draining.has(worker))
   }
 
   Search { branches: [branch], rng, kept: proof_only(copy kept) }
@@ -97,6 +105,7 @@ pub fn Search.next(
   proved require @is_sound(roster)
   claim @is_sound(roster) and @kept == old @kept
   claim if succeeds { roster.fits_in_full(result) and @kept.is_prefix_of(result) }
+  claim if succeeds { builds_on(result, @kept, roster.draining) }
   claim if succeeds and must_span { is_spanning(roster.zone_of, result) }
 
   claim if fails :ruled_out {
@@ -186,6 +195,7 @@ fn Branch.with_worker(take self, roster: Roster, worker: Size) -> Branch {
   proved require @is_sound(roster) and roster.fits(@chosen + [worker])
   proved require @chosen.size < roster.limits.set_size
   claim result.is_sound(roster) and result.chosen == old @chosen + [worker]
+  claim is_subset(result.candidates, old @candidates)
   claim every set: List<Size> {
     if roster.fits_in_full(set) and (old self).covers(set) and set.has(worker) {
       result.covers(set)

@@ -2,7 +2,7 @@
 // that spans can never be the reason for a refusal.
 
 import random
-import ./roster { Roster }
+import ./roster { Roster, builds_on }
 import ./search { Search, steps_taken }
 
 // If a tenant's set is in one zone, this looks for one that spans and has its first `kept` workers.
@@ -22,6 +22,7 @@ pub fn try_to_span(
     and roster.sets == (old roster.sets).with_item_at(tenant, roster.sets[tenant])
     and roster.sets[tenant].size == roster.limits.set_size
     and before.is_prefix_of(roster.sets[tenant])
+  claim if result { builds_on(roster.sets[tenant], before, roster.draining) }
   claim if result { steps_left < old steps_left } else { roster.sets == old roster.sets }
   claim steps_left == 0 or roster.spans_if_it_can(tenant, before)
 

@@ -13,6 +13,7 @@ spec fn Shards.could_keep_only(self, staying: [Size], sets: Map<Text, List<Text>
   @keep_to_limits(sets) and every tenant: Text {
     if @workers_of(tenant) is some(before) {
       sets.get(tenant) is some(after)
+        and @adds_no_draining(after, before)
         and (every worker in after { @stays(worker, staying) })
         and every worker in before { after.has(worker) or not @stays(worker, staying) }
     }

@@ -11,6 +11,7 @@ type Model {
   max_per_zone: Int,
   workers: List<Text>,
   sets: Map<Text, List<Text>> = Map(),
+  draining: List<Text> = [],
 }
 
 fn subsets(items: [Text], size: Int) -> List<List<Text>> {
@@ -26,10 +27,14 @@ fn Model.allows(self, set: [Text], others: [List<Text>]) -> Bool {
     and others.all(other => other.count(worker => set.has(worker)) <= @max_shared)
 }
 
+fn Model.healthy(self, workers: [Text]) -> List<Text> {
+  workers.filter(worker => not @draining.has(worker))
+}
+
 // Whether all the partial sets can be filled, beside the full ones.
 fn Model.can_fill(self, partial: [List<Text>], full: [List<Text>]) -> Bool {
   kept = partial.first() else return true
-  subsets(@workers, @set_size - kept.size).any(added => {
+  subsets(@healthy(@workers), @set_size - kept.size).any(added => {
     set = kept + added
     @allows(set, full + partial[1..]) and @can_fill(partial[1..], full + [set])
   })
@@ -40,7 +45,7 @@ fn spans(set: [Text]) -> Bool { set.any(worker => set.any(other => other[0] != w
 // Returns every set that has the kept workers and fits beside the other tenants'.
 fn Model.choices(self, tenant: Str, kept: [Text]) -> List<List<Text>> {
   others = @sets.filter((other, _) => other != tenant).values()
-  subsets(@workers, @set_size - kept.size)
+  subsets(@healthy(@workers), @set_size - kept.size)
     .map(added => kept + added)
     .filter(set => @allows(set, others))
 }
@@ -94,6 +99,8 @@ fn check_assign(edit shards: Shards, edit model: Model, tenant: Str) {
   } else if model.can_fill([[]], model.sets.values()) {
     set = shards.assign(tenant, plenty)
 
+    expect model.healthy(set) == set
+
     choices = model.choices(tenant, [])
     expect spans(set) == choices.any(choice => spans(choice))
 
@@ -129,7 +136,9 @@ fn check_retire(edit shards: Shards, edit model: Model, retired: [Text]) {
   replacements = shards.retire(retired, plenty)
   expect replacements.map(each => each.tenant) == affected.sorted()
   model = after
+  model.draining.retain(worker => not retired.has(worker))
   for each in replacements {
+    expect model.healthy(each.added) == each.added
     edit set = model.sets[each.tenant]
     expect each.removed == set.filter(worker => retired.has(worker))
     set = set.filter(worker => not retired.has(worker)) + each.added
@@ -146,14 +155,26 @@ fn check_replace(edit shards: Shards, edit model: Model, leaving: Text, arriving
   affected = model.sets.filter((_, set) => set.has(leaving)).keys()
   expect shards.replace_worker(leaving, arriving).map(each => each.tenant) == affected.sorted()
   model.workers = model.workers.filter(worker => worker != leaving) + [arriving]
+  model.draining.retain(worker => worker != leaving)
   for tenant in affected {
     edit set = model.sets[tenant]
     set = set.map(worker => if worker == leaving { arriving } else { worker })
   }
 }
 
+// Drains and undrains some workers.
+fn change_marks(edit shards: Shards, edit model: Model, edit rng: random.Rng) {
+  drained = rng.sample(model.workers, rng.below(3))
+  undrained = rng.sample(model.workers, rng.below(3))
+  shards.undrain(undrained)
+  shards.drain(drained)
+  model.draining = model.workers.filter(worker => {
+    drained.has(worker) or (model.draining.has(worker) and not undrained.has(worker))
+  })
+}
+
 fn check_state(shards: Shards, model: Model, failed: [Text]) {
-  expect shards.assignments() == model.sets
+  expect shards.assignments() == model.sets and shards.draining() == model.draining.sorted()
   expect shards.zones().flat_map(zone => zone.workers).sorted() == model.workers.sorted()
   sets = model.sets.values()
   for at, set in sets { expect model.allows(set, sets[..at]) }
@@ -165,13 +186,14 @@ fn check_state(shards: Shards, model: Model, failed: [Text]) {
 
 fn saved_and_restored(shards: Shards) -> Shards {
   var restored = Shards(shards.zones(), shards.settings())
+  restored.drain(shards.draining())
   for tenant, workers in shards.assignments() { restored.restore(tenant, workers) }
   expect restored.zones() == shards.zones() and restored.settings() == shards.settings()
   restored
 }
 
 // Runs random calls on a fleet that's small enough to fill up.
-fn run_calls(seed: Int) {
+fn run_calls(seed: Int, with_draining: Bool = false) {
   var rng = random.new(seed)
   zones = zones_of(List<Size>.filled_by(rng.between(1, 3), _ => rng.between(1, 3)))
   set_size = rng.between(1, 4)
@@ -191,6 +213,7 @@ fn run_calls(seed: Int) {
 
   var shards = Shards(zones, settings)
   for step in 0..40 {
+    if with_draining and rng.below(4) == 0 { change_marks(edit shards, edit model, edit rng) }
     tenant = "t{rng.below(8)}"
     retired = rng.sample(model.workers, rng.between(1, 2))
     check_budget(shards, rng.below(6), (edit trial, budget) => { _ = trial.assign(tenant, budget) })
@@ -222,6 +245,11 @@ fn run_calls(seed: Int) {
 test "random calls agree with the model" {
   set_time_limit(120s)
   for seed in 0..1500 { run_calls(seed) }
+}
+
+test "so do random calls while workers are draining" {
+  set_time_limit(120s)
+  for seed in 0..1000 { run_calls(seed, with_draining: true) }
 }
 
 // Gives most of the sets that fit to tenants, and then retires some workers. Their tenants compete
@@ -260,7 +288,7 @@ test "retirements from crowded fleets agree with the model" {
 
 // Gives random sets to tenants in a fleet whose limit allows a set in one zone, and then retires
 // some workers. One tenant's replacements are often all that stops another from spanning.
-fn retire_from_loose_fleet(seed: Int) {
+fn retire_from_loose_fleet(seed: Int, with_draining: Bool = false) {
   var rng = random.new(seed)
   set_size = rng.between(2, 3)
   zones = zones_of([rng.between(4, 7), rng.between(2, 4)])
@@ -277,6 +305,7 @@ fn retire_from_loose_fleet(seed: Int) {
     check_restore(edit shards, edit model, "t{number}", rng.sample(model.workers, set_size))
   }
 
+  if with_draining { change_marks(edit shards, edit model, edit rng) }
   retired = rng.sample(model.workers, rng.between(1, 3))
   check_budget(shards, rng.below(20), (edit trial, budget) => { _ = trial.retire(retired, budget) })
   check_retire(edit shards, edit model, retired)
@@ -285,13 +314,16 @@ fn retire_from_loose_fleet(seed: Int) {
 
 test "retirements from fleets that allow a set in one zone agree with the model" {
   set_time_limit(120s)
-  for seed in 0..3000 { retire_from_loose_fleet(seed) }
+  with_draining = each(false, true)
+  for seed in 0..3000 { retire_from_loose_fleet(seed, with_draining) }
 }
 
 test "so do other seeds, for as long as `stet test --for` runs" (seed: Int) {
-  run_calls(seed)
   retire_from_crowded_fleet(seed)
-  retire_from_loose_fleet(seed)
+  for with_draining in [false, true] {
+    run_calls(seed, with_draining)
+    retire_from_loose_fleet(seed, with_draining)
+  }
 }
 
 test "the default max_per_zone is the smallest that allows a set" {
