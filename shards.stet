@@ -12,6 +12,7 @@ import random
 import ./core/counting {
   in_zone, is_distinct, is_named, is_renumbered, is_spanning, is_subset, overlap,
 }
+import ./core/leave { leave_draining }
 import ./core/refill { is_refill, refilled }
 import ./core/roster { Limits, Roster, is_spread }
 import ./core/search { Search, can_fill, steps_taken }
@@ -71,7 +72,7 @@ pub BadInput is Shown {
   }
 }
 
-// How a retirement changed one tenant's set.
+// How a call changed one tenant's set.
 pub data Replacement { tenant: Text, removed: List<Text>, added: List<Text> }
 
 // Who a failure would cut off. Each list is in order of the tenants' names.
