@@ -22,6 +22,19 @@ pub Refusal is Shown {
 // How many workers have been picked to try, during the call that a claim is about.
 pub spec fn steps_taken() -> Int { least_used.calls.size }
 
+// Asks for a set that has at least `count` of these workers, whichever they are.
+pub data Quota { workers: Set<Size> = Set(), count: Size = 0 }
+
+pub spec fn Quota.is_met_by(self, set: [Size]) -> Bool {
+  set.count(worker => @workers.has(worker)) >= @count
+}
+
+fn Quota.is_short(self, workers: [Size]) -> Bool {
+  claim result == not @is_met_by(workers)
+
+  workers.count(worker => @workers.has(worker)) < @count
+}
+
 // Stands for every set that can be made by adding some of the candidates to the chosen workers.
 type Branch { chosen: List<Size>, candidates: List<Size> }
 
@@ -94,23 +107,27 @@ pub fn Search.new(roster: Roster, kept: [Size], take rng: Rng) -> Search {
 }
 
 // Finds a set that this search hasn't found before, and that isn't to be skipped. With must_span,
-// it skips those in one zone too. Each worker that it tries takes one step.
+// it skips those in one zone too. Each worker that it tries takes one step, even for the quota.
 pub fn Search.next(
   edit self,
   roster: Roster,
   edit steps_left: Size,
   skipped: Set<List<Size>> = Set(),
   must_span: Bool = false,
+  quota: Quota = Quota {},
 ) -> List<Size> fails Refusal {
   proved require @is_sound(roster)
   claim @is_sound(roster) and @kept == old @kept
   claim if succeeds { roster.fits_in_full(result) and @kept.is_prefix_of(result) }
-  claim if succeeds { builds_on(result, @kept, roster.draining) }
+  claim if succeeds {
+    builds_on(result, @kept, roster.draining) and quota.is_met_by(result)
+  }
+
   claim if succeeds and must_span { is_spanning(roster.zone_of, result) }
 
   claim if fails :ruled_out {
     every set: List<Size> {
-      if roster.fits_in_full(set) and (old self).covers(set) {
+      if roster.fits_in_full(set) and (old self).covers(set) and quota.is_met_by(set) {
         is_among(set, skipped) or (must_span and not is_spanning(roster.zone_of, set))
       }
     }
@@ -127,7 +144,7 @@ pub fn Search.next(
     }
 
     invariant every set: List<Size> {
-      if roster.fits_in_full(set) and (old self).covers(set) {
+      if roster.fits_in_full(set) and (old self).covers(set) and quota.is_met_by(set) {
         @covers(set)
           or is_among(set, skipped)
           or (must_span and not is_spanning(roster.zone_of, set))
@@ -137,6 +154,7 @@ pub fn Search.next(
     decreases (steps_left, @branches.size)
 
     if must_span and not roster.spans(branch.chosen + branch.candidates) { continue }
+    if not branch.could_meet(quota) { continue }
     if branch.chosen.size == roster.limits.set_size {
       if skipped.has(branch.chosen) { continue }
       return branch.chosen
@@ -150,7 +168,7 @@ pub fn Search.next(
 
     // A set either has this worker or doesn't, and those that have it are tried first.
     steps_left -= 1
-    worker = least_used(roster, branch.next_to_try(roster, must_span), edit @rng)
+    worker = least_used(roster, branch.next_to_try(roster, must_span, quota), edit @rng)
     @branches.push(branch.without_worker(worker))
     @branches.push(branch.with_worker(roster, worker))
   }
@@ -306,6 +324,12 @@ fn barred_workers(roster: Roster, chosen: [Size], newest: Size) -> List<Bool> {
   is_barred
 }
 
+fn Branch.could_meet(self, quota: Quota) -> Bool {
+  claim result == quota.is_met_by(@chosen + @candidates)
+
+  not (quota.is_short(@chosen) and quota.is_short(@chosen + @candidates))
+}
+
 // Whether the zones have enough candidates to fill the set. Without this test, a search that lacks
 // a whole zone would try every combination of the others before it gave up.
 fn Branch.has_enough(self, roster: Roster) -> Bool {
@@ -338,11 +362,16 @@ pub fn can_fill(zone_sizes: [Size], set_size: Size, max_per_zone: Size) -> Bool 
 // has the least used worker that it could. After that the scarce ones go first. They tend to be the
 // most used, and if they were left until last, a search that had barred them all would try every
 // combination of the others before it backed up far enough. For the same reason, a set that has to
-// span gets its second zone as soon as it has a first.
-fn Branch.next_to_try(self, roster: Roster, must_span: Bool) -> List<Size> {
+// span gets its second zone as soon as it has a first, and a quota is met before all else.
+fn Branch.next_to_try(self, roster: Roster, must_span: Bool, quota: Quota) -> List<Size> {
+  proved require quota.is_met_by(@chosen + @candidates)
   proved require @is_sound(roster) and @candidates.size > 0
   proved require if must_span { is_spanning(roster.zone_of, @chosen + @candidates) }
   claim result.size > 0 and is_subset(result, @candidates)
+
+  if quota.is_short(@chosen) {
+    return @candidates.filter(worker => quota.workers.has(worker))
+  }
 
   first = @chosen.first() else return @candidates
   if must_span and not roster.spans(@chosen) {

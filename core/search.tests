@@ -13,11 +13,21 @@ fn first_set(roster: Roster, budget: Size, seed: Int = 0) -> List<Size> {
   search.next(roster, edit steps_left)
 }
 
-fn every_set(roster: Roster, kept: [Size] = [], must_span: Bool = false) -> List<List<Size>> {
+fn every_set(
+  roster: Roster,
+  kept: [Size] = [],
+  must_span: Bool = false,
+  quota: Quota = Quota {},
+) -> List<List<Size>> {
   var search = Search(roster, kept, random.new(0)), steps_left: Size = 1000
   var sets = List<List<Size>>()
   loop {
-    set = search.next(roster, edit steps_left, must_span: must_span) catch :ruled_out {
+    set = search.next(
+      roster,
+      edit steps_left,
+      must_span: must_span,
+      quota: quota,
+    ) catch :ruled_out {
       return sets.sorted()
     }
 
@@ -38,6 +48,15 @@ test "a search that has to span finds just the sets that do" {
   expect every_set(roster) == [[0, 1], [0, 3], [1, 2], [1, 3], [2, 3]]
   expect every_set(roster, must_span: true) == [[0, 3], [1, 2], [1, 3]]
   expect every_set(roster, kept: [2], must_span: true) == [[1, 2]]
+}
+
+test "a search with a quota finds just the sets that meet it" {
+  roster = roster_of(Limits { ..pairs, max_per_zone: 2 }, [0, 0, 1, 1], [[0, 2]])
+  quota = Quota { workers: Set.of([0, 1]), count: 1 }
+  expect every_set(roster, quota: quota) == [[0, 1], [0, 3], [1, 2], [1, 3]]
+  expect every_set(roster, must_span: true, quota: quota) == [[0, 3], [1, 2], [1, 3]]
+  expect every_set(roster, quota: Quota { ..quota, count: 2 }) == [[0, 1]]
+  expect every_set(roster, quota: Quota { ..quota, count: 3 }) == []
 }
 
 test "with no sharing allowed, only unused workers are taken" {
