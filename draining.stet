@@ -44,19 +44,38 @@ pub fn Shards.draining(self) -> List<Text> {
 }
 
 // Moves tenants off the draining workers, one by one, until no more can move. The limits hold after
-// each move, and the workers are left draining. Each tenant has the whole budget to itself.
-pub fn Shards.evacuate(edit self, budget: Size = default_budget) -> Evacuation {
-  var moves = List<Replacement>(), stuck = List<Stuck>()
-  for tenant in @tenants_on_draining() {
-    var steps_left = budget
-    move = @move_off(tenant, edit steps_left) catch reason {
-      stuck.push(Stuck { tenant, reason })
-      continue
+// each move, and the workers are left draining. To find room, a tenant may give up at most
+// max_extra healthy workers, and gives up as few as it can. Each has the whole budget to itself.
+pub fn Shards.evacuate(
+  edit self,
+  max_extra: Size = 0,
+  budget: Size = default_budget,
+) -> Evacuation {
+  draining = Set.of(@draining())
+  var waiting = Set.of(@tenants_on_draining())
+  var steps_left = Map.of(waiting.keys(), tenant => (tenant, budget))
+  var moves = List<Replacement>(), reasons = Map<Text, Refusal>()
+  loop {
+    decreases waiting.size
+
+    were_waiting = waiting.size
+    for tenant in waiting.keys() {
+      if reasons.has(tenant) { continue }
+      move = @move_off(tenant, max_extra, edit steps_left[tenant]) catch reason {
+        reasons[tenant] = reason
+        continue
+      }
+
+      // Only giving up a healthy worker can make room, so the stuck keep their steps until then.
+      if move.removed.any(worker => not draining.has(worker)) { reasons.clear() }
+      waiting.swap_remove(tenant)
+      moves.push(move)
     }
 
-    moves.push(move)
+    if waiting.size >= were_waiting { break }
   }
 
+  stuck = reasons.keys().sorted().map(tenant => Stuck { tenant, reason: reasons[tenant] })
   Evacuation { moves, stuck }
 }
 
@@ -64,9 +83,10 @@ fn Shards.tenants_on_draining(self) -> List<Text> {
   names_of(@tenant_names, @roster.losses(@roster.draining.keys()).keys()).sorted()
 }
 
-fn Shards.move_off(edit self, tenant: Str, edit steps_left: Size) -> Replacement fails Refusal {
+fn Shards.move_off(edit self, tenant: Str, max_extra: Size, edit steps_left: Size) -> Replacement
+    fails Refusal {
   number = @tenant_names.position(tenant) else never
   before = names_of(@worker_names, @roster.sets[number])
-  leave_draining(edit @roster, number, @seed, edit steps_left)
+  leave_draining(edit @roster, number, max_extra, @seed, edit steps_left)
   Replacement.between(tenant, before, names_of(@worker_names, @roster.sets[number]))
 }
