@@ -41,6 +41,15 @@ test "they can all be released, in either order" {
   }
 }
 
+test "they can all be evacuated, or found to be stuck" {
+  var shards = all_on_the_same_workers(2)
+  shards.drain(["a0"])
+  expect shards.evacuate(1).stuck.size == 100_000
+
+  shards.add_worker("new", "a")
+  expect shards.evacuate(1).moves.size == 100_000
+}
+
 test "they can all be moved, whether or not they keep a busy worker" {
   var shards = all_on_the_same_workers(each(1, 2))
   shards.add_worker("new", "a")

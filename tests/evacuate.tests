@@ -107,6 +107,12 @@ test "one tenant's move can make room for another that was stuck" {
   expect shards.assignments()["ann"].sorted() == ["a1", "b2", "c1"]
 }
 
+test "a tenant that's tried again has only what's left of its budget" {
+  var shards = with_ann_waiting_for_bo(0)
+  expect shards.evacuate(1, budget: 3).stuck == [Stuck { tenant: "ann", reason: :out_of_budget }]
+  expect shards.evacuate(1, budget: 3).stuck == []
+}
+
 test "a tenant never gives up a healthy worker just to span" {
   settings = Settings { ..pairs(each(0..20)), max_per_zone: 2 }
   var shards = fleet_of("a1 a2 b1 b2", settings, ["ann a1 b1"])

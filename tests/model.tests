@@ -162,6 +162,52 @@ fn check_replace(edit shards: Shards, edit model: Model, leaving: Text, arriving
   }
 }
 
+// Returns every set that a tenant may move to, with the number of healthy workers that it gives up.
+fn Model.ways_off(self, tenant: Str, max_extra: Size) -> List<(Int, List<Text>)> {
+  @choices(tenant, [])
+    .map(set => (@healthy(@sets[tenant]).count(worker => not set.has(worker)), set))
+    .filter(((given_up, _)) => given_up <= max_extra)
+}
+
+// Carries out the moves in order, and judges each with everyone else as they stand.
+fn check_evacuate(edit shards: Shards, edit model: Model, max_extra: Size, budget: Size) {
+  evacuation = shards.evacuate(max_extra, budget)
+  for move in evacuation.moves {
+    before = model.sets[move.tenant]
+    expect model.healthy(before) != before
+    expect move.removed.all(worker => before.has(worker))
+    expect move.added.all(worker => not before.has(worker))
+
+    after = before.filter(worker => not move.removed.has(worker)) + move.added
+    ways = model.ways_off(move.tenant, max_extra)
+    fewest = ways.map(way => way.0).min()
+    best = ways.filter(way => way.0 == fewest).map(way => way.1)
+    expect best.any(set => set.sorted() == after.sorted())
+    if budget == plenty {
+      expect spans(after) == best.any(set => spans(set))
+
+      // A tenant with one place to fill takes the least used worker that would do as well.
+      if move.added is [added] {
+        usable = best.filter(set => spans(set) == spans(after)).flat_map(set => set)
+        expect usable.all(worker => before.has(worker) or model.load(worker) >= model.load(added))
+      }
+    }
+
+    kept = shards.workers_of(move.tenant) else panic("a tenant was lost")
+    expect kept.sorted() == after.sorted()
+    model.sets[move.tenant] = kept
+  }
+
+  left = model.sets.filter((_, set) => model.healthy(set) != set).keys()
+  expect evacuation.stuck.map(stuck => stuck.tenant) == left.sorted()
+  for stuck in evacuation.stuck {
+    match stuck.reason {
+      :ruled_out => expect model.ways_off(stuck.tenant, max_extra).is_empty()
+      :out_of_budget => expect budget != plenty
+    }
+  }
+}
+
 // Drains and undrains some workers.
 fn change_marks(edit shards: Shards, edit model: Model, edit rng: random.Rng) {
   drained = rng.sample(model.workers, rng.below(3))
@@ -214,6 +260,10 @@ fn run_calls(seed: Int, with_draining: Bool = false) {
   var shards = Shards(zones, settings)
   for step in 0..40 {
     if with_draining and rng.below(4) == 0 { change_marks(edit shards, edit model, edit rng) }
+    if with_draining and rng.below(8) == 0 {
+      check_evacuate(edit shards, edit model, rng.below(3), plenty)
+    }
+
     tenant = "t{rng.below(8)}"
     retired = rng.sample(model.workers, rng.between(1, 2))
     check_budget(shards, rng.below(6), (edit trial, budget) => { _ = trial.assign(tenant, budget) })
@@ -318,8 +368,47 @@ test "retirements from fleets that allow a set in one zone agree with the model"
   for seed in 0..3000 { retire_from_loose_fleet(seed, with_draining) }
 }
 
+// Gives random sets to tenants, and then drains some workers. Many tenants have to give up healthy
+// workers, and some have to wait for another to.
+fn evacuate_crowded_fleet(seed: Int) {
+  var rng = random.new(seed)
+  set_size = rng.between(2, 4)
+  zones = zones_of(List<Size>.filled_by(rng.between(2, 3), _ => rng.between(2, 4)))
+  var model = Model {
+    set_size,
+    max_shared: rng.between(1, set_size - 1),
+    max_per_zone: rng.between(1, set_size),
+    workers: zones.flat_map(zone => zone.workers),
+  }
+
+  Model { max_shared, max_per_zone, .. } = model
+  var shards = Shards(zones, Settings { set_size, max_shared, max_per_zone, seed })
+  for number in 0..rng.between(5, 40) {
+    check_restore(edit shards, edit model, "t{number}", rng.sample(model.workers, set_size))
+  }
+
+  model.draining = rng.sample(model.workers, rng.between(1, 2))
+  shards.drain(model.draining)
+  max_extra: Size = rng.below(set_size + 1)
+
+  var twin = copy shards, other_twin = copy shards
+  expect twin.evacuate(max_extra) == other_twin.evacuate(max_extra)
+
+  for budget in [rng.below(12), plenty] {
+    var trial = copy shards, trial_model = copy model
+    check_evacuate(edit trial, edit trial_model, max_extra, budget)
+    check_state(trial, trial_model, [])
+  }
+}
+
+test "evacuations of crowded fleets agree with the model" {
+  set_time_limit(120s)
+  for seed in 0..3000 { evacuate_crowded_fleet(seed) }
+}
+
 test "so do other seeds, for as long as `stet test --for` runs" (seed: Int) {
   retire_from_crowded_fleet(seed)
+  evacuate_crowded_fleet(seed)
   for with_draining in [false, true] {
     run_calls(seed, with_draining)
     retire_from_loose_fleet(seed, with_draining)
