@@ -28,6 +28,12 @@ fn retire(edit fleet: Shards, workers: [Text]) -> Text {
   "{replacements.size} tenants moved"
 }
 
+fn evacuate(edit fleet: Shards, workers: [Text], max_extra: Size) -> Text {
+  fleet.drain(workers)
+  evacuation = fleet.evacuate(max_extra)
+  "{evacuation.moves.size} tenants moved and {evacuation.stuck.size} stuck"
+}
+
 fn run(zone_size: Size, set_size: Int, max_shared: Int, tenants: Int, max_per_zone: Int? = none) {
   Console.print("4 zones of {zone_size}, sets of {set_size}, at most {max_shared} shared")
   if max_per_zone is some(most) { Console.print("  with up to {most} in a zone") }
@@ -48,6 +54,11 @@ fn run(zone_size: Size, set_size: Int, max_shared: Int, tenants: Int, max_per_zo
   timed("replace one worker", () => "{fleet.replace_worker("c0", "new").size} tenants moved")
   timed("retire one worker", () => retire(edit fleet, ["a0"]))
   timed("retire a tenth of a zone", () => retire(edit fleet, zones[1].workers[..zone_size / 10]))
+  timed("evacuate one worker", () => evacuate(edit fleet, ["d0"], 0))
+  timed("evacuate its stuck, giving up any", () => evacuate(edit fleet, [], Size.largest()))
+  timed("evacuate a tenth of a zone", () => {
+    evacuate(edit fleet, zones[3].workers[..zone_size / 10], 1)
+  })
 }
 
 fn main() {
