@@ -369,7 +369,7 @@ test "retirements from fleets that allow a set in one zone agree with the model"
 }
 
 // Gives random sets to tenants, and then drains some workers. Many tenants have to give up healthy
-// workers, and some have to wait for another to.
+// workers.
 fn evacuate_crowded_fleet(seed: Int) {
   var rng = random.new(seed)
   set_size = rng.between(2, 4)
@@ -404,6 +404,26 @@ fn evacuate_crowded_fleet(seed: Int) {
 test "evacuations of crowded fleets agree with the model" {
   set_time_limit(120s)
   for seed in 0..3000 { evacuate_crowded_fleet(seed) }
+}
+
+// That's rare, except in fleets of this shape, where it happens on about one seed in a hundred.
+test "so do those in which a tenant has to wait for another's move" {
+  set_time_limit(120s)
+  zones = zones_of([3, 3, 3])
+  workers = zones.flat_map(zone => zone.workers)
+  for seed in 0..1500 {
+    var rng = random.new(seed)
+    var model = Model { set_size: 3, max_shared: 1, max_per_zone: 3, workers }
+    var shards = Shards(zones, Settings { set_size: 3, max_shared: 1, max_per_zone: 3, seed })
+    for number in 0..50 {
+      check_restore(edit shards, edit model, "t{number}", rng.sample(workers, 3))
+    }
+
+    model.draining = rng.sample(workers, 2)
+    shards.drain(model.draining)
+    check_evacuate(edit shards, edit model, 1, plenty)
+    check_state(shards, model, [])
+  }
 }
 
 test "so do other seeds, for as long as `stet test --for` runs" (seed: Int) {
