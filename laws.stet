@@ -153,6 +153,113 @@ spec fn Replacement.is_between(self, before: [Text], after: [Text]) -> Bool {
     and @added == after.filter(worker => not before.has(worker))
 }
 
+// Whether a tenant has a draining worker.
+pub spec fn Shards.is_on_draining(self, tenant: [u8]) -> Bool {
+  @workers_of(tenant) is some(set) and any worker in set { @is_draining(worker) }
+}
+
+// How many healthy workers a tenant would give up by moving to this set.
+pub spec fn Shards.given_up(self, tenant: [u8], set: [Text]) -> Int {
+  own = @workers_of(tenant) else return 0
+  own.count(worker => not @is_draining(worker) and not set.has(worker))
+}
+
+// Whether a tenant may move to this set, with everyone else as they are. It has to keep to every
+// limit, and have no draining worker.
+pub spec fn Shards.allows_move(self, tenant: [u8], set: [Text], max_extra: Int) -> Bool {
+  @could_have(tenant, set, []) and @given_up(tenant, set) <= max_extra
+}
+
+pub spec fn Shards.allows_no_move(self, tenant: [u8], max_extra: Int) -> Bool {
+  opaque
+
+  every set: List<Text> { not @allows_move(tenant, set, max_extra) }
+}
+
+// Whether a move is allowed, and no other gives up fewer healthy workers. Unless the tenant's steps
+// are spent, it also spans if any that gives up as few does.
+pub spec fn Shards.is_best_move(
+  self,
+  tenant: [u8],
+  set: [Text],
+  max_extra: Int,
+  steps_left: Int,
+) -> Bool {
+  opaque
+
+  @allows_move(tenant, set, max_extra) and every other: List<Text> {
+    if @allows_move(tenant, other, @given_up(tenant, set)) {
+      @given_up(tenant, other) == @given_up(tenant, set)
+        and (steps_left == 0 or @spans(set) or not @spans(other))
+    }
+  }
+}
+
+// Whether the moves name just the tenants that have left their draining workers, once each and with
+// how their sets changed, and everyone else is exactly as they were.
+pub spec fn Shards.differs_only_by(self, moves: [Replacement], start: Shards) -> Bool {
+  opaque
+
+  @has_workers_of(start)
+    and moves.all_distinct(move => move.tenant)
+    and (every move in moves {
+      start.is_on_draining(move.tenant)
+        and not @is_on_draining(move.tenant)
+        and @is_replacement(move, start)
+    })
+    and every tenant: Text {
+      @workers_of(tenant) == start.workers_of(tenant) or any move in moves { move.tenant == tenant }
+    }
+}
+
+// Whether a move is the best in the fleet that the earlier moves make of this one.
+pub spec fn Shards.is_best_after(
+  self,
+  earlier: [Replacement],
+  move: Replacement,
+  max_extra: Int,
+  steps_left: Int,
+) -> Bool {
+  opaque
+
+  any stage: Shards {
+    any set: List<Text> {
+      stage.differs_only_by(earlier, self)
+        and stage.workers_of(move.tenant) is some(own)
+        and move.is_between(own, set)
+        and stage.is_best_move(move.tenant, set, max_extra, steps_left)
+    }
+  }
+}
+
+// Whether that's so of each move, given the steps that its tenant had left.
+pub spec fn Shards.are_best_in_turn(
+  self,
+  moves: [Replacement],
+  max_extra: Int,
+  steps_left: Map<Text, Size>,
+) -> Bool {
+  opaque
+
+  every at, move in moves {
+    steps_left.get(move.tenant) is some(steps)
+      and @is_best_after(moves[..at], move, max_extra, steps)
+  }
+}
+
+// Whether this could be what's left of a budget for each tenant that's on a draining worker, after
+// they've taken that many steps between them.
+pub spec fn Shards.is_budget_left(
+  self,
+  steps_left: Map<Text, Size>,
+  budget: Int,
+  taken: Int,
+) -> Bool {
+  (every tenant: Text { steps_left.has(tenant) == @is_on_draining(tenant) })
+    and (every _, steps in steps_left { steps <= budget })
+    and steps_left.values().sum(steps => budget - steps) == taken
+}
+
 // Whether a set is as it was, except that the new worker is wherever the old one was.
 pub spec fn is_swapped(before: [Text], after: [Text], old_worker: [u8], new_worker: [u8]) -> Bool {
   after.size == before.size and every at, worker in before {

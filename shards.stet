@@ -6,15 +6,15 @@ pub module
 must only panic explicitly
 must terminate
 
-part draining, laws, proofs/shards
+part draining, laws, proofs/draining, proofs/shards
 
 import random
 import ./core/counting {
   in_zone, is_distinct, is_named, is_renumbered, is_spanning, is_subset, overlap,
 }
-import ./core/leave { leave_draining }
+import ./core/leave { could_move, leave_draining }
 import ./core/refill { is_refill, refilled }
-import ./core/roster { Limits, Roster, is_spread }
+import ./core/roster { Limits, Roster, builds_on, is_spread }
 import ./core/search { Search, can_fill, steps_taken }
 import ./core/span { try_to_span }
 
@@ -93,15 +93,19 @@ pub type Shards {
   claim @roster.zone_count <= @zone_names.size
   claim every set in @roster.sets { set.size == @roster.limits.set_size }
 
-// Whether the settings, the workers and every other tenant's set are as they were.
-pub spec fn Shards.differs_only_in(self, tenant: [u8], before: Shards) -> Bool {
+// Whether the settings, the workers and their marks are as they were.
+pub spec fn Shards.has_workers_of(self, before: Shards) -> Bool {
   @roster.has_workers_of(before.roster)
     and @seed == before.seed
     and identical(@zone_names, before.zone_names)
     and identical(@worker_names, before.worker_names)
-    and every other: Text {
-      other == tenant or @workers_of(other) == before.workers_of(other)
-    }
+}
+
+// Whether those and every other tenant's set are as they were.
+pub spec fn Shards.differs_only_in(self, tenant: [u8], before: Shards) -> Bool {
+  @has_workers_of(before) and every other: Text {
+    other == tenant or @workers_of(other) == before.workers_of(other)
+  }
 }
 
 // Whether the settings, the workers and every tenant's set are as they were.
@@ -227,8 +231,10 @@ pub fn Shards.assign(edit self, tenant: Str, budget: Size = default_budget) -> L
   }
 
   prove every set: List<Text> {
-    if @has_room_for(set) {
-      any numbers: List<Size> { @roster.fits_in_full(numbers) }
+    if @has_room_for(set) and @adds_no_draining(set, []) {
+      any numbers: List<Size> {
+        @roster.fits_in_full(numbers) and builds_on(numbers, [], @roster.draining)
+      }
     }
   } by {
     room_is_in_roster(self, set)
@@ -243,12 +249,14 @@ pub fn Shards.assign(edit self, tenant: Str, budget: Size = default_budget) -> L
     _ = try_to_span(edit @roster, number, 0, @seed, edit steps_left)
   }
 
+  prove builds_on(@roster.sets[number], [], @roster.draining)
   prove steps_left == 0 or @roster.spans_if_it_can(number, [])
   @tenant_names.add(tenant)
   prove if steps_left > 0 { @spans_if_it_can(tenant, []) } by {
     naming_keeps_spanning(self, number, [], [])
   }
 
+  prove every worker in @roster.sets[number] { not @is_draining(@worker_names.keys()[worker]) }
   names_of(@worker_names, @roster.sets[number])
 }
 

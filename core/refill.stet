@@ -233,7 +233,7 @@ fn advance(edit roster: Roster, gap: Gap, seed: Int, edit steps_left: Size) -> B
     prove every plan: List<List<Size>> {
       if is_refill(plan, roster) { gap.is_dead_end(plan[gap.tenant]) }
     } by {
-      planned_set_fits(emptied, plan, gap.tenant)
+      planned_set_fits(emptied, roster, plan, gap.tenant)
     }
 
     return false

@@ -169,7 +169,10 @@ pub fn Search.next(
     // A set either has this worker or doesn't, and those that have it are tried first.
     steps_left -= 1
     worker = least_used(roster, branch.next_to_try(roster, must_span, quota), edit @rng)
+    prove branch.candidates.has(worker) and not roster.draining.has(worker)
+    prove builds_on(branch.chosen + [worker], @kept, roster.draining)
     @branches.push(branch.without_worker(worker))
+    prove @is_sound(roster)
     @branches.push(branch.with_worker(roster, worker))
   }
 
@@ -326,6 +329,22 @@ fn barred_workers(roster: Roster, chosen: [Size], newest: Size) -> List<Bool> {
 
 fn Branch.could_meet(self, quota: Quota) -> Bool {
   claim result == quota.is_met_by(@chosen + @candidates)
+  claim result or every set: List<Size> {
+    not (is_distinct(set) and @covers(set) and quota.is_met_by(set))
+  }
+
+  prove every set: List<Size> {
+    if is_distinct(set) and @covers(set) and quota.is_met_by(set) {
+      quota.is_met_by(@chosen + @candidates)
+    }
+  } by {
+    counting.subset_counts_less(
+      set,
+      @chosen + @candidates,
+      worker => quota.workers.has(worker),
+      worker => quota.workers.has(worker),
+    )
+  }
 
   not (quota.is_short(@chosen) and quota.is_short(@chosen + @candidates))
 }

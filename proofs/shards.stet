@@ -90,16 +90,24 @@ proof fn naming_keeps_room(shards: Shards, set: [Size], named: [Text]) {
 }
 
 proof fn room_is_in_roster(shards: Shards, named: List<Text>) {
-  require shards.has_room_for(named)
-  claim any numbers: List<Size> { shards.roster.fits_in_full(numbers) }
+  require shards.has_room_for(named), shards.adds_no_draining(named, [])
 
   spec set = numbered(named, shards.worker_names.keys())
+  claim shards.roster.fits_in_full(set) and builds_on(set, [], shards.roster.draining)
+
+  prove is_named(named, set, shards.worker_names.keys())
   naming_keeps_room(shards, set, named)
 }
 
 proof fn naming_keeps_zones_apart(shards: Shards, set: [Size], named: [Text]) {
   require is_named(named, set, shards.worker_names.keys())
   claim shards.spans(named) == is_spanning(shards.roster.zone_of, set)
+}
+
+// Whether the kept workers are just those of the earlier ones that are still among the names.
+spec fn is_left_of(kept: [Size], earlier: [Text], names: [Text]) -> Bool {
+  (every worker in kept { worker < names.size })
+    and every worker, name in names { kept.has(worker) == earlier.has(name) }
 }
 
 // A set that a tenant could have by name is one that it could have in the roster.
@@ -113,13 +121,13 @@ proof fn choice_is_in_roster(
   spec names = shards.worker_names.keys()
 
   require tenant < shards.tenant_names.size
-  require every worker in kept { worker < names.size and earlier.has(names[worker]) }
+  require is_left_of(kept, earlier, names)
   require shards.could_have(shards.tenant_names.keys()[tenant], named, earlier), shards.spans(named)
 
   spec set = numbered(named, names)
   claim set.size == named.size
     and shards.roster.could_have(tenant, set)
-    and is_subset(kept, set)
+    and builds_on(set, kept, shards.roster.draining)
     and is_spanning(shards.roster.zone_of, set)
 
   prove is_named(named, set, names)
@@ -127,6 +135,7 @@ proof fn choice_is_in_roster(
   naming_keeps_zones_apart(shards, set, named)
   prove every worker in kept { named.has(names[worker]) }
   prove is_subset(kept, set)
+  prove builds_on(set, kept, shards.roster.draining)
   prove every other, other_set in shards.roster.sets {
     shards.workers_of(shards.tenant_names.keys()[other]) is some(other_named)
       and overlap(named, other_named) == overlap(set, other_set)
@@ -145,7 +154,7 @@ proof fn naming_keeps_spanning(shards: Shards, tenant: Size, kept: [Size], earli
   spec names = shards.worker_names.keys()
 
   require tenant < shards.tenant_names.size, shards.roster.spans_if_it_can(tenant, kept)
-  require every worker in kept { worker < names.size and earlier.has(names[worker]) }
+  require is_left_of(kept, earlier, names)
 
   spec name = shards.tenant_names.keys()[tenant]
   claim shards.spans_if_it_can(name, earlier)
@@ -175,10 +184,7 @@ proof fn moved_set_is_short(
 
   spec set = before.roster.sets[tenant]
   spec earlier = names_of(before.worker_names, set)
-  claim every worker in short.sets[tenant] {
-    worker < after.worker_names.size and earlier.has(after.worker_names.keys()[worker])
-  }
-
+  claim is_left_of(short.sets[tenant], earlier, after.worker_names.keys())
   claim short.sets[tenant].size < set.size
     or every worker in earlier { before.stays(worker, staying) }
 
@@ -250,7 +256,7 @@ proof fn sets_make_a_plan(
     sets.get(tenant) == named[at]
       and shards.is_full_set(named[at])
       and is_named(named[at], plan[at], names)
-      and is_subset(short.sets[at], plan[at])
+      and builds_on(plan[at], short.sets[at], short.draining)
   } by {
     one_set_is_planned(shards, staying, short, sets, at)
   }
@@ -286,7 +292,7 @@ proof fn one_set_is_planned(
   claim sets.get(shards.tenant_names.keys()[tenant]) is some(named)
     and shards.is_full_set(named)
     and is_named(named, numbered(named, names), names)
-    and is_subset(short.sets[tenant], numbered(named, names))
+    and builds_on(numbered(named, names), short.sets[tenant], short.draining)
 
   spec before = names_of(shards.worker_names, shards.roster.sets[tenant])
   prove shards.workers_of(shards.tenant_names.keys()[tenant]) == before
@@ -299,5 +305,8 @@ proof fn one_set_is_planned(
     }
 
     prove every at in short.sets[tenant] { named.has(names[at]) }
+    prove every at, name in names { short.draining.has(at) == shards.is_draining(name) }
+    prove is_left_of(short.sets[tenant], before, names)
+    prove shards.adds_no_draining(named, before)
   }
 }

@@ -50,9 +50,10 @@ spec fn is_open(plan: [List<Size>], sets: [List<Size>], gaps: [Gap]) -> Bool {
 }
 
 // Each of a plan's sets fits beside what the other tenants have so far.
-proof fn planned_set_fits(roster: Roster, plan: [List<Size>], tenant: Size) {
-  require is_refill(plan, roster), tenant < roster.sets.size, roster.sets[tenant].is_empty()
-  claim roster.fits_in_full(plan[tenant])
+proof fn planned_set_fits(emptied: Roster, roster: Roster, plan: [List<Size>], tenant: Size) {
+  require is_refill(plan, roster), tenant < roster.sets.size
+  require emptied.has_workers_of(roster), emptied.sets == roster.sets.with_item_at(tenant, [])
+  claim emptied.fits_in_full(plan[tenant])
 }
 
 // Dead ends only depend on the earlier tenants, so the last tenant that has any can change its set.
@@ -104,6 +105,7 @@ proof fn stuck_plan_differs(
 ) {
   require is_refill(plan, start), is_open(plan, roster.sets, gaps), at < gaps.size
   require roster.has_workers_of(start), roster.sets.size == start.sets.size
+  require is_extended(roster, start)
   require gaps[at].tenant < plan.size,
     if is_refill(plan, roster) { gaps[at].is_dead_end(plan[gaps[at].tenant]) }
   require every tenant, set in start.sets {
