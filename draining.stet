@@ -134,7 +134,6 @@ fn in_order(reasons: Map<Text, Refusal>) -> List<Stuck> {
   }
 
   tenants = reasons.keys().sorted()
-  prove is_in_order(tenants)
   tenants.map(tenant => Stuck { tenant, reason: reasons[tenant] })
 }
 
@@ -172,7 +171,5 @@ fn Shards.move_off(edit self, tenant: Str, max_extra: Size, edit steps_left: Siz
   leave_draining(edit @roster, number, max_extra, @seed, edit steps_left)
   after = names_of(@worker_names, @roster.sets[number])
   proof naming_keeps_best_move(old self, number, @roster.sets[number], after, max_extra, steps_left)
-  prove @workers_of(tenant) == after and (old self).workers_of(tenant) == before
-  prove @differs_only_in(tenant, old self)
   Replacement.between(tenant, before, after)
 }

@@ -121,22 +121,13 @@ fn closest_set(
   }
 
   for extra in 0..min(max_extra, healthy.size) + 1 {
-    invariant steps_left + steps_taken() == old steps_left
+    // No set gives up fewer than this.
     invariant every set: List<Size> {
       if is_free(roster, set) { overlap(healthy, set) <= healthy.size - extra }
     }
 
-    set = set_keeping(
-      roster,
-      healthy,
-      healthy.size - extra,
-      rng,
-      edit steps_left,
-    ) catch :ruled_out {
-      continue
-    }
-
-    return set
+    count = healthy.size - extra
+    return set_keeping(roster, healthy, count, rng, edit steps_left) catch :ruled_out { continue }
   }
 
   fail :ruled_out
@@ -179,7 +170,6 @@ fn set_keeping(
     if is_distinct(set) { quota.is_met_by(set) == (overlap(healthy, set) >= count) }
   } by {
     counting.overlap_is_mutual(healthy, set)
-    count_same(set, worker => quota.workers.has(worker), worker => healthy.has(worker))
   }
 
   prove every set: List<Size> {

@@ -68,7 +68,6 @@ proof fn move_is_in_roster(shards: Shards, tenant: Size, named: List<Text>) {
     == leave.given_up(shards.roster.sets[tenant], set, shards.roster.draining)
   claim shards.spans(named) == is_spanning(shards.roster.zone_of, set)
 
-  prove is_named(named, set, shards.worker_names.keys())
   naming_keeps_move(shards, tenant, set, named)
 }
 
@@ -167,7 +166,6 @@ proof fn staying_changes_nothing(
   }
 
   prove every each: Text { after.workers_of(each) == before.workers_of(each) }
-  prove every each: Text { after.is_on_draining(each) == before.is_on_draining(each) }
   prove every each: Text {
     if before.allows_no_move(each, max_extra) { after.allows_no_move(each, max_extra) }
   } by {
@@ -203,7 +201,6 @@ proof fn one_more_move(
   }
 
   spec steps = steps_left[move.tenant]
-  spec all = moves + [move]
   has_yet_to_move(start, before, moves, move.tenant)
   prove after.differs_only_in(move.tenant, before) and after.is_replacement(move, before)
   prove every worker: Text {
@@ -213,18 +210,13 @@ proof fn one_more_move(
 
   if after.workers_of(move.tenant) is some(set) {
     prove before.is_best_move(move.tenant, set, max_extra, steps)
-    prove before.adds_no_draining(set, [])
     prove start.is_best_after(moves, move, max_extra, steps)
   }
 
   prove not after.is_on_draining(move.tenant)
-  prove every each: Text {
-    after.is_on_draining(each) == (before.is_on_draining(each) and each != move.tenant)
-  }
 
   prove after.is_replacement(move, start)
   prove every each in moves { after.is_replacement(each, start) }
-  prove every at in 0..=moves.size { all[..at] == moves[..at] }
   if every worker in move.removed { start.is_draining(worker) } {
     prove every each: Text {
       if each != move.tenant and before.allows_no_move(each, max_extra) {
@@ -256,7 +248,6 @@ proof fn no_room_is_made(
   prove every set: List<Text> {
     if after.allows_move(tenant, set, max_extra) { before.allows_move(tenant, set, max_extra) }
   } by {
-    prove before.is_full_set(set)
     prove before.given_up(tenant, set) == after.given_up(tenant, set)
     if before.workers_of(mover) is some(had) and after.workers_of(mover) is some(has) {
       counting.subset_counts_less(set, set, worker => had.has(worker), worker => has.has(worker))

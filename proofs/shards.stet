@@ -95,7 +95,6 @@ proof fn room_is_in_roster(shards: Shards, named: List<Text>) {
   spec set = numbered(named, shards.worker_names.keys())
   claim shards.roster.fits_in_full(set) and builds_on(set, [], shards.roster.draining)
 
-  prove is_named(named, set, shards.worker_names.keys())
   naming_keeps_room(shards, set, named)
 }
 
