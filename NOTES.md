@@ -1,5 +1,13 @@
 # Notes
 
+## Open question
+**Should a worker be able to move to a zone where one of its tenants already has `max_per_zone`
+workers?** The ticket for `move_worker` names only `unknown_worker` as a failure, but such a move would
+break rule 2, since the sets and the settings have to stay as they are. The saved fleet couldn't be
+restored either (rule 7). So for now that move fails with `too_many_in_zone`, and the worker keeps its
+old label until those tenants have left it. In a busy fleet with a tight limit, that's most moves to a
+zone that has workers. Allowing them would mean giving up the hard limit, or letting a move change sets.
+
 ## Rules that always hold
 1. No two tenants ever share more workers than the limit allows.
 2. Every tenant has a full set of different workers that are in service, with no more of them in one
@@ -27,10 +35,15 @@
     which, and why. Each tenant has its own budget for the whole call.
 13. Carrying out an evacuation's moves in order keeps every limit at each point, and no move gives up a
     healthy worker needlessly, or more than `max_extra` of them.
+14. Moving a worker changes nobody's set, no other worker's zone, no draining mark and no setting.
+15. Once a worker has moved, every report and search counts it in its new zone alone.
+16. A `move_worker` that fails changes nothing. It fails only for an unknown worker, or to keep rule 2.
 
 ## Other rules
 - A worker's name is unique across zones, and can be used again once it's retired or replaced.
 - Zones that have the same name are one zone. A zone stays known when it has no workers.
+- Moving a worker may leave a tenant in one zone, if `max_per_zone` allows it. The move has no other set
+  to choose (rule 8), and isn't refused for it (rule 9).
 - A worker that's listed twice in a call counts once. An unknown one is an error.
 - A worker that's retired or replaced loses its draining mark, and a new one never has it.
 - With the default `max_per_zone`, there have to be `set_size` workers at the start. With a given one,
