@@ -210,6 +210,16 @@ pub fn Shards.add_worker(edit self, worker: Str, zone: Str) fails BadInput {
   @roster.add_worker(zone_number)
 }
 
+// Puts a worker in a zone, which may be a new one. It keeps its tenants and any draining mark, so
+// it's refused if one of them would then have more than max_per_zone workers there.
+pub fn Shards.move_worker(edit self, worker: Str, zone: Str) fails BadInput {
+  number = @worker_names.position(worker) else fail :unknown_worker(worker)
+  zone_number = @zone_names.position(zone) else @zone_names.size
+  if not @roster.can_move(number, zone_number) { fail :too_many_in_zone(zone) }
+  @zone_names.add(zone)
+  @roster.move_worker(number, zone_number)
+}
+
 // Gives a tenant workers that aren't draining, and returns them. They're in at least two zones, if
 // such a set can be found within the budget. A tenant that already has some keeps them.
 pub fn Shards.assign(edit self, tenant: Str, budget: Size = default_budget) -> List<Text>

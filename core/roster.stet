@@ -129,6 +129,22 @@ pub fn Roster.add_worker(edit self, zone: Size) {
   @tenants_of.push(Set())
 }
 
+// Whether each of a worker's tenants would keep to max_per_zone, if the worker were in this zone.
+pub fn Roster.can_move(self, worker: Size, zone: Size) -> Bool {
+  proved require worker < @zone_of.size
+
+  @tenants_of[worker].all(tenant => {
+    @sets[tenant].count(its => its == worker or @zone_of[its] == zone) <= @limits.max_per_zone
+  })
+}
+
+pub fn Roster.move_worker(edit self, worker: Size, zone: Size) {
+  proved require worker < @zone_of.size and zone < Size.largest() and @can_move(worker, zone)
+
+  @zone_count = max(@zone_count, zone + 1)
+  @zone_of[worker] = zone
+}
+
 pub fn Roster.drain(edit self, workers: [Size]) {
   proved require every worker in workers { worker < @zone_of.size }
 

@@ -24,3 +24,11 @@ pub fn fleet_of(workers: Str, settings: Settings, tenants: [Text] = []) -> Shard
 
   shards
 }
+
+pub fn saved_and_restored(shards: Shards) -> Shards {
+  var restored = Shards(shards.zones(), shards.settings())
+  restored.drain(shards.draining())
+  for tenant, workers in shards.assignments() { restored.restore(tenant, workers) }
+  expect restored.zones() == shards.zones() and restored.settings() == shards.settings()
+  restored
+}

@@ -2,7 +2,7 @@
 
 import random
 import shards { BadInput, Impact, Loss, Refusal, Settings, Shards, Zone }
-import ./helpers { zones_of }
+import ./helpers { saved_and_restored, zones_of }
 
 // A worker's zone is the first letter of its name.
 type Model {
@@ -228,14 +228,6 @@ fn check_state(shards: Shards, model: Model, failed: [Text]) {
   expect shards.impact_of_workers(failed) == model.impact(failed)
   expect shards.impact_of_zone("a") == model.impact(model.workers.filter(name => name[0] == 'a'))
   if model.sets.get("t0") is some(set) { expect shards.impact_of_tenant("t0") == model.impact(set) }
-}
-
-fn saved_and_restored(shards: Shards) -> Shards {
-  var restored = Shards(shards.zones(), shards.settings())
-  restored.drain(shards.draining())
-  for tenant, workers in shards.assignments() { restored.restore(tenant, workers) }
-  expect restored.zones() == shards.zones() and restored.settings() == shards.settings()
-  restored
 }
 
 // Runs random calls on a fleet that's small enough to fill up.
