@@ -4,7 +4,6 @@ import random
 import shards { BadInput, Impact, Loss, Refusal, Settings, Shards, Zone }
 import ./helpers { saved_and_restored, zones_of }
 
-// A worker's zone is the first letter of its name.
 type Model {
   set_size: Int,
   max_shared: Int,
@@ -12,6 +11,16 @@ type Model {
   workers: List<Text>,
   sets: Map<Text, List<Text>> = Map(),
   draining: List<Text> = [],
+  moved_to: Map<Text, Text> = Map(),
+}
+
+// Until a worker is moved, its zone is the first letter of its name.
+fn Model.zone_of(self, worker: Str) -> Str {
+  if @moved_to.get(worker) is some(zone) { zone } else { worker[..1] }
+}
+
+fn Model.in_zone(self, workers: [Text], zone: Str) -> List<Text> {
+  workers.filter(worker => @zone_of(worker) == zone)
 }
 
 fn subsets(items: [Text], size: Int) -> List<List<Text>> {
@@ -23,7 +32,7 @@ fn subsets(items: [Text], size: Int) -> List<List<Text>> {
 fn Model.allows(self, set: [Text], others: [List<Text>]) -> Bool {
   set.size == @set_size
     and set.all(worker => @workers.has(worker) and set.count(each => each == worker) == 1)
-    and set.all(worker => set.count(each => each[0] == worker[0]) <= @max_per_zone)
+    and set.all(worker => set.count(each => @zone_of(each) == @zone_of(worker)) <= @max_per_zone)
     and others.all(other => other.count(worker => set.has(worker)) <= @max_shared)
 }
 
@@ -40,7 +49,9 @@ fn Model.can_fill(self, partial: [List<Text>], full: [List<Text>]) -> Bool {
   })
 }
 
-fn spans(set: [Text]) -> Bool { set.any(worker => set.any(other => other[0] != worker[0])) }
+fn Model.spans(self, set: [Text]) -> Bool {
+  set.any(worker => set.any(other => @zone_of(other) != @zone_of(worker)))
+}
 
 // Returns every set that has the kept workers and fits beside the other tenants'.
 fn Model.choices(self, tenant: Str, kept: [Text]) -> List<List<Text>> {
@@ -70,6 +81,7 @@ const plenty = 1_000_000
 // that it may leave a tenant in one zone that the large one has span.
 fn check_budget(
   shards: Shards,
+  model: Model,
   budget: Size,
   call: fn(edit Shards, Size) fails Refusal | BadInput,
 ) {
@@ -83,7 +95,7 @@ fn check_budget(
     best = patient.assignments()
     expect hurried.assignments().keys() == best.keys()
     for tenant, set in hurried.assignments() {
-      expect set == best[tenant] or (spans(best[tenant]) and not spans(set))
+      expect set == best[tenant] or (model.spans(best[tenant]) and not model.spans(set))
     }
   }
 }
@@ -102,10 +114,11 @@ fn check_assign(edit shards: Shards, edit model: Model, tenant: Str) {
     expect model.healthy(set) == set
 
     choices = model.choices(tenant, [])
-    expect spans(set) == choices.any(choice => spans(choice))
+    expect model.spans(set) == choices.any(choice => model.spans(choice))
 
     // No worker that could have been in such a set is less used than all of those that are.
-    usable = choices.filter(choice => spans(choice) == spans(set)).flat_map(choice => choice)
+    usable =
+      choices.filter(choice => model.spans(choice) == model.spans(set)).flat_map(choice => choice)
     expect set.map(worker => model.load(worker)).min()
       == usable.map(worker => model.load(worker)).min()
     model.sets[tenant] = set
@@ -147,7 +160,7 @@ fn check_retire(edit shards: Shards, edit model: Model, retired: [Text]) {
   for each in replacements {
     set = model.sets[each.tenant]
     choices = model.choices(each.tenant, set.filter(worker => not each.added.has(worker)))
-    expect spans(set) == choices.any(choice => spans(choice))
+    expect model.spans(set) == choices.any(choice => model.spans(choice))
   }
 }
 
@@ -160,6 +173,27 @@ fn check_replace(edit shards: Shards, edit model: Model, leaving: Text, arriving
     edit set = model.sets[tenant]
     set = set.map(worker => if worker == leaving { arriving } else { worker })
   }
+}
+
+// Moves a worker to any zone, which may be its own or a new one, unless a set would break a limit.
+fn check_move(edit shards: Shards, edit model: Model, edit rng: random.Rng) {
+  worker = rng.choice(model.workers) else return
+  zone: Text = ["a", "b", "c", "d"][rng.below(4)]
+  var after = copy model
+  after.moved_to[worker] = zone
+  before = shards
+  if after.sets.all((_, set) => after.allows(set, [])) {
+    shards.move_worker(worker, zone)
+    expect shards.zone_of(worker) == zone
+    expect before.zones().all(known => shards.zones().any(each => each.name == known.name))
+    model = after
+  } else {
+    expect shards.move_worker(worker, zone) fails BadInput.too_many_in_zone(_)
+    expect shards.zones() == before.zones()
+  }
+
+  expect shards.settings() == before.settings()
+  check_state(saved_and_restored(shards), model, [])
 }
 
 // Returns every set that a tenant may move to, with the number of healthy workers that it gives up.
@@ -184,11 +218,11 @@ fn check_evacuate(edit shards: Shards, edit model: Model, max_extra: Size, budge
     best = ways.filter(way => way.0 == fewest).map(way => way.1)
     expect best.any(set => set.sorted() == after.sorted())
     if budget == plenty {
-      expect spans(after) == best.any(set => spans(set))
+      expect model.spans(after) == best.any(set => model.spans(set))
 
       // A tenant with one place to fill takes the least used worker that would do as well.
       if move.added is [added] {
-        usable = best.filter(set => spans(set) == spans(after)).flat_map(set => set)
+        usable = best.filter(set => model.spans(set) == model.spans(after)).flat_map(set => set)
         expect usable.all(worker => before.has(worker) or model.load(worker) >= model.load(added))
       }
     }
@@ -226,12 +260,18 @@ fn check_state(shards: Shards, model: Model, failed: [Text]) {
   for at, set in sets { expect model.allows(set, sets[..at]) }
 
   expect shards.impact_of_workers(failed) == model.impact(failed)
-  expect shards.impact_of_zone("a") == model.impact(model.workers.filter(name => name[0] == 'a'))
+  expect shards.impact_of_zone("a") == model.impact(model.in_zone(model.workers, "a"))
+  for zone in shards.zones() {
+    workers = model.in_zone(model.workers, zone.name)
+    expect zone.workers.sorted() == workers.sorted()
+    expect shards.impact_of_zone(zone.name) == model.impact(workers)
+  }
+
   if model.sets.get("t0") is some(set) { expect shards.impact_of_tenant("t0") == model.impact(set) }
 }
 
 // Runs random calls on a fleet that's small enough to fill up.
-fn run_calls(seed: Int, with_draining: Bool = false) {
+fn run_calls(seed: Int, with_draining: Bool = false, with_moves: Bool = false) {
   var rng = random.new(seed)
   zones = zones_of(List<Size>.filled_by(rng.between(1, 3), _ => rng.between(1, 3)))
   set_size = rng.between(1, 4)
@@ -251,6 +291,7 @@ fn run_calls(seed: Int, with_draining: Bool = false) {
 
   var shards = Shards(zones, settings)
   for step in 0..40 {
+    if with_moves and rng.below(3) == 0 { check_move(edit shards, edit model, edit rng) }
     if with_draining and rng.below(4) == 0 { change_marks(edit shards, edit model, edit rng) }
     if with_draining and rng.below(8) == 0 {
       check_evacuate(edit shards, edit model, rng.below(3), plenty)
@@ -258,8 +299,11 @@ fn run_calls(seed: Int, with_draining: Bool = false) {
 
     tenant = "t{rng.below(8)}"
     retired = rng.sample(model.workers, rng.between(1, 2))
-    check_budget(shards, rng.below(6), (edit trial, budget) => { _ = trial.assign(tenant, budget) })
-    check_budget(shards, rng.below(12), (edit trial, budget) => {
+    check_budget(shards, model, rng.below(6), (edit trial, budget) => {
+      _ = trial.assign(tenant, budget)
+    })
+
+    check_budget(shards, model, rng.below(12), (edit trial, budget) => {
       _ = trial.retire(retired, budget)
     })
 
@@ -269,7 +313,7 @@ fn run_calls(seed: Int, with_draining: Bool = false) {
       6 => expect shards.release(tenant) == (model.sets.swap_remove(tenant) is not none)
       7 => check_retire(edit shards, edit model, retired)
       8 => if retired.first() is some(worker) {
-        check_replace(edit shards, edit model, worker, "{worker[..1]}-{step}")
+        check_replace(edit shards, edit model, worker, "{model.zone_of(worker)}-{step}")
       }
       else => if model.workers.size < 8 {
         zone = ["a", "b", "c"][rng.below(3)]
@@ -292,6 +336,12 @@ test "random calls agree with the model" {
 test "so do random calls while workers are draining" {
   set_time_limit(120s)
   for seed in 0..1000 { run_calls(seed, with_draining: true) }
+}
+
+test "so do random calls while workers change zones" {
+  set_time_limit(120s)
+  with_draining = each(false, true)
+  for seed in 0..500 { run_calls(seed, with_draining, with_moves: true) }
 }
 
 // Gives most of the sets that fit to tenants, and then retires some workers. Their tenants compete
@@ -349,7 +399,10 @@ fn retire_from_loose_fleet(seed: Int, with_draining: Bool = false) {
 
   if with_draining { change_marks(edit shards, edit model, edit rng) }
   retired = rng.sample(model.workers, rng.between(1, 3))
-  check_budget(shards, rng.below(20), (edit trial, budget) => { _ = trial.retire(retired, budget) })
+  check_budget(shards, model, rng.below(20), (edit trial, budget) => {
+    _ = trial.retire(retired, budget)
+  })
+
   check_retire(edit shards, edit model, retired)
   check_state(shards, model, [])
 }
@@ -423,6 +476,7 @@ test "so do other seeds, for as long as `stet test --for` runs" (seed: Int) {
   evacuate_crowded_fleet(seed)
   for with_draining in [false, true] {
     run_calls(seed, with_draining)
+    run_calls(seed, with_draining, with_moves: true)
     retire_from_loose_fleet(seed, with_draining)
   }
 }
