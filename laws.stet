@@ -90,6 +90,16 @@ pub spec fn Shards.has_room_for(self, set: [Text]) -> Bool {
   }
 }
 
+// Whether one of a worker's tenants would have too many workers in a zone, if that one were there.
+pub spec fn Shards.would_crowd(self, worker: [u8], zone: [u8]) -> Bool {
+  any tenant: Text {
+    @workers_of(tenant) is some(set)
+      and set.has(worker)
+      and @settings().max_per_zone is some(most)
+      and set.count(each => each == worker or @zone_of(each) == zone) > most
+  }
+}
+
 // Whether a set has workers in at least two zones.
 pub spec fn Shards.spans(self, set: [Text]) -> Bool {
   any worker in set {

@@ -213,8 +213,33 @@ pub fn Shards.add_worker(edit self, worker: Str, zone: Str) fails BadInput {
 // Puts a worker in a zone, which may be a new one. It keeps its tenants and any draining mark, so
 // it's refused if one of them would then have more than max_per_zone workers there.
 pub fn Shards.move_worker(edit self, worker: Str, zone: Str) fails BadInput {
+  // It's only refused for a reason that's true.
+  claim if (old self).zone_of(worker) is none {
+    fails :unknown_worker(name) and name == worker
+  } else if (old self).would_crowd(worker, zone) {
+    fails :too_many_in_zone(name) and name == zone
+  } else {
+    succeeds
+  }
+
+  claim if succeeds { @zone_of(worker) == zone } else { identical(self, old self) }
+  claim if (old self).zone_of(worker) == zone { succeeds and identical(self, old self) }
+  claim every other: Text {
+    other == worker or @zone_of(other) == (old self).zone_of(other)
+  }
+
+  claim every tenant: Text { @workers_of(tenant) == (old self).workers_of(tenant) }
+  claim every each: Text { @is_draining(each) == (old self).is_draining(each) }
+  claim @settings() == (old self).settings()
+  claim if succeeds {
+    every name: Text {
+      @zone_names.has(name) == (name == zone or (old @zone_names).has(name))
+    }
+  }
+
   number = @worker_names.position(worker) else fail :unknown_worker(worker)
   zone_number = @zone_names.position(zone) else @zone_names.size
+  proof naming_keeps_crowding(self, number, worker, zone)
   if not @roster.can_move(number, zone_number) { fail :too_many_in_zone(zone) }
   @zone_names.add(zone)
   @roster.move_worker(number, zone_number)

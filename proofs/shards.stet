@@ -98,6 +98,30 @@ proof fn room_is_in_roster(shards: Shards, named: List<Text>) {
   naming_keeps_room(shards, set, named)
 }
 
+proof fn naming_keeps_crowding(shards: Shards, number: Size, worker: Str, zone: Str) {
+  require shards.worker_names.position(worker) == number
+
+  spec roster = shards.roster
+  spec wanted = shards.zone_names.position(zone) else shards.zone_names.size
+  claim shards.would_crowd(worker, zone) == not roster.can_move(number, wanted)
+
+  spec zone_of = roster.zone_of
+  prove every tenant, set in roster.sets {
+    shards.workers_of(shards.tenant_names.keys()[tenant]) is some(named)
+      and named.has(worker) == set.has(number)
+      and named.count(name => name == worker or shards.zone_of(name) == zone)
+        == set.count(its => its == number or (its < zone_of.size and zone_of[its] == wanted))
+  } by {
+    counting.naming_keeps_count(
+      shards.worker_names.keys(),
+      set,
+      names_of(shards.worker_names, set),
+      its => its == number or (its < zone_of.size and zone_of[its] == wanted),
+      name => name == worker or shards.zone_of(name) == zone,
+    )
+  }
+}
+
 proof fn naming_keeps_zones_apart(shards: Shards, set: [Size], named: [Text]) {
   require is_named(named, set, shards.worker_names.keys())
   claim shards.spans(named) == is_spanning(shards.roster.zone_of, set)
