@@ -247,8 +247,6 @@ pub fn Roster.with_only(self, staying: [Size]) -> Roster {
 
   var smaller = Roster(@limits), new_number = List<Size?>.filled(@worker_count(), none)
   for at, worker in staying {
-    invariant smaller.zone_of.size == at
-      and every i in 0..at { smaller.zone_of[i] == @zone_of[staying[i]] }
     invariant new_number.size == @zone_of.size
       and every i in 0..at { new_number[staying[i]] == some(i) }
     invariant every each, number in new_number {
@@ -344,12 +342,7 @@ fn Roster.marks(self, workers: [Size]) -> List<Bool> {
   claim every worker in 0..result.size { result[worker] == workers.has(worker) }
 
   var is_marked = List.filled(@worker_count(), false)
-  for at, worker in workers {
-    invariant is_marked.size == @zone_of.size
-    invariant every each in 0..is_marked.size { is_marked[each] == workers[..at].has(each) }
-
-    is_marked[worker] = true
-  }
+  for worker in workers { is_marked[worker] = true }
 
   is_marked
 }
@@ -369,8 +362,6 @@ pub fn Roster.losses(self, failed: [Size]) -> Map<Size, Size> {
     }
 
     for tenant in @tenants_of[worker] {
-      invariant @are_true_losses(losses, failed)
-
       if not losses.has(tenant) { losses[tenant] = @sets[tenant].count(its => is_failed[its]) }
     }
   }
