@@ -23,6 +23,11 @@ fn restore(fleet: Shards) -> Text {
   "every tenant"
 }
 
+fn move(edit fleet: Shards, worker: Str, zone: Str) -> Text {
+  fleet.move_worker(worker, zone)
+  "it's in {zone}"
+}
+
 fn retire(edit fleet: Shards, workers: [Text]) -> Text {
   replacements = fleet.retire(workers) catch refusal { return "{refusal}" }
   "{replacements.size} tenants moved"
@@ -51,6 +56,8 @@ fn run(zone_size: Size, set_size: Int, max_shared: Int, tenants: Int, max_per_zo
   timed("restore", () => restore(fleet))
   impact = fleet.impact_of_tenant("t0")
   Console.print("  t0's failure touches {impact.partly.size} others")
+  timed("move one worker to a new zone", () => move(edit fleet, "c0", "e"))
+  timed("move it back", () => move(edit fleet, "c0", "c"))
   timed("replace one worker", () => "{fleet.replace_worker("c0", "new").size} tenants moved")
   timed("retire one worker", () => retire(edit fleet, ["a0"]))
   timed("retire a tenth of a zone", () => retire(edit fleet, zones[1].workers[..zone_size / 10]))
