@@ -100,3 +100,13 @@ test "a move isn't refused for leaving a tenant in one zone, if the limit allows
   expect shards.workers_of("ann") == ["a1", "b1"]
   expect shards.impact_of_zone("a") == Impact { wholly: ["ann"], partly: [] }
 }
+
+test "two workers that share a tenant can swap zones by way of a spare one" {
+  var shards = fleet_of("a1 b1", pairs(0), ["ann a1 b1"])
+  expect shards.move_worker("a1", "b") fails :too_many_in_zone("b")
+
+  shards.move_worker("a1", "spare")
+  shards.move_worker("b1", "a")
+  shards.move_worker("a1", "b")
+  expect shards.zone_of("a1") == "b" and shards.zone_of("b1") == "a"
+}
