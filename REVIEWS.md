@@ -1,5 +1,49 @@
 # Reviews
 
+## 2027-01-07, second review, at 065fe8b
+I looked where the review below didn't, with programs of my own, and use its names and its guesses:
+- Many tenants on few workers, sets of 30 to 90, up to 2,048 zones, and a million tenants, with the calls timed.
+- 1,572 random fleets that gained workers and zones as they filled, with sets of up to 9. Refusals were
+  compared with guesses, and retiring workers or a whole zone with evacuating them. One refusal, an
+  `:out_of_budget` with sets of 9, had over 5% of guesses fit (11 of 200).
+- 1,500 draws of small fleets that tried retiring one worker as they filled, and 500 that gained a second zone.
+- Five fleets in which about 100,000 tenants left and as many came. Nobody was refused, and load stayed even.
+- Adding the package to a new program, and saving a fleet's zones, settings and sets as JSON.
+
+Nothing panicked, and I saw no wrong answer. I found one bug, which is about speed.
+
+### Bug: with many tenants on few workers, restoring a fleet takes minutes
+**Input.** Four zones of 16 workers, `set_size: 6` and `max_shared: 4`. Assign `t0` to `t199999`, which all
+fit. Then `restore` each of `assignments()` into a new fleet, as a program would after a restart.
+
+**The right answer** is the same fleet in a second or two. A few lines of my own check the overlap limit for
+200,000 sets of this kind in 0.9 s, and with `max_shared: 6`, `restore` takes them in 0.2 s. The tickets ask
+for fleets of this many tenants, and README.md gives no warning about the cost of `restore`.
+
+**What it did.** It gave the right fleet, but took 89 s. Twice the tenants take four times as long:
+
+| Tenants | Restoring them all | Assigning them all | Evacuating one worker |
+|-|-|-|-|
+| 50,000 | 4 s | 14 s | 3 s |
+| 100,000 | 21 s | 60 s | 12 s |
+| 200,000 | 89 s | 239 s | 46 s |
+
+With 300,000 random sets that keep to the limits, restoring took 181 s, and my check 1.4 s. README.md's own
+fleet of a million tenants on 2,048 workers took 67 s to restore.
+
+### More gaps for the owner to decide
+1. **In such fleets the searches are slow too.** README.md says that a step looks at one worker's tenants, but
+   gives the usual times only for 2,048 workers, where retiring one among 200,000 tenants takes 0.3 s. In the
+   fleet above it takes 23 s among 100,000. With 3 zones of 100, sets of 60 and 30 shared, it takes 21 s
+   among just 3,000.
+2. **Retiring even one worker can run out of a large budget though replacements exist.** README.md and gap 5
+   below only say that of several. Take 4 zones of 30, sets of 5, 1 shared and 350 tenants. Retiring `z0w0` is
+   `:out_of_budget` at 10,000,000 steps, after 13 s, but draining it and calling `evacuate()` moves all 15 of
+   its tenants. I saw this in just three fleets.
+3. **`retire`'s default budget can leave tenants in one zone needlessly, and it doesn't say so.** Take zones
+   of 1,000 and 5, sets of 2, 1 shared, `max_per_zone: 2` and 3,000 tenants, who all span. Retiring `z0w0` to
+   `z0w332`, `z1w0` and `z1w1` leaves 1,008 in one zone, but only 999 with a budget of 1,000,000.
+
 ## 2027-01-07, at d71a5cb
 I called the package from programs of my own:
 - 1,600 random fleets with uneven zones, which were filled while workers moved, then thinned out, retired
