@@ -2,7 +2,7 @@
 // too large to try every subset of, that tenants aren't refused while sets are easy to find.
 
 import random { Rng }
-import shards { Settings, Shards }
+import shards { Refusal, Settings, Shards }
 import ./helpers { count_in_zone, zones_of }
 
 // Goes through the workers in a random order, and takes each one that keeps to the limits. It never
@@ -25,14 +25,30 @@ fn lucky_set(
   set
 }
 
-// Returns how many more tenants a few hundred lucky guesses find sets for.
-fn easy_room(take shards: Shards, edit rng: Rng) -> Int {
+fn tenants_by_worker(shards: Shards) -> Map<Text, List<Text>> {
   workers = shards.zones().flat_map(zone => zone.workers)
-  var tenants_of = Map.of(workers, worker => (copy worker, List<Text>())), found = 0
+  var tenants_of = Map.of(workers, worker => (copy worker, List<Text>()))
   for tenant, set in shards.assignments() {
     for worker in set { tenants_of[worker].push(tenant) }
   }
 
+  tenants_of
+}
+
+// Returns how many of a thousand guesses make a full set.
+fn guesses_that_fit(shards: Shards, edit rng: Rng) -> Int {
+  tenants_of = tenants_by_worker(shards)
+  workers = tenants_of.keys()
+  settings = shards.settings()
+  List
+    .filled_by(1000, _ => lucky_set(workers, tenants_of, settings, edit rng))
+    .count(set => set.size == settings.set_size)
+}
+
+// Returns how many more tenants a few hundred lucky guesses find sets for.
+fn easy_room(take shards: Shards, edit rng: Rng) -> Int {
+  var tenants_of = tenants_by_worker(shards), found = 0
+  workers = tenants_of.keys()
   for guess in 0..300 {
     set = lucky_set(workers, tenants_of, shards.settings(), edit rng)
     if set.size < shards.settings().set_size { continue }
@@ -69,4 +85,31 @@ test "by the time that a tenant is refused, little room is easy to find" {
       break
     }
   }
+}
+
+// Assigns tenants until one is refused, and returns why.
+fn fill(edit shards: Shards) -> Refusal {
+  loop {
+    _ = shards.assign("t{shards.assignments().size}") catch refusal { return refusal }
+  }
+}
+
+test "large sets are given out while one guess in twenty fits" {
+  set_time_limit(120s)
+  (zones, zone_size, set_size, max_shared) =
+    each((3, 40, 19, 3), (4, 20, 13, 2), (2, 60, 11, 1), (3, 66, 20, 2))
+  seed = each(0..10)
+  settings = Settings { set_size, max_shared, seed }
+  var shards = Shards(zones_of(List<Size>.filled(zones, zone_size)), settings)
+  _ = fill(edit shards)
+  if set_size == 19 { expect shards.workers_of("t8") is not none }
+
+  var rng = random.new(seed)
+  expect guesses_that_fit(shards, edit rng) < 50
+}
+
+test "a fleet of small sets still fills up, until every set is ruled out" {
+  settings = Settings { set_size: 4, max_shared: 2, seed: each(0..20) }
+  var shards = Shards(zones_of([8, 8, 8, 8]), settings)
+  expect fill(edit shards) == :ruled_out and shards.assignments().size >= 375
 }
