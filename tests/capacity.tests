@@ -113,3 +113,52 @@ test "a fleet of small sets still fills up, until every set is ruled out" {
   var shards = Shards(zones_of([8, 8, 8, 8]), settings)
   expect fill(edit shards) == :ruled_out and shards.assignments().size >= 375
 }
+
+// Draws a fleet whose sets are so large that two random ones would share about as many workers as
+// they may. So it soon fills up.
+fn fleet_of_large_sets(edit rng: Rng) -> Shards {
+  zone_size = rng.between(20, 60)
+  sizes = List<Size>.filled_by(rng.between(1, 5), _ => zone_size + rng.below(10))
+  max_shared = rng.between(1, 6)
+  set_size = (max_shared * sizes.sum()).isqrt() - rng.below(2)
+  Shards(zones_of(sizes), Settings {
+    set_size,
+    max_shared,
+    max_per_zone: if rng.below(4) == 0 { set_size } else { none },
+    seed: rng.below(1000),
+  })
+}
+
+// The calls that search.
+type Call = assign | retire | evacuate
+
+// Has a call find all of a new tenant's workers, and returns whether it did. For those that move
+// tenants, the tenant starts on workers of its own.
+fn Call.finds_set(self, edit shards: Shards, tenant: Str) -> Bool {
+  if self == :assign {
+    _ = shards.assign(tenant) catch _ { return false }
+    return true
+  }
+
+  var trial = copy shards
+  own = List.filled_by(Size(shards.settings().set_size), number => "own{number}")
+  for worker in own { trial.add_worker(worker, worker) }
+  trial.restore(tenant, own)
+  if self == :evacuate {
+    trial.drain(own)
+    if not trial.evacuate().stuck.is_empty() { return false }
+  }
+
+  _ = trial.retire(own) catch Refusal(_) { return false }
+  shards = trial
+  true
+}
+
+test "no call gives up on a set while one guess in twenty fits" {
+  set_time_limit(120s)
+  var rng = random.new(each(0..40))
+  call = each(Call.all)
+  var shards = fleet_of_large_sets(edit rng), tenants = 0
+  while call.finds_set(edit shards, "t{tenants}") { tenants += 1 }
+  expect guesses_that_fit(shards, edit rng) < 50
+}
