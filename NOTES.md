@@ -51,6 +51,8 @@ zone that has workers. Allowing them would mean giving up the hard limit, or let
 - A `max_shared` of `set_size` or more lets two tenants have the same set.
 - A search starts with the least used worker. Then it takes the least used in the small zones that the
   set can't do without, and only then turns to the larger ones.
+- A search that has taken 2,000 steps more than `set_size` makes up to 300 guesses, which add workers at
+  random, however busy they are. If none fits, it goes on where it was, and guesses again every 10,000 steps.
 - A call first finds a full set for each tenant, and only spends the steps that are left on spanning.
   That search takes its second worker from another zone, and a tenant for which it's long can leave no
   steps for a retirement's other tenants.

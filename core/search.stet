@@ -1,5 +1,5 @@
 // Searches for a set of workers that fits beside those in a roster, trying lightly used workers
-// first.
+// first. A search that's long also guesses.
 
 part proofs/search
 
@@ -20,7 +20,19 @@ pub Refusal is Shown {
 }
 
 // How many workers have been picked to try, during the call that a claim is about.
-pub spec fn steps_taken() -> Int { least_used.calls.size }
+pub spec fn steps_taken() -> Int { least_used.calls.size + any_one.calls.size }
+
+// Backing up only changes the latest choices, so one bad choice near the start can cost it any
+// budget. Once a search has spent this many steps more than it had to, it also tries its luck.
+pub const first_patience = 2000
+
+// If that doesn't help, it goes on where it was for this many steps, and then tries again. These
+// don't depend on the budget, so that a larger one gives the same answer.
+pub const later_patience = 10_000
+
+// Two in three of these are purely random. If one in twenty of those fits, they all miss about one
+// time in 30,000.
+const guesses_in_a_row = 300
 
 // Asks for a set that has at least `count` of these workers, whichever they are.
 pub data Quota { workers: Set<Size> = Set(), count: Size = 0 }
@@ -51,16 +63,26 @@ spec fn Branch.covers(self, set: [Size]) -> Bool {
   is_subset(@chosen, set) and every worker in set { @chosen.has(worker) or @candidates.has(worker) }
 }
 
+// Whether it's sound, and its sets have all the kept workers and no other that's draining.
+spec fn Branch.is_sound_with(self, roster: Roster, kept: [Size]) -> Bool {
+  @is_sound(roster)
+    and kept.is_prefix_of(@chosen)
+    and builds_on(@chosen, kept, roster.draining)
+    and every worker in @candidates { not roster.draining.has(worker) }
+}
+
 // A search that's under way. The roster mustn't change until it's finished with.
-pub type Search { branches: List<Branch>, rng: Rng, pub readonly kept: ProofOnly<List<Size>> }
+pub type Search {
+  // Where the search began, and where each guess does.
+  start: Branch,
+  branches: List<Branch>,
+  rng: Rng,
+  pub readonly kept: ProofOnly<List<Size>>,
+}
 
 pub spec fn Search.is_sound(self, roster: Roster) -> Bool {
-  every branch in @branches {
-    branch.is_sound(roster)
-      and @kept.is_prefix_of(branch.chosen)
-      and builds_on(branch.chosen, @kept, roster.draining)
-      and every worker in branch.candidates { not roster.draining.has(worker) }
-  }
+  @start.is_sound_with(roster, @kept)
+    and every branch in @branches { branch.is_sound_with(roster, @kept) }
 }
 
 // Whether the search has yet to find this set or rule it out.
@@ -103,11 +125,12 @@ pub fn Search.new(roster: Roster, kept: [Size], take rng: Rng) -> Search {
     branch.candidates.retain(worker => not roster.draining.has(worker))
   }
 
-  Search { branches: [branch], rng, kept: proof_only(copy kept) }
+  Search { start: branch, branches: [branch], rng, kept: proof_only(copy kept) }
 }
 
-// Finds a set that this search hasn't found before, and that isn't to be skipped. With must_span,
-// it skips those in one zone too. Each worker that it tries takes one step, even for the quota.
+// Finds a set that isn't to be skipped, and that this search hasn't found before, unless by a
+// guess. With must_span, it skips those in one zone too. Each worker that it tries takes one step,
+// even for the quota.
 pub fn Search.next(
   edit self,
   roster: Roster,
@@ -137,6 +160,7 @@ pub fn Search.next(
   claim steps_left + steps_taken() == old steps_left and if fails :out_of_budget { steps_left == 0 }
   claim if succeeds and (old self).needs_a_step(roster) { steps_left < old steps_left }
 
+  var patience = first_patience + roster.limits.set_size
   while @branches.pop() is some(branch) {
     invariant @is_sound(roster) and steps_left + steps_taken() == old steps_left
     invariant if (old self).needs_a_step(roster) {
@@ -153,14 +177,21 @@ pub fn Search.next(
 
     decreases (steps_left, @branches.size)
 
-    if must_span and not roster.spans(branch.chosen + branch.candidates) { continue }
-    if not branch.could_meet(quota) { continue }
+    if not branch.is_promising(roster, must_span, quota) { continue }
     if branch.chosen.size == roster.limits.set_size {
       if skipped.has(branch.chosen) { continue }
       return branch.chosen
     }
 
-    if not branch.has_enough(roster) { continue }
+    if patience > 0 {
+      patience -= 1
+    } else if @guess(roster, edit steps_left, skipped, must_span, quota) is some(set) {
+      @branches.push(branch)
+      return set
+    } else {
+      patience = later_patience
+    }
+
     if steps_left == 0 {
       @branches.push(branch)
       fail :out_of_budget
@@ -177,6 +208,91 @@ pub fn Search.next(
   }
 
   fail :ruled_out
+}
+
+// Looks for the kind of set that `next` does, by a run of guesses. It rules nothing out.
+fn Search.guess(
+  edit self,
+  roster: Roster,
+  edit steps_left: Size,
+  skipped: Set<List<Size>>,
+  must_span: Bool,
+  quota: Quota,
+) -> List<Size>? {
+  proved require @start.is_sound_with(roster, @kept)
+  claim identical(self, Search { ..old self, rng: @rng })
+  claim steps_left <= old steps_left and steps_left + steps_taken() == old steps_left
+  claim if result is some(set) {
+    is_wanted(set, roster, @kept, must_span, quota) and steps_left < old steps_left
+  }
+
+  for count in 0..guesses_in_a_row {
+    invariant steps_left <= old steps_left and steps_left + steps_taken() == old steps_left
+
+    // Taking the scarce workers first helps a lot if the zones are uneven, but can hurt if not.
+    is_scarce_first = count % 3 == 2
+    set = @one_guess(roster, edit steps_left, must_span, quota, is_scarce_first) else continue
+
+    // A guess has its workers in any order.
+    if not skipped.any(other => count_shared(other, set) == set.size) { return set }
+  }
+
+  none
+}
+
+// Adds workers at random, however busy they are, and never backs up.
+fn Search.one_guess(
+  edit self,
+  roster: Roster,
+  edit steps_left: Size,
+  must_span: Bool,
+  quota: Quota,
+  is_scarce_first: Bool,
+) -> List<Size>? {
+  proved require @start.is_sound_with(roster, @kept)
+  claim identical(self, Search { ..old self, rng: @rng })
+  claim steps_left <= old steps_left and steps_left + steps_taken() == old steps_left
+  claim if result is some(set) {
+    is_wanted(set, roster, @kept, must_span, quota) and steps_left < old steps_left
+  }
+
+  if @start.candidates.is_empty() { return none }
+  var branch = copy @start
+  while branch.is_promising(roster, must_span, quota) {
+    invariant branch.is_sound_with(roster, @kept)
+    invariant steps_left <= old steps_left and steps_left + steps_taken() == old steps_left
+    invariant branch.chosen.size < roster.limits.set_size or steps_left < old steps_left
+    decreases steps_left
+
+    if branch.chosen.size == roster.limits.set_size { return branch.chosen }
+    if steps_left == 0 { break }
+    steps_left -= 1
+    candidates = if is_scarce_first {
+      branch.next_to_try(roster, must_span, quota)
+    } else {
+      branch.required_candidates(roster, must_span, quota) else branch.candidates
+    }
+
+    worker = any_one(candidates, edit @rng)
+    branch = branch.with_worker(roster, worker)
+  }
+
+  none
+}
+
+// Whether this is a full set that a search may return.
+spec fn is_wanted(
+  set: [Size],
+  roster: Roster,
+  kept: [Size],
+  must_span: Bool,
+  quota: Quota,
+) -> Bool {
+  roster.fits_in_full(set)
+    and kept.is_prefix_of(set)
+    and builds_on(set, kept, roster.draining)
+    and quota.is_met_by(set)
+    and if must_span { is_spanning(roster.zone_of, set) }
 }
 
 fn Branch.root(roster: Roster) -> Branch {
@@ -327,6 +443,15 @@ fn barred_workers(roster: Roster, chosen: [Size], newest: Size) -> List<Bool> {
   is_barred
 }
 
+// Returns false if a quick look shows that the branch has none of the sets that are wanted.
+fn Branch.is_promising(self, roster: Roster, must_span: Bool, quota: Quota) -> Bool {
+  proved require @is_sound(roster)
+
+  (not must_span or roster.spans(@chosen + @candidates))
+    and @could_meet(quota)
+    and @has_enough(roster)
+}
+
 fn Branch.could_meet(self, quota: Quota) -> Bool {
   claim result == quota.is_met_by(@chosen + @candidates)
   claim result or every set: List<Size> {
@@ -380,24 +505,31 @@ pub fn can_fill(zone_sizes: [Size], set_size: Size, max_per_zone: Size) -> Bool 
 // Returns the candidates that the next worker is picked from. Any can be the first, so that a set
 // has the least used worker that it could. After that the scarce ones go first. They tend to be the
 // most used, and if they were left until last, a search that had barred them all would try every
-// combination of the others before it backed up far enough. For the same reason, a set that has to
-// span gets its second zone as soon as it has a first, and a quota is met before all else.
+// combination of the others before it backed up far enough.
 fn Branch.next_to_try(self, roster: Roster, must_span: Bool, quota: Quota) -> List<Size> {
   proved require quota.is_met_by(@chosen + @candidates)
   proved require @is_sound(roster) and @candidates.size > 0
   proved require if must_span { is_spanning(roster.zone_of, @chosen + @candidates) }
   claim result.size > 0 and is_subset(result, @candidates)
 
+  if @required_candidates(roster, must_span, quota) is some(required) { return required }
+  if @chosen.is_empty() { @candidates } else { @scarce_candidates(roster) }
+}
+
+// Returns the candidates that would help to meet the quota, or else to span, if the set has yet to.
+// Like the scarce ones, they can't be left until last.
+fn Branch.required_candidates(self, roster: Roster, must_span: Bool, quota: Quota) -> List<Size>? {
+  proved require quota.is_met_by(@chosen + @candidates) and @is_sound(roster)
+  proved require if must_span { is_spanning(roster.zone_of, @chosen + @candidates) }
+  claim if result is some(required) { required.size > 0 and is_subset(required, @candidates) }
+
   if quota.is_short(@chosen) {
     return @candidates.filter(worker => quota.workers.has(worker))
   }
 
-  first = @chosen.first() else return @candidates
-  if must_span and not roster.spans(@chosen) {
-    return @candidates.filter(worker => roster.zone_of[worker] != roster.zone_of[first])
-  }
-
-  @scarce_candidates(roster)
+  first = try @chosen.first()
+  if not must_span or roster.spans(@chosen) { return none }
+  @candidates.filter(worker => roster.zone_of[worker] != roster.zone_of[first])
 }
 
 // Returns the candidates in the smallest zones, taking just enough zones that the set couldn't be
@@ -441,4 +573,11 @@ fn least_used(roster: Roster, candidates: [Size], edit rng: Rng) -> Size {
 
   ties = candidates.filter(worker => roster.load(worker) == least)
   ties[rng.below(ties.size)]
+}
+
+fn any_one(candidates: [Size], edit rng: Rng) -> Size {
+  proved require candidates.size > 0
+  claim candidates.has(result)
+
+  candidates[rng.below(candidates.size)]
 }

@@ -93,3 +93,36 @@ test "a zone that's used up rules everything out without a step" {
   zones = List<Size>.filled_by(100, worker => worker % 2) + [2, 2]
   expect first_set(roster_of(limits, zones, [[0, 1, 2, 3, 100, 101]]), 0) fails :ruled_out
 }
+
+// Returns every set that a run of guesses finds, on any of a hundred seeds.
+fn guessed_sets(
+  roster: Roster,
+  kept: [Size] = [],
+  skipped: [List<Size>] = [],
+  must_span: Bool = false,
+  quota: Quota = Quota {},
+) -> List<List<Size>> {
+  var sets = Set<List<Size>>()
+  for seed in 0..100 {
+    var search = Search(roster, kept, random.new(seed)), steps_left: Size = 1000
+    found = search.guess(roster, edit steps_left, Set.of(skipped), must_span, quota)
+    if found is some(set) { sets.add(set.sorted()) }
+  }
+
+  sets.keys().sorted()
+}
+
+test "guesses find just the sets that backing up does" {
+  var roster = roster_of(Limits { ..pairs, max_per_zone: each(1, 2) }, [0, 0, 1, 1, 1], [[0, 2]])
+  if each(false, true) { roster.drain([3]) }
+  kept = each(List<Size>(), [2])
+  must_span = each(false, true)
+  quota = Quota { workers: Set.of([0, 1]), count: each(0..3) }
+  expect guessed_sets(roster, kept, [], must_span, quota)
+    == every_set(roster, kept, must_span, quota)
+}
+
+test "a set that's to be skipped isn't guessed in another order" {
+  roster = roster_of(pairs, [0, 0, 1])
+  expect guessed_sets(roster, skipped: [[0, 2]]) == [[1, 2]]
+}

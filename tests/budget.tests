@@ -12,8 +12,8 @@ fn full_fleet(pairs: Size) -> Shards {
 }
 
 test "the first set takes one step for each of its workers" {
-  set_size: Size = each(1, 2, 7, 101, 300)
-  var shards = Shards(zones_of([300]), Settings { set_size, max_shared: 0 })
+  set_size: Size = each(1, 2, 7, 101, 300, 2100)
+  var shards = Shards(zones_of([max(set_size, 300)]), Settings { set_size, max_shared: 0 })
   expect shards.assign("ann", budget: set_size - 1) fails :out_of_budget
   expect shards.assign("ann", budget: set_size).size == set_size
 }
@@ -23,6 +23,22 @@ test "a tenant is ruled out on the step that tries the last candidate, and no so
   var shards = full_fleet(steps)
   expect shards.assign("late", budget: steps - 1) fails :out_of_budget
   expect shards.assign("late", budget: steps) fails :ruled_out
+}
+
+test "a long search that guesses in vain goes on where it was" {
+  // Each of its 300 guesses tries one worker.
+  var shards = full_fleet(3000)
+  expect shards.assign("late", budget: 3299) fails :out_of_budget
+  expect shards.assign("late", budget: 3300) fails :ruled_out
+}
+
+test "a guess is paid for from the budget, and a larger one gives the same set" {
+  var shards = Shards(zones_of([40, 40, 40]), Settings { set_size: 19, max_shared: 3 })
+  for number in 0..8 { _ = shards.assign("t{number}") }
+  expect shards.assign("t8", budget: 2019 + 18) fails :out_of_budget
+
+  var twin = copy shards
+  expect shards.assign("t8", budget: 2200) == twin.assign("t8", budget: 1 << 56)
 }
 
 // Every tenant has only a0, and any number of them can move to a1.
