@@ -36,3 +36,16 @@ test "a hundred thousand tenants on sixteen workers can be restored" {
   for tenant, workers in first.assignments() { second.restore(tenant, workers) }
   expect second.assignments() == first.assignments()
 }
+
+test "a set that shares too many isn't restored, whatever has become of the workers" {
+  var shards = Shards(zones_of([16, 16, 16, 16]), Settings { set_size: 6, max_shared: 4 })
+  shards.restore("ann", ["a0", "a1", "b0", "b1", "c0", "c1"])
+  _ = shards.replace_worker("a0", "n")
+
+  set: List<Text> = ["n", "a1", "b0", "b1", "c0", "d0"]
+  expect shards.restore("bo", set) fails :too_many_shared_with("ann")
+  _ = shards.retire(["d15"])
+  expect shards.restore("bo", set) fails :too_many_shared_with("ann")
+  expect shards.release("ann")
+  expect shards.restore("bo", set) succeeds
+}
