@@ -1,0 +1,66 @@
+// Fleets in which every worker has many tenants. Restoring one takes a few seconds, but would take
+// far longer than a test's time limit if each set were compared with a worker's other tenants.
+
+import random { Rng }
+import shards { Settings, Shards }
+import ./helpers { zones_of }
+
+// There's one zone for each place in a set, and its size is a prime that's no less than set_size.
+data Shape { zone_size: Size, set_size: Size, max_shared: Size }
+
+fn Shape.fleet(self) -> Shards {
+  zones = zones_of(List.filled(@set_size, @zone_size))
+  Shards(zones, Settings { set_size: @set_size, max_shared: @max_shared })
+}
+
+// Draws sets that keep to the limits. Each is the values of another polynomial whose degree is at
+// most max_shared, and two of those can't agree at more points than that.
+fn Shape.sets(self, count: Size, edit rng: Rng) -> List<List<Text>> {
+  var polynomials = Set<List<Int>>()
+  while polynomials.size < count {
+    polynomials.add(List<Int>.filled_by(@max_shared + 1, _ => rng.below(@zone_size)))
+  }
+
+  zones = @fleet().zones()
+  polynomials.map(coefficients => {
+    var set = List.filled_by(@set_size, x => {
+      var value = 0
+      for coefficient in coefficients { value = (value * x + coefficient) % @zone_size }
+      copy zones[x].workers[value]
+    })
+
+    rng.shuffle(edit set)
+    set
+  })
+}
+
+test "a crowded fleet is restored in good time, whatever calls come in between" {
+  set_time_limit(60s)
+  (zone_size, set_size, max_shared, tenants) = each(
+    (59, 4, 2, 200_000),
+    (19, 5, 3, 120_000),
+    (7, 7, 5, 70_000),
+    (11, 8, 4, 50_000),
+    (13, 12, 10, 80_000),
+  )
+
+  shape = Shape { zone_size, set_size, max_shared }
+  var shards = shape.fleet(), rng = random.new(0)
+  sets = shape.sets(tenants, edit rng)
+  for number, set in sets {
+    shards.restore("t{number}", set)
+
+    // Some tenant leaves and comes back, and now and then a worker comes and goes.
+    if number % 2 == 0 {
+      earlier = rng.below(number + 1)
+      expect shards.release("t{earlier}")
+      shards.restore("t{earlier}", sets[earlier])
+    }
+
+    if number == tenants / 4 {
+      shards.add_worker("spare", "a")
+      _ = shards.replace_worker("spare", "renewed")
+      _ = shards.retire(["renewed"])
+    }
+  }
+}
