@@ -319,6 +319,7 @@ pub fn Shards.restore(edit self, tenant: Str, workers: [Text]) fails BadInput {
   }
 
   @roster.add_tenant(set)
+  @roster.index_if_crowded(set)
   @tenant_names.add(tenant)
 }
 

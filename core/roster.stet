@@ -1,6 +1,10 @@
 // Records which tenants have which workers. Tenants, workers and zones are all numbered from 0.
 
 import ./counting { in_zone, is_distinct, is_renumbered, is_spanning, is_subset, overlap }
+import ./groups { Groups, are_groups_few }
+
+// With more tenants than this on a worker, it's quicker to look up a set's groups than to compare.
+const crowded_load = 250
 
 pub data Limits { set_size: Size, max_shared: Size, max_per_zone: Size }
   where set_size > 0 and max_per_zone > 0
@@ -16,6 +20,8 @@ pub type Roster {
   pub readonly tenants_of: List<Set<Size>> = [],
   // The workers that no search may add to a set. They count in the limits like any other.
   pub readonly draining: Set<Size> = Set(),
+  // These take time and memory to keep, so there are none until `index_if_crowded` sees a need.
+  groups: Groups? = none,
 }
   claim every worker in @draining { worker < @zone_of.size }
   claim every zone in @zone_of { zone < @zone_count }
@@ -36,6 +42,10 @@ pub type Roster {
 
   claim every worker, tenants in @tenants_of {
     every tenant in tenants { tenant < @sets.size and @sets[tenant].has(worker) }
+  }
+
+  claim if @groups is some(groups) {
+    groups.max_shared == @limits.max_shared and groups.covers(@sets)
   }
 
 // Whether a set has different workers that all exist, and not too many in any zone.
@@ -200,6 +210,7 @@ pub fn Roster.give(edit self, tenant: Size, set: [Size]) {
   }
 
   @sets[tenant] = copy set
+  if edit @groups is some(groups) { groups.add(set) }
 }
 
 // Leaves a tenant with no workers, and returns those that it had.
@@ -221,6 +232,7 @@ pub fn Roster.take_back(edit self, tenant: Size) -> List<Size> {
     @tenants_of[worker].swap_remove(tenant)
   }
 
+  if edit @groups is some(groups) { groups.remove(set) }
   set
 }
 
@@ -391,6 +403,18 @@ pub fn Roster.conflict(self, set: [Size]) -> Conflict? {
   :overlaps(try @overlapping_tenant(set))
 }
 
+// If `conflict` has to look at many tenants for a set like this, makes it quick from now on.
+pub fn Roster.index_if_crowded(edit self, set: [Size]) {
+  proved require every worker in set { worker < @zone_of.size }
+  claim @sets == old @sets and @has_workers_of(old self)
+
+  if @groups is none
+      and are_groups_few(@limits.set_size, @limits.max_shared)
+      and set.count(worker => @load(worker) > crowded_load) > @limits.max_shared {
+    @groups = Groups(@sets, @limits.max_shared)
+  }
+}
+
 // Returns a tenant that has more than max_shared of these workers, if there is one.
 fn Roster.overlapping_tenant(self, set: [Size]) -> Size? {
   proved require is_distinct(set) and every worker in set { worker < @zone_of.size }
@@ -399,6 +423,8 @@ fn Roster.overlapping_tenant(self, set: [Size]) -> Size? {
   } else {
     every other in @sets { overlap(set, other) <= @limits.max_shared }
   }
+
+  if @groups is some(groups) and not groups.may_overlap(set) { return none }
 
   is_in_set = @marks(set)
   prove every other in @sets { other.count(its => is_in_set[its]) == overlap(set, other) } by {

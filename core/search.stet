@@ -270,7 +270,7 @@ fn Search.one_guess(
     candidates = if is_scarce_first {
       branch.next_to_try(roster, must_span, quota)
     } else {
-      branch.required_candidates(roster, must_span, quota) else branch.candidates
+      branch.required_candidates(roster, must_span, quota) else copy branch.candidates
     }
 
     worker = any_one(candidates, edit @rng)

@@ -3,12 +3,12 @@
 import random
 import shards { Settings, Shards, Zone }
 
-type TooSlow { took: Duration }
-
 // Adds each set of six that starts with these workers, has at most two in a zone of 16, and adds up
 // to a multiple of 64. Any five of its workers decide the sixth, so no two sets share five.
 fn add_sets(start: [Int], edit sets: List<List<Int>>) {
-  if start.size == 6 {
+  decreases 6 - start.size
+
+  if start.size >= 6 {
     sets.push(start)
     return
   }
@@ -36,8 +36,7 @@ fn main() {
   var fleet = Shards(zones, Settings { set_size: 6, max_shared: 4 })
   for number, set in saved {
     fleet.restore("t{number}", set)
-    took = Clock.monotonic() - start
-    if took >= 10s { fail TooSlow { took } }
+    if Clock.monotonic() - start >= 10s { panic("ten seconds have gone, at tenant {number}") }
   }
 
   Console.print("restored {saved.size} tenants in {Clock.monotonic() - start}")

@@ -64,3 +64,54 @@ test "a crowded fleet is restored in good time, whatever calls come in between" 
     }
   }
 }
+
+// Restores a set that's much like one that a tenant has or had, and checks the answer the slow way.
+fn check_restore(edit shards: Shards, tenant: Str, model: [Text], edit rng: Rng) {
+  var set = List<Text>(), changes = rng.below(3)
+  zones = shards.zones()
+  for worker in rng.sample(model, model.size) {
+    if shards.zone_of(worker) is not none and changes <= 0 {
+      set.push(worker)
+    } else {
+      zone = zones.first_where(each => each.name == worker[..1]) else panic("zones stay known")
+      set.push(rng.choice(zone.workers) else panic("it has workers"))
+      changes -= 1
+    }
+  }
+
+  max_shared = shards.settings().max_shared
+  too_close =
+    shards.assignments().filter((_, other) => other.count(worker => set.has(worker)) > max_shared)
+  shards.restore(tenant, set) catch refusal {
+    expect refusal is :too_many_shared_with(other) and too_close.has(other)
+    return
+  }
+
+  expect too_close.is_empty()
+}
+
+test "there a set is restored just when it keeps to the limits, whatever calls came before" {
+  set_time_limit(60s)
+  shape = Shape { zone_size: 11, set_size: 5, max_shared: 3 }
+  var shards = shape.fleet(), rng = random.new(each(0..3))
+  for number, set in shape.sets(3200, edit rng) { shards.restore("t{number}", set) }
+
+  for step in 0..60 {
+    tenant = "t{rng.below(3200)}"
+    before = shards.workers_of(tenant) else continue
+    match rng.below(8) {
+      0 => _ = shards.replace_worker(before[0], "{before[0][..1]}-{step}")
+      1 | 2 => {
+        shards.add_worker("{before[0][..1]}-{step}", before[0][..1])
+        shards.drain(before[..1])
+        _ = shards.evacuate(1)
+        if rng.below(2) == 0 { _ = shards.retire(before[..1]) } else { shards.undrain(before[..1]) }
+      }
+      3 | 4 => expect shards.release(tenant)
+      else => expect shards.release(tenant) and shards.assign(tenant).size == 5
+    }
+
+    check_restore(edit shards, "before{step}", before, edit rng)
+    check_restore(edit shards, "after{step}", shards.workers_of(tenant) else before, edit rng)
+  }
+}
