@@ -107,3 +107,28 @@ test "a worker that has 50,000 tenants can be retired" {
   var shards = with_tenants(200_000, [8, 8], Settings { set_size: 4, max_shared: 4 })
   expect shards.retire(["a0"]).size == 50_000
 }
+
+// Whether draining these workers and evacuating would move all of their tenants.
+fn can_evacuate(take shards: Shards, workers: [Text]) -> Bool {
+  shards.drain(workers)
+  shards.evacuate().stuck.is_empty()
+}
+
+test "one worker can be retired from a busy fleet, and so can five" {
+  var one = with_tenants(350, [30, 30, 30, 30], Settings { set_size: 5, max_shared: 1 })
+  expect one.retire(["a0"]).size == 15
+
+  var five = with_tenants(250, [25, 25, 25, 25], Settings { set_size: 4, max_shared: 1, seed: 3 })
+  expect five.retire(["a0", "a1", "a2", "a3", "a4"]) succeeds
+}
+
+test "in three busy fleets, workers that could be evacuated can be retired" {
+  (zones, zone_size, set_size, tenants) = each((4, 30, 5, 350), (4, 25, 4, 250), (3, 16, 3, 130))
+  settings = Settings { set_size, max_shared: 1, seed: each(0..20) }
+  shards = with_tenants(tenants, List<Size>.filled(zones, zone_size), settings)
+  for count in [1, 3, 5] {
+    workers = shards.zones()[0].workers[..count]
+    var trial = copy shards
+    if can_evacuate(shards, workers) { expect trial.retire(workers) succeeds }
+  }
+}
