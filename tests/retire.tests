@@ -1,3 +1,4 @@
+import random { Rng }
 import shards { Replacement, Settings, Shards, default_budget }
 import ./helpers { count_in_zone, zones_of }
 
@@ -130,5 +131,35 @@ test "in three busy fleets, workers that could be evacuated can be retired" {
     workers = shards.zones()[0].workers[..count]
     var trial = copy shards
     if can_evacuate(shards, workers) { expect trial.retire(workers) succeeds }
+  }
+}
+
+// Draws a fleet of small sets that has room for some hundreds of tenants.
+fn empty_fleet(edit rng: Rng) -> Shards {
+  set_size = rng.between(3, 6)
+  max_shared = if set_size > 3 and rng.below(3) == 0 { 2 } else { 1 }
+  zone_count = rng.between(1, 4)
+  zone_size = rng.between(12, 24) * set_size / zone_count / max_shared
+  Shards(zones_of(List<Size>.filled_by(zone_count, _ => zone_size + rng.below(3))), Settings {
+    set_size,
+    max_shared,
+    max_per_zone: if rng.below(4) == 0 { set_size } else { none },
+    seed: rng.below(1000),
+  })
+}
+
+test "as any fleet fills up, workers that could be evacuated can be retired" {
+  set_time_limit(120s)
+  var rng = random.new(each(0..40))
+  var shards = empty_fleet(edit rng)
+  workers = shards.zones().flat_map(zone => zone.workers)
+  shards.drain(rng.sample(workers, rng.below(2)))
+  for number in 0..1500 {
+    _ = shards.assign("t{number}") catch _ { break }
+    if number % 5 != 0 { continue }
+
+    retired = rng.sample(workers, rng.between(1, 5))
+    var trial = copy shards
+    if can_evacuate(shards, retired) { expect trial.retire(retired) succeeds }
   }
 }
