@@ -1,11 +1,11 @@
 // Fills the places that retired workers have left in the tenants' sets.
 
-part proofs/refill
+part displace, proofs/refill
 
-import random
+import random { Rng }
 import ./counting { is_subset, overlap }
-import ./roster as rosters { Limits, Roster, builds_on, is_spread }
-import ./search { Refusal, Search, is_among, steps_taken }
+import ./roster as rosters { Limits, Roster, builds_on, count_shared, is_spread }
+import ./search { Refusal, Search, first_patience, is_among, later_patience, steps_taken }
 import ./span { try_to_span }
 
 // A tenant whose set is short, since it has only `kept` workers left. Its dead ends are the full
@@ -61,7 +61,7 @@ pub fn refilled(take roster: Roster, seed: Int, budget: Size) -> Roster fails Re
 }
 
 // One tenant's replacements can rule out another's, so when a tenant has no sets left to try, the
-// one before it moves on to its next set.
+// one before it moves on to its next set. If that takes long, it also tries displacing.
 fn fill_gaps(edit roster: Roster, take gaps: List<Gap>, seed: Int, edit steps_left: Size)
     fails Refusal {
   proved require are_gaps_up_to(gaps, roster, roster.sets.size)
@@ -82,7 +82,8 @@ fn fill_gaps(edit roster: Roster, take gaps: List<Gap>, seed: Int, edit steps_le
     try_each_alone(edit roster, gaps, seed, edit steps_left)
   }
 
-  var at = 0
+  // Patience is only spent on steps that fill nobody for the first time.
+  var at = 0, furthest = 0, patience: Size = first_patience, rng = random.new(seed)
   spec first = gaps  // Only the dead ends change from here on.
   while at < gaps.size {
     invariant roster.has_workers_of(start) and is_extended(roster, start)
@@ -111,6 +112,12 @@ fn fill_gaps(edit roster: Roster, take gaps: List<Gap>, seed: Int, edit steps_le
     spec sets_before = roster.sets
     steps_before = steps_left
     is_filled = advance(edit roster, gaps[at], seed, edit steps_left)
+    if is_filled and at == furthest {
+      furthest = at + 1
+    } else {
+      patience = max(patience - max(steps_before - steps_left, 0), 0)
+    }
+
     if not is_filled and at > 0 and edit untried is some(unfilled) {
       try_each_alone(edit unfilled, gaps[at..], seed, edit steps_left)
       untried = none
@@ -144,6 +151,15 @@ fn fill_gaps(edit roster: Roster, take gaps: List<Gap>, seed: Int, edit steps_le
       }
 
       if at == 0 { fail :ruled_out }
+      if patience == 0 {
+        patience = later_patience
+        unfilled = with_only_kept(roster, gaps)
+        if filled_by_displacing(roster, unfilled, seed, edit rng, edit steps_left) is some(filled) {
+          roster = filled
+          return
+        }
+      }
+
       spec gaps_before = gaps
       gaps[at].dead_ends.clear()
       at -= 1
@@ -194,8 +210,7 @@ fn try_each_alone(edit roster: Roster, gaps: [Gap], seed: Int, edit steps_left: 
       fail :ruled_out
     }
 
-    kept = take_back_kept(edit roster, gap)
-    roster.give(gap.tenant, kept)
+    unfill(edit roster, gap)
   }
 }
 
@@ -241,6 +256,17 @@ fn advance(edit roster: Roster, gap: Gap, seed: Int, edit steps_left: Size) -> B
 
   roster.give(gap.tenant, set)
   true
+}
+
+// Leaves a tenant with just the workers that it kept.
+fn unfill(edit roster: Roster, gap: Gap) {
+  proved require gap.tenant < roster.sets.size and gap.kept <= roster.sets[gap.tenant].size
+  claim roster.has_workers_of(old roster)
+  claim roster.sets
+    == (old roster.sets).with_item_at(gap.tenant, old roster.sets[gap.tenant][..gap.kept])
+
+  kept = take_back_kept(edit roster, gap)
+  roster.give(gap.tenant, kept)
 }
 
 // Leaves a tenant with no workers, and returns those that it kept. A search adds its own after

@@ -211,13 +211,13 @@ pub fn Search.next(
 }
 
 // Looks for the kind of set that `next` does, by a run of guesses. It rules nothing out.
-fn Search.guess(
+pub fn Search.guess(
   edit self,
   roster: Roster,
   edit steps_left: Size,
-  skipped: Set<List<Size>>,
-  must_span: Bool,
-  quota: Quota,
+  skipped: Set<List<Size>> = Set(),
+  must_span: Bool = false,
+  quota: Quota = Quota {},
 ) -> List<Size>? {
   proved require @start.is_sound_with(roster, @kept)
   claim identical(self, Search { ..old self, rng: @rng })

@@ -1,6 +1,6 @@
 import random { Rng }
 import shards { Replacement, Settings, Shards, default_budget }
-import ./helpers { count_in_zone, zones_of }
+import ./helpers { count_in_zone, saved_and_restored, zones_of }
 
 const pairs = Settings { set_size: 2, max_shared: 1 }
 
@@ -121,6 +121,24 @@ test "one worker can be retired from a busy fleet, and so can five" {
 
   var five = with_tenants(250, [25, 25, 25, 25], Settings { set_size: 4, max_shared: 1, seed: 3 })
   expect five.retire(["a0", "a1", "a2", "a3", "a4"]) succeeds
+}
+
+test "a long retirement keeps every limit, and a larger budget gives the same sets" {
+  var shards = with_tenants(350, [30, 30, 30, 30], Settings { set_size: 5, max_shared: 1 })
+  var twin = copy shards
+  expect shards.retire(["a0"], budget: 2000) fails :out_of_budget
+  expect shards.retire(["a0"]) == twin.retire(["a0"], budget: 1 << 56)
+  expect saved_and_restored(shards).assignments() == shards.assignments()
+}
+
+test "a hard retirement can run out, and is still ruled out with enough steps" {
+  // Eight tenants each need a worker of their own, and seven would be left.
+  var shards = with_tenants(8, [15], Settings { set_size: 1, max_shared: 0 })
+  before = shards.assignments()
+  in_use = before.values().flat_map(set => set)
+  expect shards.retire(in_use) fails :out_of_budget
+  expect shards.retire(in_use, budget: 1_000_000) fails :ruled_out
+  expect shards.assignments() == before
 }
 
 test "in three busy fleets, workers that could be evacuated can be retired" {
