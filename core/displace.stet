@@ -16,48 +16,51 @@ fn filled_by_displacing(
   edit rng: Rng,
   edit steps_left: Size,
 ) -> Roster? fails Refusal {
+  proved require is_partly_filled_from(roster, unfilled)
+  claim steps_left + steps_taken() == old steps_left and steps_left <= old steps_left
+  claim if fails { fails :out_of_budget and steps_left == 0 }
+  claim if succeeds and result is some(filled) { is_filled_from(filled, old unfilled) }
+
+  spec start = unfilled
   gaps = gaps_in(unfilled)
   var waiting = gaps.filter(gap => roster.sets[gap.tenant].size < roster.limits.set_size)
-  for _ in 0..displacements_in_a_row {
-    stuck = fill_until_stuck(edit roster, edit waiting, seed, edit steps_left) else return roster
-    set = try guess_alone(edit unfilled, stuck, edit rng, edit steps_left)
-
-    _ = roster.take_back(stuck.tenant)
-    for gap in gaps {
-      if count_shared(set, roster.sets[gap.tenant]) > roster.limits.max_shared {
-        unfill(edit roster, gap)
-        waiting.push(gap)
-      }
+  var turns_left: Size = displacements_in_a_row
+  while waiting.pop() is some(gap) {
+    invariant unfilled.has_workers_of(start) and unfilled.sets == start.sets
+    invariant is_partly_filled_from(roster, start)
+    invariant every each in waiting { each.is_new_in(start) }
+    invariant every tenant, set in roster.sets {
+      set.size == start.limits.set_size or has_tenant(waiting, tenant)
     }
 
-    roster.give(stuck.tenant, set)
+    invariant steps_left + steps_taken() == old steps_left and steps_left <= old steps_left
+    decreases (turns_left, waiting.size)
+
+    prove roster.sets[gap.tenant][..gap.kept] == start.sets[gap.tenant]
+    if advance(edit roster, gap, seed, edit steps_left) { continue }
+    if turns_left == 0 { return none }
+    turns_left -= 1
+
+    prove is_partly_filled_from(roster, start)
+    set = try guess_alone(edit unfilled, gap, edit rng, edit steps_left)
+    waiting.append(displace(edit roster, gap.tenant, set, gaps, proof_only(start)))
   }
 
-  none
+  roster
 }
 
-// Fills the waiting tenants' sets, from the last. Returns the first that it can't, if there is one.
-fn fill_until_stuck(
-  edit roster: Roster,
-  edit waiting: List<Gap>,
-  seed: Int,
-  edit steps_left: Size,
-) -> Gap? fails Refusal {
-  while waiting.pop() is some(gap) {
-    if not advance(edit roster, gap, seed, edit steps_left) { return gap }
-  }
-
-  none
-}
-
-// It has to be a guess, or two tenants could keep taking the same least used worker from each
-// other.
+// It has to be a guess, or two tenants could keep taking the least used worker from each other.
 fn guess_alone(
   edit unfilled: Roster,
   gap: Gap,
   edit rng: Rng,
   edit steps_left: Size,
 ) -> List<Size>? {
+  proved require gap.is_new_in(unfilled)
+  claim unfilled.has_workers_of(old unfilled) and unfilled.sets == old unfilled.sets
+  claim steps_left + steps_taken() == old steps_left and steps_left <= old steps_left
+  claim if result is some(set) { could_take(old unfilled, gap.tenant, set) }
+
   kept = unfilled.take_back(gap.tenant)
   var search = Search(unfilled, kept, random.new(rng.next()))
   set = search.guess(unfilled, edit steps_left)
@@ -65,7 +68,77 @@ fn guess_alone(
   set
 }
 
-fn with_only_kept(take roster: Roster, gaps: [Gap]) -> Roster {
-  for gap in gaps { unfill(edit roster, gap) }
+// Gives a tenant this set, and returns the gaps that had to be opened again to make room for it.
+fn displace(
+  edit roster: Roster,
+  tenant: Size,
+  set: [Size],
+  gaps: [Gap],
+  start: ProofOnly<Roster>,
+) -> List<Gap> {
+  proved require is_partly_filled_from(roster, start) and could_take(start, tenant, set)
+  proved require are_gaps_up_to(gaps, start, start.sets.size)
+  claim is_partly_filled_from(roster, start) and roster.sets[tenant] == set
+  claim every gap in result { gap.is_new_in(start) }
+  claim every other, its in roster.sets {
+    other == tenant or its == (old roster.sets)[other] or has_tenant(result, other)
+  }
+
+  _ = roster.take_back(tenant)
+  var displaced = List<Gap>()
+  for at, gap in gaps {
+    invariant roster.has_workers_of(start) and roster.sets.size == start.sets.size
+    invariant roster.sets[tenant].is_empty() and every each in displaced { each.is_new_in(start) }
+    invariant every other, its in roster.sets {
+      other == tenant
+        or its == (old roster.sets)[other]
+        or (its == start.sets[other] and has_tenant(displaced, other))
+    }
+
+    invariant every done in gaps[..at] {
+      overlap(set, roster.sets[done.tenant]) <= start.limits.max_shared
+    }
+
+    if count_shared(set, roster.sets[gap.tenant]) > roster.limits.max_shared {
+      prove gap.tenant != tenant
+      prove roster.sets[gap.tenant][..gap.kept] == start.sets[gap.tenant]
+      unfill(edit roster, gap)
+      displaced.push(gap)
+    }
+  }
+
+  prove every other, its in roster.sets {
+    other == tenant or its == start.sets[other] or has_tenant(gaps, other)
+  }
+
+  prove roster.fits(set)
+  roster.give(tenant, set)
+  displaced
+}
+
+// Returns the roster as it was before any gap was filled.
+fn with_only_kept(take roster: Roster, gaps: [Gap], start: ProofOnly<Roster>) -> Roster {
+  proved require is_partly_filled_from(roster, start)
+  proved require every gap in gaps {
+    gap.tenant < start.sets.size and gap.kept == start.sets[gap.tenant].size
+  }
+
+  proved require every tenant, set in start.sets {
+    roster.sets[tenant] == set or has_tenant(gaps, tenant)
+  }
+
+  claim result.has_workers_of(start) and result.sets == start.sets
+
+  for at, gap in gaps {
+    invariant roster.has_workers_of(start) and roster.sets.size == start.sets.size
+    invariant every tenant, set in start.sets {
+      roster.sets[tenant] == set
+        or (roster.sets[tenant] == (old roster.sets)[tenant] and not has_tenant(gaps[..at], tenant))
+    }
+
+    prove roster.sets[gap.tenant][..gap.kept] == start.sets[gap.tenant]
+    unfill(edit roster, gap)
+  }
+
   roster
 }

@@ -42,18 +42,42 @@ pub fn Groups.new(sets: [List<Size>], max_shared: Size) -> Groups {
   claim result.max_shared == max_shared and result.covers(sets)
 
   var groups = Groups { max_shared }
-  for set in sets { groups.add(set) }
+  for at, set in sets {
+    invariant groups.max_shared == max_shared and groups.covers(sets[..at])
+
+    spec before = groups
+    groups.add(set)
+    proof adding_covers(before, groups, sets[..at], sets[..at + 1], at)
+  }
+
   groups
 }
 
 pub fn Groups.add(edit self, set: [Size]) {
-  for print in fingerprints(set, @max_shared) {
+  claim @is_after_adding(set, old self)
+
+  prints = fingerprints(set, @max_shared)
+  for at, print in prints {
+    invariant every each: u64 {
+      @taken.has(each) == ((old @taken).has(each) or prints[..at].has(each))
+        and if (old @ambiguous).has(each) or ((old @taken).has(each) and prints[..at].has(each)) {
+          @ambiguous.has(each)
+        }
+    }
+
     if not @taken.add(print) { @ambiguous.add(print) }
   }
 }
 
 pub fn Groups.remove(edit self, set: [Size]) {
-  for print in fingerprints(set, @max_shared) {
+  claim @is_after_removing(set, old self)
+
+  prints = fingerprints(set, @max_shared)
+  for print in prints {
+    invariant every each in old @taken {
+      @taken.has(each) or (prints.has(each) and not @ambiguous.has(each))
+    }
+
     if not @ambiguous.has(print) { @taken.swap_remove(print) }
   }
 }
@@ -61,11 +85,15 @@ pub fn Groups.remove(edit self, set: [Size]) {
 // If this is false, no tenant has more than max_shared of these workers. If it's true, one nearly
 // always does.
 pub fn Groups.may_overlap(self, set: [Size]) -> Bool {
+  claim result or @has_none_of(set)
+
   fingerprints(set, @max_shared).any(print => @taken.has(print))
 }
 
 // Finds each group's by what it leaves out, since in a large set that's at most one worker.
 fn fingerprints(set: [Size], max_shared: Size) -> List<u64> {
+  claim every print: u64 { result.has(print) == has_fingerprint(set, max_shared, print) }
+
   left_out = Size.of(set.size - max_shared - 1) else return []
   codes = set.map(code_of)
   whole = u64.wrap(codes.sum(code => i128(code)))
@@ -74,13 +102,29 @@ fn fingerprints(set: [Size], max_shared: Size) -> List<u64> {
 
 // Returns what each choice of `count` codes adds up to.
 fn totals_of(codes: [u64], count: Size) -> List<u64> {
+  claim every total: u64 { result.has(total) == is_total_of(codes, count, total) }
+
   var totals_by_count = List.filled(count, List<u64>())
   totals_by_count.insert(0, [0])
-  for code in codes {
+  for at, code in codes {
+    invariant totals_by_count.size == count + 1
+      and every size, totals in totals_by_count { are_totals_of(codes[..at], size, totals) }
+
     for fewer in reverse 0..count {
+      invariant totals_by_count.size == count + 1 and every size, totals in totals_by_count {
+        if size <= fewer {
+          are_totals_of(codes[..at], size, totals)
+        } else {
+          are_totals_of(codes[..at + 1], size, totals)
+        }
+      }
+
+      proof one_more_code(codes, at, fewer, totals_by_count[fewer], totals_by_count[fewer + 1])
       with_it = totals_by_count[fewer].map(total => total +% code)
       totals_by_count[fewer + 1].append(with_it)
     }
+
+    prove are_totals_of(codes[..at + 1], 0, totals_by_count[0])
   }
 
   totals_by_count[count]

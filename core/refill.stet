@@ -115,7 +115,7 @@ fn fill_gaps(edit roster: Roster, take gaps: List<Gap>, seed: Int, edit steps_le
     if is_filled and at == furthest {
       furthest = at + 1
     } else {
-      patience = max(patience - max(steps_before - steps_left, 0), 0)
+      patience -= min(steps_before - steps_left, patience)
     }
 
     if not is_filled and at > 0 and edit untried is some(unfilled) {
@@ -123,8 +123,18 @@ fn fill_gaps(edit roster: Roster, take gaps: List<Gap>, seed: Int, edit steps_le
       untried = none
     }
 
+    if not is_filled and at > 0 and patience == 0 {
+      patience = later_patience
+      unfilled = with_only_kept(roster, gaps, proof_only(start))
+      if filled_by_displacing(roster, unfilled, seed, edit rng, edit steps_left) is some(filled) {
+        roster = filled
+        return
+      }
+    }
+
     // This is proved not to happen. It's here for `stet add`, which doesn't use claims to see that
     // a loop ends.
+    prove steps_left + Int(is_filled) <= steps_before
     if steps_left + Int(is_filled) > steps_before { never }
 
     prove every plan: List<List<Size>> {
@@ -151,15 +161,6 @@ fn fill_gaps(edit roster: Roster, take gaps: List<Gap>, seed: Int, edit steps_le
       }
 
       if at == 0 { fail :ruled_out }
-      if patience == 0 {
-        patience = later_patience
-        unfilled = with_only_kept(roster, gaps)
-        if filled_by_displacing(roster, unfilled, seed, edit rng, edit steps_left) is some(filled) {
-          roster = filled
-          return
-        }
-      }
-
       spec gaps_before = gaps
       gaps[at].dead_ends.clear()
       at -= 1
@@ -223,6 +224,7 @@ fn advance(edit roster: Roster, gap: Gap, seed: Int, edit steps_left: Size) -> B
   claim roster.has_workers_of(old roster) and steps_left <= old steps_left
   claim steps_left + steps_taken() == old steps_left and if fails :out_of_budget { steps_left == 0 }
   claim if succeeds and result { steps_left < old steps_left }
+  claim if fails { fails :out_of_budget }
   claim if succeeds {
     roster.sets.size == old roster.sets.size
       and roster.sets == (old roster.sets).with_item_at(gap.tenant, roster.sets[gap.tenant])

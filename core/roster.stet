@@ -1,7 +1,7 @@
 // Records which tenants have which workers. Tenants, workers and zones are all numbered from 0.
 
 import ./counting { in_zone, is_distinct, is_renumbered, is_spanning, is_subset, overlap }
-import ./groups { Groups, are_groups_few }
+import ./groups as grouping { Groups, are_groups_few }
 
 // With more tenants than this on a worker, it's quicker to look up a set's groups than to compare.
 const crowded_load = 250
@@ -210,7 +210,11 @@ pub fn Roster.give(edit self, tenant: Size, set: [Size]) {
   }
 
   @sets[tenant] = copy set
-  if edit @groups is some(groups) { groups.add(set) }
+  if edit @groups is some(groups) {
+    spec before = groups
+    groups.add(set)
+    proof grouping.adding_covers(before, groups, old @sets, @sets, tenant)
+  }
 }
 
 // Leaves a tenant with no workers, and returns those that it had.
@@ -232,7 +236,12 @@ pub fn Roster.take_back(edit self, tenant: Size) -> List<Size> {
     @tenants_of[worker].swap_remove(tenant)
   }
 
-  if edit @groups is some(groups) { groups.remove(set) }
+  if edit @groups is some(groups) {
+    spec before = groups
+    groups.remove(set)
+    proof grouping.removing_covers(before, groups, old @sets, tenant)
+  }
+
   set
 }
 
@@ -424,7 +433,13 @@ fn Roster.overlapping_tenant(self, set: [Size]) -> Size? {
     every other in @sets { overlap(set, other) <= @limits.max_shared }
   }
 
-  if @groups is some(groups) and not groups.may_overlap(set) { return none }
+  if @groups is some(groups) and not groups.may_overlap(set) {
+    prove every tenant, other in @sets { overlap(set, other) <= @limits.max_shared } by {
+      grouping.nobody_overlaps(groups, @sets, set, tenant)
+    }
+
+    return none
+  }
 
   is_in_set = @marks(set)
   prove every other in @sets { other.count(its => is_in_set[its]) == overlap(set, other) } by {

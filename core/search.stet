@@ -20,7 +20,7 @@ pub Refusal is Shown {
 }
 
 // How many workers have been picked to try, during the call that a claim is about.
-pub spec fn steps_taken() -> Int { least_used.calls.size + any_one.calls.size }
+pub spec fn steps_taken() -> Int { pick.calls.size }
 
 // Backing up only changes the latest choices, so one bad choice near the start can cost it any
 // budget. Once a search has spent this many steps more than it had to, it also tries its luck.
@@ -199,7 +199,7 @@ pub fn Search.next(
 
     // A set either has this worker or doesn't, and those that have it are tried first.
     steps_left -= 1
-    worker = least_used(roster, branch.next_to_try(roster, must_span, quota), edit @rng)
+    worker = pick(roster, branch.next_to_try(roster, must_span, quota), :least_used, edit @rng)
     prove branch.candidates.has(worker) and not roster.draining.has(worker)
     prove builds_on(branch.chosen + [worker], @kept, roster.draining)
     @branches.push(branch.without_worker(worker))
@@ -273,7 +273,7 @@ fn Search.one_guess(
       branch.required_candidates(roster, must_span, quota) else copy branch.candidates
     }
 
-    worker = any_one(candidates, edit @rng)
+    worker = pick(roster, candidates, :at_random, edit @rng)
     branch = branch.with_worker(roster, worker)
   }
 
@@ -554,6 +554,19 @@ fn Branch.scarce_candidates(self, roster: Roster) -> List<Size> {
   @candidates.filter(worker => sizes[roster.zone_of[worker]] <= scarce_size)
 }
 
+type Choice = least_used | at_random
+
+// Every worker that a search tries comes from here.
+fn pick(roster: Roster, candidates: [Size], choice: Choice, edit rng: Rng) -> Size {
+  proved require candidates.size > 0 and every worker in candidates { worker < roster.zone_of.size }
+  claim candidates.has(result)
+
+  match choice {
+    :least_used => least_used(roster, candidates, edit rng)
+    :at_random => candidates[rng.below(candidates.size)]
+  }
+}
+
 // Ties are broken at random, or the same workers would keep being chosen together.
 fn least_used(roster: Roster, candidates: [Size], edit rng: Rng) -> Size {
   proved require candidates.size > 0 and every worker in candidates { worker < roster.zone_of.size }
@@ -573,11 +586,4 @@ fn least_used(roster: Roster, candidates: [Size], edit rng: Rng) -> Size {
 
   ties = candidates.filter(worker => roster.load(worker) == least)
   ties[rng.below(ties.size)]
-}
-
-fn any_one(candidates: [Size], edit rng: Rng) -> Size {
-  proved require candidates.size > 0
-  claim candidates.has(result)
-
-  candidates[rng.below(candidates.size)]
 }

@@ -26,6 +26,25 @@ spec fn is_among_first(tenant: Int, gaps: [Gap], count: Int) -> Bool {
   any at, gap in gaps { at < count and gap.tenant == tenant }
 }
 
+spec fn has_tenant(gaps: [Gap], tenant: Int) -> Bool {
+  any gap in gaps { gap.tenant == tenant }
+}
+
+// Whether the rosters only differ in that some sets have grown, though not too far.
+spec fn is_partly_filled_from(after: Roster, before: Roster) -> Bool {
+  after.has_workers_of(before)
+    and is_extended(after, before)
+    and every set in after.sets { set.size <= after.limits.set_size }
+}
+
+// Whether a tenant could fill its set like this, with everyone else as they are.
+spec fn could_take(roster: Roster, tenant: Size, set: [Size]) -> Bool {
+  tenant < roster.sets.size
+    and roster.could_have(tenant, set)
+    and roster.sets[tenant].is_prefix_of(set)
+    and builds_on(set, roster.sets[tenant], roster.draining)
+}
+
 spec fn Gap.is_dead_end(self, set: [Size]) -> Bool { is_among(set, @dead_ends) }
 
 // Whether a plan gives these gaps' tenants the workers that they have now.
