@@ -130,13 +130,11 @@ fn with_only_kept(take roster: Roster, gaps: [Gap], start: ProofOnly<Roster>) ->
   claim result.has_workers_of(start) and result.sets == start.sets
 
   for at, gap in gaps {
-    invariant roster.has_workers_of(start) and roster.sets.size == start.sets.size
     invariant every tenant, set in start.sets {
       roster.sets[tenant] == set
         or (roster.sets[tenant] == (old roster.sets)[tenant] and not has_tenant(gaps[..at], tenant))
     }
 
-    prove roster.sets[gap.tenant][..gap.kept] == start.sets[gap.tenant]
     unfill(edit roster, gap)
   }
 

@@ -42,13 +42,7 @@ pub fn Groups.new(sets: [List<Size>], max_shared: Size) -> Groups {
   claim result.max_shared == max_shared and result.covers(sets)
 
   var groups = Groups { max_shared }
-  for at, set in sets {
-    invariant groups.max_shared == max_shared and groups.covers(sets[..at])
-
-    spec before = groups
-    groups.add(set)
-    proof adding_covers(before, groups, sets[..at], sets[..at + 1], at)
-  }
+  for set in sets { groups.add(set) }
 
   groups
 }
@@ -72,12 +66,7 @@ pub fn Groups.add(edit self, set: [Size]) {
 pub fn Groups.remove(edit self, set: [Size]) {
   claim @is_after_removing(set, old self)
 
-  prints = fingerprints(set, @max_shared)
-  for print in prints {
-    invariant every each in old @taken {
-      @taken.has(each) or (prints.has(each) and not @ambiguous.has(each))
-    }
-
+  for print in fingerprints(set, @max_shared) {
     if not @ambiguous.has(print) { @taken.swap_remove(print) }
   }
 }
@@ -90,7 +79,8 @@ pub fn Groups.may_overlap(self, set: [Size]) -> Bool {
   fingerprints(set, @max_shared).any(print => @taken.has(print))
 }
 
-// Finds each group's by what it leaves out, since in a large set that's at most one worker.
+// Returns the fingerprint of each of a set's groups. It subtracts what a group leaves out, since in
+// a large set that's at most one worker.
 fn fingerprints(set: [Size], max_shared: Size) -> List<u64> {
   claim every print: u64 { result.has(print) == has_fingerprint(set, max_shared, print) }
 
@@ -107,6 +97,7 @@ fn totals_of(codes: [u64], count: Size) -> List<u64> {
   var totals_by_count = List.filled(count, List<u64>())
   totals_by_count.insert(0, [0])
   for at, code in codes {
+    // Each list has the totals of that many of the codes so far.
     invariant totals_by_count.size == count + 1
       and every size, totals in totals_by_count { are_totals_of(codes[..at], size, totals) }
 
@@ -123,8 +114,6 @@ fn totals_of(codes: [u64], count: Size) -> List<u64> {
       with_it = totals_by_count[fewer].map(total => total +% code)
       totals_by_count[fewer + 1].append(with_it)
     }
-
-    prove are_totals_of(codes[..at + 1], 0, totals_by_count[0])
   }
 
   totals_by_count[count]

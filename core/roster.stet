@@ -213,7 +213,7 @@ pub fn Roster.give(edit self, tenant: Size, set: [Size]) {
   if edit @groups is some(groups) {
     spec before = groups
     groups.add(set)
-    proof grouping.adding_covers(before, groups, old @sets, @sets, tenant)
+    proof grouping.adding_covers(before, groups, old @sets, tenant, @sets[tenant])
   }
 }
 

@@ -24,13 +24,6 @@ proof fn one_more_code(codes: [u64], at: Size, count: Int, fewer: [u64], totals:
   spec code = codes[at]
   spec with_it = fewer.map(total => total +% code)
   claim are_totals_of(codes[..at + 1], count + 1, totals + with_it)
-
-  prove every total: u64 { with_it.has(total) == fewer.has(total -% code) }
-  prove every total: u64 {
-    is_total_of(codes[..at + 1], count + 1, total)
-      == (is_total_of(codes[..at], count + 1, total)
-        or is_total_of(codes[..at], count, total -% code))
-  }
 }
 
 spec fn has_fingerprint(set: [Size], max_shared: Size, print: u64) -> Bool {
@@ -62,29 +55,20 @@ pub spec fn Groups.has_none_of(self, set: [Size]) -> Bool {
   every print in @taken { not has_fingerprint(set, @max_shared, print) }
 }
 
-// The tenant may be a new one.
 pub proof fn adding_covers(
   before: Groups,
   after: Groups,
   sets: [List<Size>],
-  new_sets: [List<Size>],
   tenant: Size,
+  set: List<Size>,
 ) {
-  require before.covers(sets),
-    tenant < new_sets.size,
-    after.is_after_adding(new_sets[tenant], before)
-  require every other, set in new_sets {
-    other == tenant or (other < sets.size and set == sets[other])
-  }
-
-  claim after.covers(new_sets)
+  require before.covers(sets), tenant < sets.size, after.is_after_adding(set, before)
+  claim after.covers(sets.with_item_at(tenant, set))
 }
 
 pub proof fn removing_covers(before: Groups, after: Groups, sets: [List<Size>], tenant: Size) {
   require before.covers(sets), tenant < sets.size, after.is_after_removing(sets[tenant], before)
   claim after.covers(sets.with_item_at(tenant, []))
-
-  prove every print: u64 { not has_fingerprint([], before.max_shared, print) }
 }
 
 pub proof fn nobody_overlaps(groups: Groups, sets: [List<Size>], set: [Size], tenant: Size) {
@@ -121,8 +105,5 @@ proof fn the_rest_have_a_total(set: [Size], group: [Size]) {
     u64.wrap(codes.sum() - inside.sum(worker => code_of(worker))),
   )
 
-  if set.size > 0 {
-    the_rest_have_a_total(set[..set.size - 1], group)
-    prove codes[..set.size - 1] == set[..set.size - 1].map(code_of)
-  }
+  if set.size > 0 { the_rest_have_a_total(set[..set.size - 1], group) }
 }
