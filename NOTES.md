@@ -53,6 +53,7 @@ zone that has workers. Allowing them would mean giving up the hard limit, or let
   set can't do without, and only then turns to the larger ones.
 - A search that has taken 2,000 steps more than `set_size` makes up to 300 guesses, which add workers at
   random, however busy they are. If none fits, it goes on where it was, and guesses again every 10,000 steps.
+  An evacuation doesn't guess while it's choosing which healthy workers to keep.
 - A retirement that has spent 2,000 steps on backing up lets a stuck tenant take a guessed set, and has the
   moving tenants that are in its way look again, up to 1,000 times. If someone is still stuck, it goes on
   backing up where it was, and tries that again every 10,000 steps.

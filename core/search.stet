@@ -160,6 +160,9 @@ pub fn Search.next(
   claim steps_left + steps_taken() == old steps_left and if fails :out_of_budget { steps_left == 0 }
   claim if succeeds and (old self).needs_a_step(roster) { steps_left < old steps_left }
 
+  // A search that chooses which of a quota's workers to take mostly has to rule sets out, and would
+  // only waste its steps on guesses.
+  may_guess = not quota.is_short(@start.chosen)
   var patience = first_patience + roster.limits.set_size
   while @branches.pop() is some(branch) {
     invariant @is_sound(roster) and steps_left + steps_taken() == old steps_left
@@ -185,7 +188,8 @@ pub fn Search.next(
 
     if patience > 0 {
       patience -= 1
-    } else if @guess(roster, edit steps_left, skipped, must_span, quota) is some(set) {
+    } else if may_guess
+        and @guess(roster, edit steps_left, skipped, must_span, quota) is some(set) {
       @branches.push(branch)
       return set
     } else {

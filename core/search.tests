@@ -126,3 +126,12 @@ test "a set that's to be skipped isn't guessed in another order" {
   roster = roster_of(pairs, [0, 0, 1])
   expect guessed_sets(roster, skipped: [[0, 2]]) == [[1, 2]]
 }
+
+test "a search that has a quota to meet spends no steps on guesses" {
+  // Every worker in zone 0 is already paired with the only one in zone 1.
+  sets = List<List<Size>>.filled_by(2500, worker => [worker, 2500])
+  roster = roster_of(pairs, List<Size>.filled(2500, 0) + [1], sets)
+  quota = Quota { workers: Set.of(sets.map(set => set[0])), count: 1 }
+  var search = Search(roster, [], random.new(0)), steps_left: Size = 2500
+  expect search.next(roster, edit steps_left, quota: quota) fails :ruled_out
+}
