@@ -17,6 +17,11 @@ fn fill(edit fleet: Shards, tenants: Int) -> Text {
   "{tenants} tenants"
 }
 
+fn assign_one_more(edit fleet: Shards) -> Text {
+  _ = fleet.assign("late") catch refusal { return "{refusal}" }
+  "assigned"
+}
+
 fn restore(fleet: Shards) -> Text {
   var restored = Shards(fleet.zones(), fleet.settings())
   for tenant, workers in fleet.assignments() { restored.restore(tenant, workers) }
@@ -39,20 +44,17 @@ fn evacuate(edit fleet: Shards, workers: [Text], max_extra: Size) -> Text {
   "{evacuation.moves.size} tenants moved and {evacuation.stuck.size} stuck"
 }
 
+fn zones_of(names: [Str], zone_size: Size) -> List<Zone> {
+  names.map(name => Zone { name, workers: List.filled_by(zone_size, number => "{name}{number}") })
+}
+
 fn run(zone_size: Size, set_size: Int, max_shared: Int, tenants: Int, max_per_zone: Int? = none) {
   Console.print("4 zones of {zone_size}, sets of {set_size}, at most {max_shared} shared")
   if max_per_zone is some(most) { Console.print("  with up to {most} in a zone") }
-  zones = ["a", "b", "c", "d"].map(name => {
-    Zone { name, workers: List.filled_by(zone_size, number => "{name}{number}") }
-  })
-
+  zones = zones_of(["a", "b", "c", "d"], zone_size)
   var fleet = Shards(zones, Settings { set_size, max_shared, max_per_zone })
   timed("assign", () => fill(edit fleet, tenants))
-  timed("one more", () => {
-    _ = fleet.assign("late") catch refusal { return "{refusal}" }
-    "assigned"
-  })
-
+  timed("one more", () => assign_one_more(edit fleet))
   timed("restore", () => restore(fleet))
   impact = fleet.impact_of_tenant("t0")
   Console.print("  t0's failure touches {impact.partly.size} others")
@@ -68,6 +70,19 @@ fn run(zone_size: Size, set_size: Int, max_shared: Int, tenants: Int, max_per_zo
   })
 }
 
+// Searches are slow where each worker has many tenants, so this times fewer of them.
+fn run_crowded(names: [Str], zone_size: Size, set_size: Int, max_shared: Int, tenants: Int) {
+  Console.print(
+    "{names.size} zones of {zone_size}, sets of {set_size}, at most {max_shared} shared"
+  )
+  var fleet = Shards(zones_of(names, zone_size), Settings { set_size, max_shared })
+  timed("assign", () => fill(edit fleet, tenants))
+  timed("one more", () => assign_one_more(edit fleet))
+  timed("restore", () => restore(fleet))
+  timed("retire one worker", () => retire(edit fleet, ["a0"]))
+  timed("evacuate one worker", () => evacuate(edit fleet, ["b0"], 0))
+}
+
 fn main() {
   run(10, 4, 2, 10_000)
   run(25, 4, 1, 10_000)
@@ -78,4 +93,8 @@ fn main() {
   run(512, 4, 2, 200_000)
   run(512, 4, 2, 200_000, max_per_zone: 4)
   run(25_000, 4, 1, 10_000)
+  run_crowded(["a", "b", "c", "d"], 16, 6, 4, 100_000)
+  run_crowded(["a", "b", "c", "d"], 16, 10, 7, 25_000)
+  run_crowded(["a", "b", "c", "d"], 16, 10, 7, 50_000)
+  run_crowded(["a", "b", "c"], 100, 60, 30, 3000)
 }
