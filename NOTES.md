@@ -1,13 +1,5 @@
 # Notes
 
-## Open question
-**Should a worker be able to move to a zone where one of its tenants already has `max_per_zone`
-workers?** The ticket for `move_worker` names only `unknown_worker` as a failure, but such a move would
-break rule 2, since the sets and the settings have to stay as they are. The saved fleet couldn't be
-restored either (rule 7). So for now that move fails with `too_many_in_zone`, and the worker keeps its
-old label until those tenants have left it. In a busy fleet with a tight limit, that's most moves to a
-zone that has workers. Allowing them would mean giving up the hard limit, or letting a move change sets.
-
 ## Rules that always hold
 1. No two tenants ever share more workers than the limit allows.
 2. Every tenant has a full set of different workers that are in service, with no more of them in one

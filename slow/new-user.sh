@@ -19,5 +19,6 @@ run_example() {
 }
 
 run_example 1 | grep 'moves to'
-run_example 2 | grep -B 9 'e1 is retired'
+run_example 2 | grep 'ann has 2 workers left'
+run_example 3 | grep -B 9 'e1 is retired'
 echo passed

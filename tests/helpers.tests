@@ -32,3 +32,18 @@ pub fn saved_and_restored(shards: Shards) -> Shards {
   expect restored.zones() == shards.zones() and restored.settings() == shards.settings()
   restored
 }
+
+// Takes README.md's way past a refused move: restores the sets into a fleet that has the worker in
+// that zone, and allows one more worker in a zone.
+pub fn restored_with_move(shards: Shards, worker: Text, zone: Text) -> Shards {
+  var zones = shards.zones()
+  for edit each in zones { each.workers.retain(other => other != worker) }
+  zones.push(Zone { name: zone, workers: [worker] })
+  zones.retain(each => not each.workers.is_empty())
+
+  max_per_zone = shards.settings().max_per_zone.map(most => most + 1)
+  var restored = Shards(zones, Settings { ..shards.settings(), max_per_zone })
+  for tenant, workers in shards.assignments() { restored.restore(tenant, workers) }
+  expect restored.assignments() == shards.assignments() and restored.zone_of(worker) == zone
+  restored
+}

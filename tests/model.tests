@@ -2,7 +2,7 @@
 
 import random
 import shards { BadInput, Impact, Loss, Refusal, Settings, Shards, Zone }
-import ./helpers { saved_and_restored, zones_of }
+import ./helpers { restored_with_move, saved_and_restored, zones_of }
 
 type Model {
   set_size: Int,
@@ -190,6 +190,7 @@ fn check_move(edit shards: Shards, edit model: Model, edit rng: random.Rng) {
   } else {
     expect shards.move_worker(worker, zone) fails BadInput.too_many_in_zone(_)
     expect shards.zones() == before.zones()
+    _ = restored_with_move(shards, worker, zone)
   }
 
   expect shards.settings() == before.settings()

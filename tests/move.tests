@@ -1,5 +1,5 @@
-import shards { Impact, Loss, Replacement, Settings, Zone }
-import ./helpers { fleet_of, saved_and_restored }
+import shards { Impact, Loss, Replacement, Settings, Shards, Zone }
+import ./helpers { fleet_of, restored_with_move, saved_and_restored, zones_of }
 
 fn pairs(seed: Int) -> Settings { Settings { set_size: 2, max_shared: 1, seed } }
 
@@ -109,4 +109,20 @@ test "two workers that share a tenant can swap zones by way of a spare one" {
   shards.move_worker("b1", "a")
   shards.move_worker("a1", "b")
   expect shards.zone_of("a1") == "b" and shards.zone_of("b1") == "a"
+}
+
+test "a mistyped zone that evacuating can't correct is corrected by restoring" {
+  var shards = Shards(zones_of([9, 10, 10, 1]), Settings { set_size: 4, max_shared: 2 })
+  for number in 0..20 { _ = shards.assign("t{number}") }
+  expect shards.move_worker("d0", "a") fails :too_many_in_zone("a")
+
+  var drained = copy shards
+  drained.drain(["d0"])
+  expect drained.evacuate(4).stuck.count(each => each.reason == :ruled_out) == 20
+
+  var corrected = restored_with_move(shards, "d0", "a")
+  expect corrected.zones().size == 3 and corrected.settings().max_per_zone == 2
+  impact = corrected.impact_of_zone("a")
+  expect impact.wholly == [] and impact.partly.count(loss => loss.lost == 2) == 20
+  for number in 20..100 { expect corrected.assign("t{number}") succeeds }
 }
