@@ -1,4 +1,6 @@
 # Reviews
+Both bugs below have been fixed since, as have the second review's gap 2 and the first's gap 5. README.md now
+covers the second's gap 1 and the first's gap 2, and the owner has settled the question in the first's gap 1.
 
 ## 2027-01-07, second review, at 065fe8b
 I looked where the review below didn't, with programs of my own, and use its names and its guesses:
