@@ -185,3 +185,15 @@ test "a worker that couldn't be retired is emptied by changing a few more" {
 
   expect shards.retire(["a1"]) == []
 }
+
+test "an early move can strand a tenant that a retirement would have moved" {
+  tenants: List<Text> = ["ann a1 b1 c1", "bo a2 b1 c2", "cy a4 b2 c2"]
+  var shards = fleet_of("a1 a2 a3 a4 b1 b2 c1 c2", Settings { set_size: 3, max_shared: 1 }, tenants)
+  var retiring = copy shards
+  expect retiring.retire(["a1", "a2"]) == [moved("ann", "a1", "a4"), moved("bo", "a2", "a3")]
+
+  shards.drain(["a1", "a2"])
+  evacuation = shards.evacuate()
+  expect evacuation.moves == [moved("ann", "a1", "a3")]
+  expect evacuation.stuck == [Stuck { tenant: "bo", reason: :ruled_out }]
+}

@@ -1,5 +1,5 @@
 import shards { Impact, Loss, Settings, Shards }
-import ./helpers { zones_of }
+import ./helpers { fleet_of, zones_of }
 
 // Ann has a0 and b0, Bo has a0 and b1, and nobody has c0.
 fn ann_and_bo() -> Shards {
@@ -46,4 +46,19 @@ test "a misspelled name isn't reported as harmless" {
 test "a zone with no workers can fail" {
   shards = Shards(zones_of([2, 0]), Settings { set_size: 2, max_shared: 1 })
   expect shards.impact_of_zone("b") == Impact { wholly: [], partly: [] }
+}
+
+test "a tenant's failure wholly cuts off another that has the same set" {
+  var shards = fleet_of("a1 b1", Settings { set_size: 2, max_shared: 2 })
+  for tenant in ["ann", "bo"] { expect shards.assign(tenant).sorted() == ["a1", "b1"] }
+  expect shards.impact_of_tenant("ann") == Impact { wholly: ["ann", "bo"], partly: [] }
+}
+
+test "a report lists names in order of their bytes, as retiring and replacing do" {
+  tenants: List<Text> = ["t2 a1 b1", "t10 a1 b2", "ann a1 b3", "Zed a1 b4"]
+  var shards = fleet_of("a1 a2 b1 b2 b3 b4", Settings { set_size: 2, max_shared: 1 }, tenants)
+  in_order: List<Text> = ["Zed", "ann", "t10", "t2"]
+  expect shards.impact_of_workers(["a1"]).partly.map(loss => loss.tenant) == in_order
+  expect shards.retire(["a1"]).map(change => change.tenant) == in_order
+  expect shards.replace_worker("a2", "a3").map(change => change.tenant) == in_order
 }

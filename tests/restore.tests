@@ -1,5 +1,5 @@
 import shards { Settings, Shards }
-import ./helpers { zones_of }
+import ./helpers { fleet_of, zones_of }
 
 test "what's read from one instance can be restored to another" {
   var first = Shards(zones_of([5, 5]), Settings { set_size: 4, max_shared: 2, seed: 7 })
@@ -48,4 +48,35 @@ test "a set that shares too many isn't restored, whatever has become of the work
   expect shards.restore("bo", set) fails :too_many_shared_with("ann")
   expect shards.release("ann")
   expect shards.restore("bo", set) succeeds
+}
+
+// Returns the text of the reason why a set isn't restored.
+fn refusal_of(take shards: Shards, tenant: Str, workers: [Text]) -> Text {
+  shards.restore(tenant, workers) catch reason { return "{reason}" }
+  panic("it was restored")
+}
+
+test "a set with several things wrong is refused for the first of them" {
+  settings = Settings { set_size: 3, max_shared: 1 }
+  shards = fleet_of("a1 a2 a3 b1 b2 c1 c2", settings, ["ann a1 b1 c1"])
+  expect refusal_of(shards, "ann", ["x"]) == "tenant ann already has workers"
+  expect refusal_of(shards, "bo", ["x"]) == "the set doesn't have set_size workers"
+  expect refusal_of(shards, "bo", ["a1", "a1", "x"]) == "there's no worker x"
+  expect refusal_of(shards, "bo", ["a1", "a1", "b1"]) == "worker a1 is named twice"
+  expect refusal_of(shards, "bo", ["a1", "a2", "b1"])
+    == "the set has more than max_per_zone workers in zone a"
+  expect refusal_of(shards, "bo", ["a1", "b1", "c2"])
+    == "the set has more than max_shared of tenant ann's workers"
+}
+
+test "the sets of crowded workers are still checked once one of those has moved" {
+  var shards = Shards(zones_of([300, 300]), Settings { set_size: 2, max_shared: 1 })
+  for number in 1..300 { shards.restore("on-a{number}", ["a0", "b{number}"]) }
+  for number in 1..300 { shards.restore("on-b{number}", ["b0", "a{number}"]) }
+  shards.restore("ann", ["a0", "b0"])
+  shards.move_worker("a0", "c")
+
+  expect shards.restore("bo", ["b0", "a0"]) fails :too_many_shared_with("ann")
+  expect shards.restore("bo", ["a0", "a1"]) succeeds
+  expect shards.restore("cy", ["a1", "a0"]) fails :too_many_shared_with("bo")
 }

@@ -1,6 +1,6 @@
 import random { Rng }
-import shards { Replacement, Settings, Shards, default_budget }
-import ./helpers { count_in_zone, saved_and_restored, zones_of }
+import shards { Impact, Replacement, Settings, Shards, Zone, default_budget }
+import ./helpers { count_in_zone, fleet_of, saved_and_restored, zones_of }
 
 const pairs = Settings { set_size: 2, max_shared: 1 }
 
@@ -60,6 +60,16 @@ test "an unused worker is retired without a step" {
   var shards = with_tenants(0, [1, 1], pairs)
   expect shards.retire(["a0"], budget: 0) == []
   expect shards.assign("ann") fails :ruled_out
+}
+
+test "retiring no workers takes no step, and a zone that loses its last stays known" {
+  var shards = fleet_of("a1 b1 c1", pairs, ["ann a1 c1"])
+  expect shards.retire([], budget: 0) == [] and shards.workers_of("ann") == ["a1", "c1"]
+  expect shards.retire(["c1"]) == [Replacement { tenant: "ann", removed: ["c1"], added: ["b1"] }]
+
+  if each(false, true) { shards = saved_and_restored(shards) }
+  expect shards.zones().has(Zone { name: "c", workers: [] })
+  expect shards.impact_of_zone("c") == Impact { wholly: [], partly: [] }
 }
 
 test "a full fleet can be renewed by adding a worker before each one is retired" {
