@@ -1,10 +1,8 @@
 import shards { Settings, Shards, Zone }
-import ./helpers { count_in_zone, zones_of }
-
-const pairs = Settings { set_size: 2, max_shared: 1 }
+import ./helpers { count_in_zone, pairs, zones_of }
 
 test "every pair across two zones is given out once, and then all are ruled out" {
-  var shards = Shards(zones_of([3, 3]), Settings { ..pairs, seed: each(0..5) })
+  var shards = Shards(zones_of([3, 3]), pairs(each(0..5)))
   var given = Set<List<Text>>()
   for number in 0..9 { expect given.add(shards.assign("t{number}").sorted()) }
   expect given.all(set => count_in_zone(set, "a") == 1 and count_in_zone(set, "b") == 1)
@@ -16,7 +14,7 @@ test "every pair across two zones is given out once, and then all are ruled out"
 }
 
 test "a tenant that asks again keeps its workers" {
-  var shards = Shards(zones_of([3, 3]), pairs)
+  var shards = Shards(zones_of([3, 3]), pairs())
   first = shards.assign("ann")
   expect shards.assign("ann", budget: 0) == first and shards.workers_of("ann") == first
   expect shards.assignments().size == 1
@@ -70,12 +68,12 @@ test "a small zone doesn't have tenants refused while there's plenty of room" {
 
 test "zones with one name are one zone" {
   zones = [Zone { name: "a", workers: ["a0"] }, Zone { name: "a", workers: ["a1"] }]
-  var shards = Shards(zones, pairs)
+  var shards = Shards(zones, pairs())
   expect shards.assign("ann").sorted() == ["a0", "a1"]
 }
 
 test "a new worker makes room" {
-  var shards = Shards([], Settings { ..pairs, max_per_zone: 1 })
+  var shards = Shards([], Settings { ..pairs(), max_per_zone: 1 })
   shards.add_worker("a0", "a")
   shards.add_worker("a1", "a")
   expect shards.assign("ann") fails :ruled_out
@@ -85,7 +83,7 @@ test "a new worker makes room" {
 }
 
 fn first_set(seed: Int) -> List<Text> {
-  var shards = Shards(zones_of([50, 50]), Settings { ..pairs, seed })
+  var shards = Shards(zones_of([50, 50]), pairs(seed))
   shards.assign("ann")
 }
 
@@ -93,12 +91,12 @@ expect first_set(1) == first_set(1) and first_set(1) != first_set(2)
 
 test "bad settings are refused" {
   zones = zones_of([2, 2])
-  expect Shards(zones, Settings { ..pairs, set_size: each(-1, 0) }) fails :bad_set_size
-  expect Shards(zones, Settings { ..pairs, max_shared: -1 }) fails :bad_max_shared
-  expect Shards(zones, Settings { ..pairs, max_per_zone: 0 }) fails :bad_max_per_zone
-  expect Shards(zones, Settings { ..pairs, set_size: 5 }) fails :too_few_workers
-  expect Shards([], pairs) fails :too_few_workers
-  expect Shards(zones + zones, pairs) fails :duplicate_worker("a0")
+  expect Shards(zones, Settings { ..pairs(), set_size: each(-1, 0) }) fails :bad_set_size
+  expect Shards(zones, Settings { ..pairs(), max_shared: -1 }) fails :bad_max_shared
+  expect Shards(zones, Settings { ..pairs(), max_per_zone: 0 }) fails :bad_max_per_zone
+  expect Shards(zones, Settings { ..pairs(), set_size: 5 }) fails :too_few_workers
+  expect Shards([], pairs()) fails :too_few_workers
+  expect Shards(zones + zones, pairs()) fails :duplicate_worker("a0")
 }
 
 test "the largest settings are accepted, and larger ones refused" {
@@ -118,7 +116,7 @@ test "the largest settings are accepted, and larger ones refused" {
 }
 
 test "a released tenant's set can be given to another, and nobody else's changes" {
-  var shards = Shards(zones_of([2, 2]), pairs)
+  var shards = Shards(zones_of([2, 2]), pairs())
   for number in 0..4 { _ = shards.assign("t{number}") }
   leaving = "t{each(0..4)}"
   var expected = shards.assignments()

@@ -1,13 +1,13 @@
 // Searches whose number of steps is known, so that a budget can be checked to the step.
 
 import shards { Settings, Shards, default_budget }
-import ./helpers { zones_of }
+import ./helpers { pairs, zones_of }
 
 // Each worker in zone a is paired with b0, the only one in zone b. So a search for another pair
 // takes one step for each of them, and then has nothing left to try.
-fn full_fleet(pairs: Size) -> Shards {
-  var shards = Shards(zones_of([pairs, 1]), Settings { set_size: 2, max_shared: 1 })
-  for number in 0..pairs { shards.restore("t{number}", ["a{number}", "b0"]) }
+fn full_fleet(tenants: Size) -> Shards {
+  var shards = Shards(zones_of([tenants, 1]), pairs())
+  for number in 0..tenants { shards.restore("t{number}", ["a{number}", "b0"]) }
   shards
 }
 

@@ -2,16 +2,13 @@
 // longer than a test's time limit if each call looked at all of that worker's tenants.
 
 import shards { Settings, Shards }
-import ./helpers { zones_of }
+import ./helpers { saved_and_restored, zones_of }
 
 test "a few workers can have many tenants, if tenants may have the same set" {
   set_size = each(1, 3)
   var first = Shards(zones_of([2, 2]), Settings { set_size, max_shared: set_size + each(0, 1) })
   for number in 0..40_000 { _ = first.assign("t{number}") }
-
-  var second = Shards(first.zones(), first.settings())
-  for tenant, workers in first.assignments() { second.restore(tenant, workers) }
-  expect second.assignments() == first.assignments()
+  expect saved_and_restored(first).assignments().size == 40_000
 }
 
 test "so can the only worker in a zone, wherever it comes in a saved set" {

@@ -1,7 +1,5 @@
 import shards { Evacuation, Replacement, Settings, Shards, Stuck }
-import ./helpers { fleet_of, zones_of }
-
-fn pairs(seed: Int) -> Settings { Settings { set_size: 2, max_shared: 1, seed } }
+import ./helpers { fleet_of, loose_pairs, pairs, zones_of }
 
 fn moved(tenant: Text, removed: Str, added: Str) -> Replacement {
   Replacement {
@@ -36,12 +34,12 @@ test "those who can move do, and the stuck can follow once there's room" {
 }
 
 test "with nothing draining, nobody moves" {
-  var shards = fleet_of("a1 a2 b1 b2", pairs(0), ["ann a1 b1"])
+  var shards = fleet_of("a1 a2 b1 b2", pairs(), ["ann a1 b1"])
   expect shards.evacuate() == Evacuation { moves: [], stuck: [] }
 }
 
 test "the stuck are listed in order of name" {
-  var shards = fleet_of("a1 b1 b2 b3", pairs(0), ["cy a1 b1", "ann a1 b2", "bo a1 b3"])
+  var shards = fleet_of("a1 b1 b2 b3", pairs(), ["cy a1 b1", "ann a1 b2", "bo a1 b3"])
   shards.drain(["a1"])
   expect shards.evacuate().stuck.map(each => each.tenant) == ["ann", "bo", "cy"]
 }
@@ -54,8 +52,7 @@ test "a tenant moves to the least used worker that it can" {
 }
 
 test "a tenant spans if it has the steps, though one zone's workers are less used" {
-  settings = Settings { ..pairs(each(0..20)), max_per_zone: 2 }
-  var shards = fleet_of("a1 a2 b1 b2 b3", settings, ["ann a1 b1", "bo b2 b3"])
+  var shards = fleet_of("a1 a2 b1 b2 b3", loose_pairs(each(0..20)), ["ann a1 b1", "bo b2 b3"])
   shards.drain(["b1"])
 
   var hurried = copy shards
@@ -64,7 +61,7 @@ test "a tenant spans if it has the steps, though one zone's workers are less use
 }
 
 test "each tenant has a budget of its own" {
-  var shards = Shards(zones_of([5, 50]), Settings { set_size: 2, max_shared: 1 })
+  var shards = Shards(zones_of([5, 50]), pairs())
   shards.restore("hard", ["a0", "b0"])
   for number in 1..50 { shards.restore("t{number}", ["a0", "b{number}"]) }
   shards.drain(["a0", "b0"])
@@ -114,8 +111,7 @@ test "a tenant that's tried again has only what's left of its budget" {
 }
 
 test "a tenant never gives up a healthy worker just to span" {
-  settings = Settings { ..pairs(each(0..20)), max_per_zone: 2 }
-  var shards = fleet_of("a1 a2 b1 b2", settings, ["ann a1 b1"])
+  var shards = fleet_of("a1 a2 b1 b2", loose_pairs(each(0..20)), ["ann a1 b1"])
   shards.drain(["b1"])
   var with_bo = copy shards
   expect shards.evacuate(1).moves == [moved("ann", "b1", "b2")]

@@ -8,6 +8,12 @@ pub fn zones_of(sizes: [Size]) -> List<Zone> {
   })
 }
 
+// Sets of two workers, where no two tenants may have the same pair.
+pub fn pairs(seed: Int = 0) -> Settings { Settings { set_size: 2, max_shared: 1, seed } }
+
+// The same, but both of a pair may be in one zone.
+pub fn loose_pairs(seed: Int = 0) -> Settings { Settings { ..pairs(seed), max_per_zone: 2 } }
+
 pub fn count_in_zone(workers: [Text], zone: Str) -> Int {
   workers.count(worker => worker.starts_with(zone))
 }
@@ -25,11 +31,13 @@ pub fn fleet_of(workers: Str, settings: Settings, tenants: [Text] = []) -> Shard
   shards
 }
 
+// Returns a new fleet that's made from what this one would save, and checks that they agree.
 pub fn saved_and_restored(shards: Shards) -> Shards {
   var restored = Shards(shards.zones(), shards.settings())
   restored.drain(shards.draining())
   for tenant, workers in shards.assignments() { restored.restore(tenant, workers) }
   expect restored.zones() == shards.zones() and restored.settings() == shards.settings()
+  expect restored.assignments() == shards.assignments() and restored.draining() == shards.draining()
   restored
 }
 

@@ -1,9 +1,9 @@
 import shards { Impact, Loss, Settings, Shards }
-import ./helpers { fleet_of, zones_of }
+import ./helpers { fleet_of, pairs, zones_of }
 
 // Ann has a0 and b0, Bo has a0 and b1, and nobody has c0.
 fn ann_and_bo() -> Shards {
-  var shards = Shards(zones_of([1, 1]), Settings { set_size: 2, max_shared: 1 })
+  var shards = Shards(zones_of([1, 1]), pairs())
   _ = shards.assign("ann")
   shards.add_worker("b1", "b")
   _ = shards.assign("bo")
@@ -44,7 +44,7 @@ test "a misspelled name isn't reported as harmless" {
 }
 
 test "a zone with no workers can fail" {
-  shards = Shards(zones_of([2, 0]), Settings { set_size: 2, max_shared: 1 })
+  shards = Shards(zones_of([2, 0]), pairs())
   expect shards.impact_of_zone("b") == Impact { wholly: [], partly: [] }
 }
 
@@ -56,7 +56,7 @@ test "a tenant's failure wholly cuts off another that has the same set" {
 
 test "a report lists names in order of their bytes, as retiring and replacing do" {
   tenants: List<Text> = ["t2 a1 b1", "t10 a1 b2", "ann a1 b3", "Zed a1 b4"]
-  var shards = fleet_of("a1 a2 b1 b2 b3 b4", Settings { set_size: 2, max_shared: 1 }, tenants)
+  var shards = fleet_of("a1 a2 b1 b2 b3 b4", pairs(), tenants)
   in_order: List<Text> = ["Zed", "ann", "t10", "t2"]
   expect shards.impact_of_workers(["a1"]).partly.map(loss => loss.tenant) == in_order
   expect shards.retire(["a1"]).map(change => change.tenant) == in_order

@@ -1,7 +1,5 @@
 import shards { Impact, Loss, Replacement, Settings, Shards, Zone }
-import ./helpers { fleet_of, restored_with_move, saved_and_restored, zones_of }
-
-fn pairs(seed: Int) -> Settings { Settings { set_size: 2, max_shared: 1, seed } }
+import ./helpers { fleet_of, loose_pairs, pairs, restored_with_move, saved_and_restored, zones_of }
 
 fn loses_one_of_two(tenant: Text) -> Impact {
   Impact { wholly: [], partly: [Loss { tenant, lost: 1, left: 1 }] }
@@ -94,15 +92,14 @@ test "a move may fill a tenant's zone up to the limit, and no further" {
 }
 
 test "a move isn't refused for leaving a tenant in one zone, if the limit allows that" {
-  settings = Settings { set_size: 2, max_shared: 1, max_per_zone: 2 }
-  var shards = fleet_of("a1 b1 b2", settings, ["ann a1 b1"])
+  var shards = fleet_of("a1 b1 b2", loose_pairs(), ["ann a1 b1"])
   shards.move_worker("b1", "a")
   expect shards.workers_of("ann") == ["a1", "b1"]
   expect shards.impact_of_zone("a") == Impact { wholly: ["ann"], partly: [] }
 }
 
 test "two workers that share a tenant can swap zones by way of a spare one" {
-  var shards = fleet_of("a1 b1", pairs(0), ["ann a1 b1"])
+  var shards = fleet_of("a1 b1", pairs(), ["ann a1 b1"])
   expect shards.move_worker("a1", "b") fails :too_many_in_zone("b")
 
   shards.move_worker("a1", "spare")

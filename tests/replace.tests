@@ -1,6 +1,6 @@
 import random
 import shards { Replacement, Settings, Shards, Zone }
-import ./helpers { zones_of }
+import ./helpers { pairs, zones_of }
 
 // Renewing succeeds, says just who moved, and changes nothing but those workers' names.
 fn check_renewal(edit shards: Shards, leaving: [Text], arriving: [Text]) {
@@ -63,7 +63,7 @@ test "any workers of any fleet can be renewed, however full it is" {
 
 test "a bad name changes nothing, and a worker with no tenants can be replaced" {
   zones = [Zone { name: "a", workers: ["a1", "a2"] }, Zone { name: "b", workers: ["b1", "b2"] }]
-  var shards = Shards(zones, Settings { set_size: 2, max_shared: 1, seed: each(0..3) })
+  var shards = Shards(zones, pairs(each(0..3)))
   shards.restore("ann", ["a1", "b1"])
   before = shards.assignments()
 

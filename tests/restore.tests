@@ -1,5 +1,5 @@
 import shards { Settings, Shards }
-import ./helpers { fleet_of, zones_of }
+import ./helpers { fleet_of, pairs, saved_and_restored, zones_of }
 
 test "what's read from one instance can be restored to another" {
   var first = Shards(zones_of([5, 5]), Settings { set_size: 4, max_shared: 2, seed: 7 })
@@ -10,14 +10,12 @@ test "what's read from one instance can be restored to another" {
   first.add_worker("d0", "d")
   _ = first.retire(["a0"])
 
-  var second = Shards(first.zones(), first.settings())
-  for tenant, workers in first.assignments() { second.restore(tenant, workers) }
-  expect second.assignments() == first.assignments() and second.zones() == first.zones()
+  second = saved_and_restored(first)
   expect second.settings() == Settings { set_size: 4, max_shared: 2, max_per_zone: 2, seed: 7 }
 }
 
 test "a set that would break a rule isn't restored" {
-  var shards = Shards(zones_of([2, 2]), Settings { set_size: 2, max_shared: 1 })
+  var shards = Shards(zones_of([2, 2]), pairs())
   shards.restore("ann", ["a0", "b0"])
   expect shards.restore("ann", ["a1", "b1"]) fails :duplicate_tenant("ann")
   expect shards.restore("bo", ["a1"]) fails :wrong_set_size
@@ -31,10 +29,7 @@ test "a set that would break a rule isn't restored" {
 test "a hundred thousand tenants on sixteen workers can be restored" {
   var first = Shards(zones_of([8, 8]), Settings { set_size: 4, max_shared: 4 })
   for number in 0..100_000 { _ = first.assign("t{number}") }
-
-  var second = Shards(first.zones(), first.settings())
-  for tenant, workers in first.assignments() { second.restore(tenant, workers) }
-  expect second.assignments() == first.assignments()
+  expect saved_and_restored(first).assignments().size == 100_000
 }
 
 test "a set that shares too many isn't restored, whatever has become of the workers" {
@@ -70,7 +65,7 @@ test "a set with several things wrong is refused for the first of them" {
 }
 
 test "the sets of crowded workers are still checked once one of those has moved" {
-  var shards = Shards(zones_of([300, 300]), Settings { set_size: 2, max_shared: 1 })
+  var shards = Shards(zones_of([300, 300]), pairs())
   for number in 1..300 { shards.restore("on-a{number}", ["a0", "b{number}"]) }
   for number in 1..300 { shards.restore("on-b{number}", ["b0", "a{number}"]) }
   shards.restore("ann", ["a0", "b0"])

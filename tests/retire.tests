@@ -1,8 +1,6 @@
 import random { Rng }
 import shards { Impact, Replacement, Settings, Shards, Zone, default_budget }
-import ./helpers { count_in_zone, fleet_of, saved_and_restored, zones_of }
-
-const pairs = Settings { set_size: 2, max_shared: 1 }
+import ./helpers { count_in_zone, fleet_of, pairs, saved_and_restored, zones_of }
 
 fn with_tenants(count: Size, zone_sizes: [Size], settings: Settings) -> Shards {
   var shards = Shards(zones_of(zone_sizes), settings)
@@ -25,7 +23,7 @@ test "only the retired worker is replaced, and it's never given out again" {
 }
 
 test "a refused retirement changes nothing, and a new worker in the zone lets it through" {
-  var shards = with_tenants(4, [2, 2], pairs)
+  var shards = with_tenants(4, [2, 2], pairs())
   before = shards
   expect shards.retire(["a0"]) fails :ruled_out
   expect shards.retire(["a0", "a9"]) fails :unknown_worker("a9")
@@ -39,14 +37,14 @@ test "a refused retirement changes nothing, and a new worker in the zone lets it
 }
 
 test "a whole zone can be retired at once" {
-  var shards = with_tenants(6, [3, 3, 3], pairs)
+  var shards = with_tenants(6, [3, 3, 3], pairs())
   _ = shards.retire(["a0", "a1", "a2", "a0"])
   expect shards.assignments()
     .all((_, set) => count_in_zone(set, "b") == 1 and count_in_zone(set, "c") == 1)
 }
 
 test "a tenant's whole set can be retired, and the names used again" {
-  var shards = with_tenants(1, [1, 1], pairs)
+  var shards = with_tenants(1, [1, 1], pairs())
   shards.add_worker("a1", "a")
   shards.add_worker("b1", "b")
   [replaced] = shards.retire(["b0", "a0"]) else panic("one tenant changed")
@@ -57,13 +55,13 @@ test "a tenant's whole set can be retired, and the names used again" {
 }
 
 test "an unused worker is retired without a step" {
-  var shards = with_tenants(0, [1, 1], pairs)
+  var shards = with_tenants(0, [1, 1], pairs())
   expect shards.retire(["a0"], budget: 0) == []
   expect shards.assign("ann") fails :ruled_out
 }
 
 test "retiring no workers takes no step, and a zone that loses its last stays known" {
-  var shards = fleet_of("a1 b1 c1", pairs, ["ann a1 c1"])
+  var shards = fleet_of("a1 b1 c1", pairs(), ["ann a1 c1"])
   expect shards.retire([], budget: 0) == [] and shards.workers_of("ann") == ["a1", "c1"]
   expect shards.retire(["c1"]) == [Replacement { tenant: "ann", removed: ["c1"], added: ["b1"] }]
 

@@ -1,11 +1,7 @@
 // Fleets whose max_per_zone would let a whole set be in one zone.
 
 import shards { Replacement, Settings, Shards, Zone }
-import ./helpers { count_in_zone, zones_of }
-
-fn pairs(seed: Int) -> Settings {
-  Settings { set_size: 2, max_shared: 1, max_per_zone: 2, seed }
-}
+import ./helpers { count_in_zone, loose_pairs, saved_and_restored, zones_of }
 
 test "once there's a second zone, new tenants have workers in both" {
   var shards = Shards(zones_of([12]), Settings { set_size: 3, max_shared: 1, seed: each(0..20) })
@@ -20,15 +16,12 @@ test "once there's a second zone, new tenants have workers in both" {
 
   expect shards.impact_of_zone("b").wholly == []
   expect early.all((tenant, set) => shards.workers_of(tenant) == set)
-
-  var restored = Shards(shards.zones(), shards.settings())
-  for tenant, workers in shards.assignments() { restored.restore(tenant, workers) }
-  expect restored.assignments() == shards.assignments() and restored.assignments().size == 16
+  expect saved_and_restored(shards).assignments().size == 16
 }
 
 test "the sets that span are given out first, and then those in one zone" {
   zones = [Zone { name: "a", workers: ["a1", "a2", "a3"] }, Zone { name: "b", workers: ["b1"] }]
-  var shards = Shards(zones, pairs(each(0..20)))
+  var shards = Shards(zones, loose_pairs(each(0..20)))
   sets = List.filled_by(6, number => shards.assign("t{number}").sorted())
   expect sets[..3].sorted() == [["a1", "b1"], ["a2", "b1"], ["a3", "b1"]]
   expect sets[3..].sorted() == [["a1", "a2"], ["a1", "a3"], ["a2", "a3"]]
@@ -71,7 +64,7 @@ test "load stays even within each zone, though a small second zone gets busy" {
 
 fn with_ann_in_both_zones(seed: Int) -> Shards {
   zones = [Zone { name: "a", workers: ["a1", "a2"] }, Zone { name: "b", workers: ["b1", "b2"] }]
-  var shards = Shards(zones, pairs(seed))
+  var shards = Shards(zones, loose_pairs(seed))
   shards.restore("ann", ["a1", "b1"])
   shards
 }
