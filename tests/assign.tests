@@ -1,10 +1,10 @@
 import shards { Settings, Shards, Zone }
-import ./helpers { count_in_zone, pairs, zones_of }
+import ./helpers { assign_tenants, count_in_zone, loads_of, pairs, with_tenants, zones_of }
 
 test "every pair across two zones is given out once, and then all are ruled out" {
   var shards = Shards(zones_of([3, 3]), pairs(each(0..5)))
   var given = Set<List<Text>>()
-  for number in 0..9 { expect given.add(shards.assign("t{number}").sorted()) }
+  for set in assign_tenants(edit shards, 9) { expect given.add(set.sorted()) }
   expect given.all(set => count_in_zone(set, "a") == 1 and count_in_zone(set, "b") == 1)
 
   before = shards.assignments()
@@ -21,23 +21,18 @@ test "a tenant that asks again keeps its workers" {
 }
 
 test "load stays even while there's room" {
-  var shards = Shards(zones_of([10, 10, 10]), Settings { set_size: 3, max_shared: 2 })
-  var loads = Map<Text, Int>()
-  for number in 0..200 {
-    for worker in shards.assign("t{number}") { loads.increment(worker) }
-  }
-
+  loads = loads_of(with_tenants(200, [10, 10, 10], Settings { set_size: 3, max_shared: 2 }))
   expect loads.size == 30 and loads.all((_, load) => 19 <= load <= 21)
 }
 
 test "by default a set is spread as thinly as the zones allow" {
   var even = Shards(zones_of([9, 9, 9]), Settings { set_size: 6, max_shared: 3 })
-  var uneven = Shards(zones_of([9, 0, 1]), Settings { set_size: 4, max_shared: 3 })
-  for number in 0..10 {
-    set = even.assign("t{number}")
+  for set in assign_tenants(edit even, 10) {
     expect ["a", "b", "c"].all(zone => count_in_zone(set, zone) == 2)
-    expect count_in_zone(uneven.assign("t{number}"), "a") == 3
   }
+
+  var uneven = Shards(zones_of([9, 0, 1]), Settings { set_size: 4, max_shared: 3 })
+  for set in assign_tenants(edit uneven, 10) { expect count_in_zone(set, "a") == 3 }
 }
 
 test "a looser max_per_zone lets tenants do without a small zone" {
@@ -53,17 +48,17 @@ test "a looser max_per_zone lets tenants do without a small zone" {
 test "the default can put a tiny zone's worker in every set, and one more per zone avoids that" {
   zones = zones_of([100, 100, 100, 1])
   var tight = Shards(zones, Settings { set_size: 4, max_shared: 1 })
-  for number in 0..100 { expect tight.assign("t{number}").has("d0") }
+  expect assign_tenants(edit tight, 100).all(set => set.has("d0"))
   expect tight.assign("late") fails :ruled_out
 
   var loose = Shards(zones, Settings { set_size: 4, max_shared: 1, max_per_zone: 2 })
-  for number in 0..4000 { expect loose.assign("t{number}") succeeds }
+  expect assign_tenants(edit loose, 4000) succeeds
 }
 
 test "a small zone doesn't have tenants refused while there's plenty of room" {
   // Each of zone c's 6 pairs can go to 50 tenants, which makes 300 at best.
   var shards = Shards(zones_of([100, 100, 4]), Settings { set_size: 6, max_shared: 2 })
-  for number in 0..280 { expect shards.assign("t{number}") succeeds }
+  expect assign_tenants(edit shards, 280) succeeds
 }
 
 test "zones with one name are one zone" {
@@ -116,8 +111,7 @@ test "the largest settings are accepted, and larger ones refused" {
 }
 
 test "a released tenant's set can be given to another, and nobody else's changes" {
-  var shards = Shards(zones_of([2, 2]), pairs())
-  for number in 0..4 { _ = shards.assign("t{number}") }
+  var shards = with_tenants(4, [2, 2], pairs())
   leaving = "t{each(0..4)}"
   var expected = shards.assignments()
   freed = expected.swap_remove(leaving) else panic("it was assigned")

@@ -1,7 +1,7 @@
 // Searches whose number of steps is known, so that a budget can be checked to the step.
 
 import shards { Settings, Shards, default_budget }
-import ./helpers { pairs, zones_of }
+import ./helpers { pairs, with_tenants, zones_of }
 
 // Each worker in zone a is paired with b0, the only one in zone b. So a search for another pair
 // takes one step for each of them, and then has nothing left to try.
@@ -33,8 +33,7 @@ test "a long search that guesses in vain goes on where it was" {
 }
 
 test "a guess is paid for from the budget, and a larger one gives the same set" {
-  var shards = Shards(zones_of([40, 40, 40]), Settings { set_size: 19, max_shared: 3 })
-  for number in 0..8 { _ = shards.assign("t{number}") }
+  var shards = with_tenants(8, [40, 40, 40], Settings { set_size: 19, max_shared: 3 })
   expect shards.assign("t8", budget: 2019 + 18) fails :out_of_budget
 
   var twin = copy shards

@@ -2,13 +2,12 @@
 // longer than a test's time limit if each call looked at all of that worker's tenants.
 
 import shards { Settings, Shards }
-import ./helpers { saved_and_restored, zones_of }
+import ./helpers { saved_and_restored, with_tenants, zones_of }
 
 test "a few workers can have many tenants, if tenants may have the same set" {
   set_size = each(1, 3)
-  var first = Shards(zones_of([2, 2]), Settings { set_size, max_shared: set_size + each(0, 1) })
-  for number in 0..40_000 { _ = first.assign("t{number}") }
-  expect saved_and_restored(first).assignments().size == 40_000
+  shards = with_tenants(40_000, [2, 2], Settings { set_size, max_shared: set_size + each(0, 1) })
+  expect saved_and_restored(shards).assignments().size == 40_000
 }
 
 test "so can the only worker in a zone, wherever it comes in a saved set" {
@@ -25,9 +24,7 @@ test "so can the only worker in a zone, wherever it comes in a saved set" {
 
 // Every tenant has all of the first workers.
 fn all_on_the_same_workers(set_size: Size) -> Shards {
-  var shards = Shards(zones_of([set_size]), Settings { set_size, max_shared: set_size })
-  for number in 0..100_000 { _ = shards.assign("t{number}") }
-  shards
+  with_tenants(100_000, [set_size], Settings { set_size, max_shared: set_size })
 }
 
 test "they can all be released, in either order" {

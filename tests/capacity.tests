@@ -3,7 +3,7 @@
 
 import random { Rng }
 import shards { Refusal, Settings, Shards }
-import ./helpers { count_in_zone, zones_of }
+import ./helpers { assign_tenants, count_in_zone, zones_of }
 
 // Goes through the workers in a random order, and takes each one that keeps to the limits. It never
 // backs up, so the set may be short.
@@ -79,18 +79,8 @@ test "by the time that a tenant is refused, little room is easy to find" {
   set_time_limit(120s)
   var rng = random.new(each(0..40))
   var shards = uneven_fleet(edit rng)
-  for tenants in 0..1000 {
-    _ = shards.assign("t{tenants}") catch _ {
-      expect easy_room(shards, edit rng) <= 1 + tenants / 50
-      break
-    }
-  }
-}
-
-// Assigns tenants until one is refused, and returns why.
-fn fill(edit shards: Shards) -> Refusal {
-  loop {
-    _ = shards.assign("t{shards.assignments().size}") catch refusal { return refusal }
+  _ = assign_tenants(edit shards, 1000) catch _ {
+    expect easy_room(shards, edit rng) <= 1 + shards.assignments().size / 50
   }
 }
 
@@ -101,7 +91,7 @@ test "large sets are given out while one guess in twenty fits" {
   seed = each(0..10)
   settings = Settings { set_size, max_shared, seed }
   var shards = Shards(zones_of(List<Size>.filled(zones, zone_size)), settings)
-  _ = fill(edit shards)
+  expect assign_tenants(edit shards, 1000) fails _
   if set_size == 19 { expect shards.workers_of("t8") is not none }
 
   var rng = random.new(seed)
@@ -111,7 +101,8 @@ test "large sets are given out while one guess in twenty fits" {
 test "a fleet of small sets still fills up, until every set is ruled out" {
   settings = Settings { set_size: 4, max_shared: 2, seed: each(0..20) }
   var shards = Shards(zones_of([8, 8, 8, 8]), settings)
-  expect fill(edit shards) == :ruled_out and shards.assignments().size >= 375
+  expect assign_tenants(edit shards, 1000) fails :ruled_out
+  expect shards.assignments().size >= 375
 }
 
 // Draws a fleet whose sets are so large that two random ones would share about as many workers as

@@ -1,5 +1,5 @@
 import shards { Evacuation, Replacement, Settings, Shards, Stuck }
-import ./helpers { fleet_of, loose_pairs, pairs, zones_of }
+import ./helpers { fleet_of, loose_pairs, pairs, with_tenants, zones_of }
 
 fn moved(tenant: Text, removed: Str, added: Str) -> Replacement {
   Replacement {
@@ -163,8 +163,7 @@ test "a stuck tenant spends no more steps after a move that can't have helped it
 
 test "a worker that couldn't be retired is emptied by changing a few more" {
   var shards =
-    Shards(zones_of([8, 8, 8, 8]), Settings { set_size: 4, max_shared: 2, seed: each(0..20) })
-  for number in 0..235 { _ = shards.assign("t{number}") }
+    with_tenants(235, [8, 8, 8, 8], Settings { set_size: 4, max_shared: 2, seed: each(0..20) })
   shards.drain(["a1"])
 
   var sets = shards.assignments()

@@ -1,4 +1,4 @@
-import shards { Settings, Shards, Zone }
+import shards { Settings, Shards, Zone, default_budget }
 
 // Returns zones a, b and so on, of these sizes. Zone a has workers a0, a1 and so on.
 pub fn zones_of(sizes: [Size]) -> List<Zone> {
@@ -16,6 +16,32 @@ pub fn loose_pairs(seed: Int = 0) -> Settings { Settings { ..pairs(seed), max_pe
 
 pub fn count_in_zone(workers: [Text], zone: Str) -> Int {
   workers.count(worker => worker.starts_with(zone))
+}
+
+// Assigns t0, t1 and so on, and returns their sets. It fails at the first that's refused.
+pub fn assign_tenants(
+  edit shards: Shards,
+  count: Size,
+  budget: Size = default_budget,
+) -> List<List<Text>> {
+  List.filled_by(count, number => shards.assign("t{number}", budget))
+}
+
+// Makes a fleet of zones_of these sizes, and assigns it that many tenants.
+pub fn with_tenants(count: Size, zone_sizes: [Size], settings: Settings) -> Shards {
+  var shards = Shards(zones_of(zone_sizes), settings)
+  _ = assign_tenants(edit shards, count)
+  shards
+}
+
+// Returns how many tenants each worker has, for the workers that have any.
+pub fn loads_of(shards: Shards) -> Map<Text, Int> {
+  var loads = Map<Text, Int>()
+  for _, set in shards.assignments() {
+    for worker in set { loads.increment(worker) }
+  }
+
+  loads
 }
 
 // Makes a fleet from workers such as "a1 a2 b1", each in the zone of its first letter, and restores

@@ -1,5 +1,8 @@
 import shards { Impact, Loss, Replacement, Settings, Shards, Zone }
-import ./helpers { fleet_of, loose_pairs, pairs, restored_with_move, saved_and_restored, zones_of }
+import ./helpers {
+  assign_tenants, fleet_of, loose_pairs, pairs, restored_with_move, saved_and_restored,
+  with_tenants,
+}
 
 fn loses_one_of_two(tenant: Text) -> Impact {
   Impact { wholly: [], partly: [Loss { tenant, lost: 1, left: 1 }] }
@@ -109,8 +112,7 @@ test "two workers that share a tenant can swap zones by way of a spare one" {
 }
 
 test "a mistyped zone that evacuating can't correct is corrected by restoring" {
-  var shards = Shards(zones_of([9, 10, 10, 1]), Settings { set_size: 4, max_shared: 2 })
-  for number in 0..20 { _ = shards.assign("t{number}") }
+  var shards = with_tenants(20, [9, 10, 10, 1], Settings { set_size: 4, max_shared: 2 })
   expect shards.move_worker("d0", "a") fails :too_many_in_zone("a")
 
   var drained = copy shards
@@ -121,5 +123,5 @@ test "a mistyped zone that evacuating can't correct is corrected by restoring" {
   expect corrected.zones().size == 3 and corrected.settings().max_per_zone == 2
   impact = corrected.impact_of_zone("a")
   expect impact.wholly == [] and impact.partly.count(loss => loss.lost == 2) == 20
-  for number in 20..100 { expect corrected.assign("t{number}") succeeds }
+  expect assign_tenants(edit corrected, 100) succeeds
 }

@@ -1,6 +1,6 @@
 import random
 import shards { Replacement, Settings, Shards, Zone }
-import ./helpers { pairs, zones_of }
+import ./helpers { assign_tenants, pairs, zones_of }
 
 // Renewing succeeds, says just who moved, and changes nothing but those workers' names.
 fn check_renewal(edit shards: Shards, leaving: [Text], arriving: [Text]) {
@@ -26,16 +26,10 @@ fn renamed(workers: [Text], leaving: [Text], arriving: [Text]) -> List<Text> {
   workers.map(worker => if leaving.find(worker) is some(at) { arriving[at] } else { worker })
 }
 
-fn fill(edit shards: Shards, most: Size) {
-  for number in 0..most {
-    _ = shards.assign("t{number}") catch _ { return }
-  }
-}
-
 test "three workers of a full fleet can be renewed, and then put back" {
   settings = Settings { set_size: 4, max_shared: 2, seed: each(0..3) }
   var shards = Shards(zones_of([10, 10, 10, 10]), settings)
-  fill(edit shards, 10_000)
+  expect assign_tenants(edit shards, 10_000) fails _
   first = shards.assignments()
 
   check_renewal(edit shards, ["a1", "a2", "a3"], ["n1", "n2", "n3"])
@@ -56,7 +50,7 @@ test "any workers of any fleet can be renewed, however full it is" {
     seed: rng.below(1000),
   })
 
-  fill(edit shards, rng.between(0, 300))
+  _ = assign_tenants(edit shards, rng.between(0, 300)) catch _ {}  // It may fill up first.
   leaving = rng.sample(zones.flat_map(zone => zone.workers), rng.between(1, 4))
   check_renewal(edit shards, leaving, leaving.map(worker => "new-{worker}"))
 }

@@ -1,9 +1,8 @@
 import shards { Settings, Shards }
-import ./helpers { fleet_of, pairs, saved_and_restored, zones_of }
+import ./helpers { fleet_of, pairs, saved_and_restored, with_tenants, zones_of }
 
 test "what's read from one instance can be restored to another" {
-  var first = Shards(zones_of([5, 5]), Settings { set_size: 4, max_shared: 2, seed: 7 })
-  for number in 0..5 { _ = first.assign("t{number}") }
+  var first = with_tenants(5, [5, 5], Settings { set_size: 4, max_shared: 2, seed: 7 })
 
   // With four zones, the default would now be one worker in each.
   first.add_worker("c0", "c")
@@ -27,9 +26,8 @@ test "a set that would break a rule isn't restored" {
 }
 
 test "a hundred thousand tenants on sixteen workers can be restored" {
-  var first = Shards(zones_of([8, 8]), Settings { set_size: 4, max_shared: 4 })
-  for number in 0..100_000 { _ = first.assign("t{number}") }
-  expect saved_and_restored(first).assignments().size == 100_000
+  shards = with_tenants(100_000, [8, 8], Settings { set_size: 4, max_shared: 4 })
+  expect saved_and_restored(shards).assignments().size == 100_000
 }
 
 test "a set that shares too many isn't restored, whatever has become of the workers" {

@@ -1,11 +1,7 @@
 import random { Rng }
 import shards { Impact, Replacement, Settings, Shards, Zone, default_budget }
-import ./helpers { count_in_zone, fleet_of, pairs, saved_and_restored, zones_of }
-
-fn with_tenants(count: Size, zone_sizes: [Size], settings: Settings) -> Shards {
-  var shards = Shards(zones_of(zone_sizes), settings)
-  for number in 0..count { _ = shards.assign("t{number}") }
-  shards
+import ./helpers {
+  assign_tenants, count_in_zone, fleet_of, pairs, saved_and_restored, with_tenants, zones_of,
 }
 
 test "only the retired worker is replaced, and it's never given out again" {
@@ -72,10 +68,7 @@ test "retiring no workers takes no step, and a zone that loses its last stays kn
 
 test "a full fleet can be renewed by adding a worker before each one is retired" {
   var shards = Shards(zones_of([5, 5, 5, 5]), Settings { set_size: 4, max_shared: each(0..4) })
-  for number in 0..1000 {
-    _ = shards.assign("t{number}") catch :ruled_out { break }
-  }
-
+  expect assign_tenants(edit shards, 1000) fails :ruled_out
   expect shards.assign("late") fails :ruled_out
 
   for zone in shards.zones() {

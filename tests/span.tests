@@ -1,7 +1,9 @@
 // Fleets whose max_per_zone would let a whole set be in one zone.
 
 import shards { Replacement, Settings, Shards, Zone }
-import ./helpers { count_in_zone, loose_pairs, saved_and_restored, zones_of }
+import ./helpers {
+  assign_tenants, count_in_zone, loads_of, loose_pairs, saved_and_restored, with_tenants, zones_of,
+}
 
 test "once there's a second zone, new tenants have workers in both" {
   var shards = Shards(zones_of([12]), Settings { set_size: 3, max_shared: 1, seed: each(0..20) })
@@ -22,7 +24,7 @@ test "once there's a second zone, new tenants have workers in both" {
 test "the sets that span are given out first, and then those in one zone" {
   zones = [Zone { name: "a", workers: ["a1", "a2", "a3"] }, Zone { name: "b", workers: ["b1"] }]
   var shards = Shards(zones, loose_pairs(each(0..20)))
-  sets = List.filled_by(6, number => shards.assign("t{number}").sorted())
+  sets = assign_tenants(edit shards, 6).map(set => set.sorted())
   expect sets[..3].sorted() == [["a1", "b1"], ["a2", "b1"], ["a3", "b1"]]
   expect sets[3..].sorted() == [["a1", "a2"], ["a1", "a3"], ["a2", "a3"]]
   expect shards.assign("late") fails :ruled_out
@@ -34,7 +36,7 @@ test "nobody is refused because the second zone is used up" {
   expect shards.assign("t0", budget: 200).has("b1")
 
   // No more than 495 of them could have b1.
-  for number in 1..600 { expect shards.assign("t{number}", budget: 200) succeeds }
+  expect assign_tenants(edit shards, 600, budget: 200) succeeds
 }
 
 test "a budget that's only enough for one zone gives a tenant that" {
@@ -48,12 +50,8 @@ test "a budget that's only enough for one zone gives a tenant that" {
 }
 
 test "load stays even within each zone, though a small second zone gets busy" {
-  var shards = Shards(zones_of([30, 3]), Settings { set_size: 3, max_shared: 2, max_per_zone: 3 })
-  var loads = Map<Text, Int>()
-  for number in 0..300 {
-    for worker in shards.assign("t{number}") { loads.increment(worker) }
-  }
-
+  settings = Settings { set_size: 3, max_shared: 2, max_per_zone: 3 }
+  loads = loads_of(with_tenants(300, [30, 3], settings))
   expect loads.size == 33
   expect loads.all((worker, load) => if worker[0] == 'a' {
     19 <= load <= 21
