@@ -1,4 +1,7 @@
 // Restores 200,000 tenants on 64 workers, as after a restart. That has to take under ten seconds.
+//
+// The time is of a built program, on the real clock, so this is a script and not one of the tests
+// in tests/. `stet test --scripts` looks for its scripts in test/.
 
 import random
 import shards { Settings, Shards, Zone }

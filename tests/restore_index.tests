@@ -1,5 +1,5 @@
-// Fleets in which every worker has many tenants. Restoring one takes a few seconds, but would take
-// far longer than a test's time limit if each set were compared with a worker's other tenants.
+// Fleets in which every worker has many tenants, so that `restore` keeps an index. Restoring one
+// takes a few seconds, but would take far longer than a test's time limit without that.
 
 import random { Rng }
 import shards { Settings, Shards }
@@ -65,11 +65,11 @@ test "a crowded fleet is restored in good time, whatever calls come in between" 
   }
 }
 
-// Restores a set that's much like one that a tenant has or had, and checks the answer the slow way.
-fn check_restore(edit shards: Shards, tenant: Str, model: [Text], edit rng: Rng) {
+// Restores a set that's much like the original, and checks the answer the slow way.
+fn check_restore(edit shards: Shards, tenant: Str, original: [Text], edit rng: Rng) {
   var set = List<Text>(), changes = rng.below(3)
   zones = shards.zones()
-  for worker in rng.sample(model, model.size) {
+  for worker in rng.sample(original, original.size) {
     if shards.zone_of(worker) is not none and changes <= 0 {
       set.push(worker)
     } else {
