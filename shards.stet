@@ -6,7 +6,7 @@ pub module
 must only panic explicitly
 must terminate
 
-part draining, laws, reports, retiring, proofs/draining, proofs/shards
+part draining, laws, reports, retiring, terms, proofs/draining, proofs/shards
 
 import random
 import ./core/counting {
@@ -86,29 +86,6 @@ pub type Shards {
   claim @tenant_names.size == @roster.sets.size and @worker_names.size == @roster.zone_of.size
   claim @roster.zone_count <= @zone_names.size
   claim every set in @roster.sets { set.size == @roster.limits.set_size }
-
-// Whether the settings, the workers and their marks are as they were.
-pub spec fn Shards.has_workers_of(self, before: Shards) -> Bool {
-  @roster.has_workers_of(before.roster)
-    and @seed == before.seed
-    and identical(@zone_names, before.zone_names)
-    and identical(@worker_names, before.worker_names)
-}
-
-// Whether those and every other tenant's set are as they were.
-pub spec fn Shards.differs_only_in(self, tenant: [u8], before: Shards) -> Bool {
-  @has_workers_of(before) and every other: Text {
-    other == tenant or @workers_of(other) == before.workers_of(other)
-  }
-}
-
-// Whether the settings, the workers and every tenant's set are as they were.
-pub spec fn Shards.differs_only_in_marks(self, before: Shards) -> Bool {
-  @settings() == before.settings()
-    and identical(@zone_names, before.zone_names)
-    and (every worker: Text { @zone_of(worker) == before.zone_of(worker) })
-    and every tenant: Text { @workers_of(tenant) == before.workers_of(tenant) }
-}
 
 // Starts with no tenants. Zones that have the same name are one zone.
 pub fn Shards.new(zones: [Zone], settings: Settings) -> Shards fails BadInput {
