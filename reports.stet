@@ -56,19 +56,7 @@ pub fn Shards.impact_of_workers(self, workers: [Text]) -> Impact fails BadInput 
 
   failed = numbers_of(@worker_names, workers)
   losses = @roster.losses(failed)
-  prove every number, set in @roster.sets {
-    @workers_of(@tenant_names.keys()[number]) is some(named)
-      and named.size == set.size
-      and overlap(named, workers) == overlap(set, failed)
-  } by {
-    counting.naming_keeps_overlap(
-      @worker_names.keys(),
-      set,
-      failed,
-      names_of(@worker_names, set),
-      workers,
-    )
-  }
+  proof naming_keeps_every_overlap(self, failed, workers)
 
   var wholly = List<Text>(), partly = List<Loss>()
   for number, lost in losses {

@@ -85,19 +85,7 @@ pub fn Shards.retire(edit self, workers: [Text], budget: Size? = none) -> List<R
 
   prove (budget else default_budget_for(losses)) == allowed
   @keep_only(staying, budget else default_budget_for(losses))
-  prove every number, set in start.roster.sets {
-    start.workers_of(start.tenant_names.keys()[number]) is some(named)
-      and overlap(named, workers) == overlap(set, retired)
-  } by {
-    counting.naming_keeps_overlap(
-      start.worker_names.keys(),
-      set,
-      retired,
-      names_of(start.worker_names, set),
-      workers,
-    )
-  }
-
+  proof naming_keeps_every_overlap(start, retired, workers)
   prove every tenant: Text {
     if start.workers_of(tenant) is some(before) {
       old_sets.has(tenant) == (overlap(before, workers) > 0)

@@ -32,19 +32,7 @@ proof fn naming_keeps_move(shards: Shards, tenant: Size, set: [Size], named: [Te
   naming_keeps_spread(shards, shards.roster, names, set, named)
   naming_keeps_zones_apart(shards, set, named)
   prove shards.adds_no_draining(named, []) == builds_on(set, [], shards.roster.draining)
-  prove every other, other_set in shards.roster.sets {
-    shards.workers_of(shards.tenant_names.keys()[other]) is some(other_named)
-      and overlap(named, other_named) == overlap(set, other_set)
-  } by {
-    counting.naming_keeps_overlap(
-      names,
-      set,
-      other_set,
-      named,
-      names_of(shards.worker_names, other_set),
-    )
-  }
-
+  naming_keeps_every_overlap(shards, set, named)
   prove shards.workers_of(name) == names_of(shards.worker_names, own)
   counting.naming_keeps_count(
     names,

@@ -75,18 +75,30 @@ proof fn naming_keeps_spread(
   }
 }
 
+// Some workers overlap each tenant's set as much by names as by numbers. They may list a worker
+// twice, so it matters which of the two is counted.
+proof fn naming_keeps_every_overlap(shards: Shards, workers: [Size], named: [Text]) {
+  spec names = shards.worker_names.keys()
+
+  require is_named(named, workers, names)
+
+  claim every tenant, set in shards.roster.sets {
+    shards.workers_of(shards.tenant_names.keys()[tenant]) is some(named_set)
+      and named_set.size == set.size
+      and overlap(named, named_set) == overlap(workers, set)
+      and overlap(named_set, named) == overlap(set, workers)
+  } by {
+    counting.naming_keeps_overlap(names, workers, set, named, names_of(shards.worker_names, set))
+    counting.naming_keeps_overlap(names, set, workers, names_of(shards.worker_names, set), named)
+  }
+}
+
 proof fn naming_keeps_room(shards: Shards, set: [Size], named: [Text]) {
   require is_named(named, set, shards.worker_names.keys())
   claim shards.has_room_for(named) == shards.roster.fits_in_full(set)
 
-  spec names = shards.worker_names.keys()
-  naming_keeps_spread(shards, shards.roster, names, set, named)
-  prove every tenant, other in shards.roster.sets {
-    shards.workers_of(shards.tenant_names.keys()[tenant]) is some(other_named)
-      and overlap(named, other_named) == overlap(set, other)
-  } by {
-    counting.naming_keeps_overlap(names, set, other, named, names_of(shards.worker_names, other))
-  }
+  naming_keeps_spread(shards, shards.roster, shards.worker_names.keys(), set, named)
+  naming_keeps_every_overlap(shards, set, named)
 }
 
 proof fn room_is_in_roster(shards: Shards, named: List<Text>) {
@@ -159,18 +171,7 @@ proof fn choice_is_in_roster(
   prove every worker in kept { named.has(names[worker]) }
   prove is_subset(kept, set)
   prove builds_on(set, kept, shards.roster.draining)
-  prove every other, other_set in shards.roster.sets {
-    shards.workers_of(shards.tenant_names.keys()[other]) is some(other_named)
-      and overlap(named, other_named) == overlap(set, other_set)
-  } by {
-    counting.naming_keeps_overlap(
-      names,
-      set,
-      other_set,
-      named,
-      names_of(shards.worker_names, other_set),
-    )
-  }
+  naming_keeps_every_overlap(shards, set, named)
 }
 
 proof fn naming_keeps_spanning(shards: Shards, tenant: Size, kept: [Size], earlier: [Text]) {
