@@ -6,7 +6,7 @@ pub module
 must only panic explicitly
 must terminate
 
-part draining, laws, reports, retiring, terms, proofs/draining, proofs/shards
+part draining, laws, reports, retiring, terms, proofs/draining, proofs/retiring, proofs/shards
 
 import random
 import ./core/counting {

@@ -2,24 +2,6 @@
 
 part of shards
 
-spec fn Shards.stays(self, worker: Text, staying: [Size]) -> Bool {
-  @worker_names.position(worker) is some(number) and staying.has(number)
-}
-
-// Like could_retire, but given the workers that stay.
-spec fn Shards.could_keep_only(self, staying: [Size], sets: Map<Text, List<Text>>) -> Bool {
-  opaque
-
-  @keep_to_limits(sets) and every tenant: Text {
-    if @workers_of(tenant) is some(before) {
-      sets.get(tenant) is some(after)
-        and @adds_no_draining(after, before)
-        and (every worker in after { @stays(worker, staying) })
-        and every worker in before { after.has(worker) or not @stays(worker, staying) }
-    }
-  }
-}
-
 // Each worker's position among the names.
 spec fn numbered(named: [Text], names: [Text]) -> List<Size> {
   claim if is_subset(named, names) and names.size <= Size.largest() {
@@ -192,145 +174,5 @@ proof fn naming_keeps_spanning(shards: Shards, tenant: Size, kept: [Size], earli
     }
   } by {
     choice_is_in_roster(shards, tenant, kept, earlier, named)
-  }
-}
-
-// A tenant that loses a worker has a short set, of workers that it had before.
-proof fn moved_set_is_short(
-  before: Shards,
-  after: Shards,
-  staying: [Size],
-  short: Roster,
-  tenant: Size,
-) {
-  require short.is_only(staying, before.roster), tenant < before.tenant_names.size
-  require after.worker_names.keys() == names_of(before.worker_names, staying)
-
-  spec set = before.roster.sets[tenant]
-  spec earlier = names_of(before.worker_names, set)
-  claim is_left_of(short.sets[tenant], earlier, after.worker_names.keys())
-  claim short.sets[tenant].size < set.size
-    or every worker in earlier { before.stays(worker, staying) }
-
-  counting.labels_count_less(
-    short.sets[tenant],
-    staying,
-    set,
-    _ => true,
-    worker => staying.has(worker),
-  )
-}
-
-proof fn losses_add_up(shards: Shards, workers: [Text], numbers: [Size], losses: Map<Size, Size>) {
-  require counting.is_named(workers, numbers, shards.worker_names.keys())
-  require shards.roster.are_true_losses(losses, numbers)
-  require every tenant, set in shards.roster.sets {
-    losses.has(tenant) or overlap(set, numbers) == 0
-  }
-
-  claim losses.values().sum() == shards.places_of(workers)
-
-  spec names = shards.worker_names.keys()
-  prove every set in shards.roster.sets {
-    set.count(worker => worker < names.size and workers.has(names[worker])) == overlap(set, numbers)
-  }
-
-  counting.sum_at_positions(
-    shards.roster.sets.map(set => overlap(set, numbers)),
-    losses.keys(),
-    losses.values(),
-  )
-}
-
-proof fn retiring_keeps_the_rest(
-  shards: Shards,
-  retired: [Text],
-  staying: [Size],
-  sets: Map<Text, List<Text>>,
-) {
-  require shards.could_retire(retired, sets)
-  require every worker: Text {
-    shards.stays(worker, staying)
-      == (shards.zone_of(worker) is not none and not retired.has(worker))
-  }
-
-  claim shards.could_keep_only(staying, sets)
-}
-
-spec fn set_in(sets: Map<Text, List<Text>>, tenant: [u8]) -> [Text] {
-  if sets.get(tenant) is some(set) { set } else { [] }
-}
-
-// Sets that would do for a retirement are a plan for the roster of the workers that stay.
-proof fn sets_make_a_plan(
-  shards: Shards,
-  staying: [Size],
-  short: Roster,
-  sets: Map<Text, List<Text>>,
-) {
-  require shards.could_keep_only(staying, sets), short.is_only(staying, shards.roster)
-  claim any plan: List<List<Size>> { is_refill(plan, short) }
-
-  spec names = names_of(shards.worker_names, staying)
-  spec tenants = shards.tenant_names.keys()
-  spec named = tenants.map(tenant => set_in(sets, tenant))
-  spec plan = named.map(set => numbered(set, names))
-  prove shards.matches(short, names)
-  prove every at, tenant in tenants {
-    sets.get(tenant) == named[at]
-      and shards.is_full_set(named[at])
-      and is_named(named[at], plan[at], names)
-      and builds_on(plan[at], short.sets[at], short.draining)
-  } by {
-    one_set_is_planned(shards, staying, short, sets, at)
-  }
-
-  prove every at, set in plan {
-    set.size == short.limits.set_size and is_spread(short.limits, short.zone_of, set)
-  } by {
-    naming_keeps_spread(shards, short, names, set, named[at])
-  }
-
-  prove every at, set in plan {
-    every other, other_set in plan {
-      other == at or overlap(set, other_set) <= short.limits.max_shared
-    }
-  } by {
-    counting.naming_keeps_overlap(names, set, other_set, named[at], named[other])
-  }
-
-  prove is_refill(plan, short)
-}
-
-proof fn one_set_is_planned(
-  shards: Shards,
-  staying: [Size],
-  short: Roster,
-  sets: Map<Text, List<Text>>,
-  tenant: Size,
-) {
-  require shards.could_keep_only(staying, sets), short.is_only(staying, shards.roster)
-  require tenant < shards.tenant_names.size
-
-  spec names = names_of(shards.worker_names, staying)
-  claim sets.get(shards.tenant_names.keys()[tenant]) is some(named)
-    and shards.is_full_set(named)
-    and is_named(named, numbered(named, names), names)
-    and builds_on(numbered(named, names), short.sets[tenant], short.draining)
-
-  spec before = names_of(shards.worker_names, shards.roster.sets[tenant])
-  prove shards.workers_of(shards.tenant_names.keys()[tenant]) == before
-  if sets.get(shards.tenant_names.keys()[tenant]) is some(named) {
-    prove is_distinct(names)
-    prove every name in named { shards.stays(name, staying) }
-    prove is_subset(named, names)
-    prove every at in short.sets[tenant] {
-      before.has(names[at]) and shards.stays(names[at], staying)
-    }
-
-    prove every at in short.sets[tenant] { named.has(names[at]) }
-    prove every at, name in names { short.draining.has(at) == shards.is_draining(name) }
-    prove is_left_of(short.sets[tenant], before, names)
-    prove shards.adds_no_draining(named, before)
   }
 }
