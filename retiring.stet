@@ -70,36 +70,15 @@ pub fn Shards.retire(edit self, workers: [Text], budget: Size? = none) -> List<R
     }
   }
 
-  spec start = self
   retired = numbers_of(@worker_names, workers)
   losses = @roster.losses(retired)
-  proof losses_add_up(self, workers, retired, losses)
-  old_sets = @sets_of(losses.keys())
-
   staying = @roster.workers_except(retired)
-  prove every sets: Map<Text, List<Text>> {
-    if @could_retire(workers, sets) { @could_keep_only(staying, sets) }
-  } by {
-    retiring_keeps_the_rest(self, workers, staying, sets)
-  }
+  old_sets = @sets_of(losses.keys())
+  proof losses_add_up(self, workers, retired, losses)
+  proof losses_list_who_moves(self, workers, retired, losses)
+  proof retiring_keeps_the_rest(self, workers, staying)
 
-  prove (budget else default_budget_for(losses)) == allowed
   @keep_only(staying, budget else default_budget_for(losses))
-  proof naming_keeps_every_overlap(start, retired, workers)
-  prove every tenant: Text {
-    if start.workers_of(tenant) is some(before) {
-      old_sets.has(tenant) == (overlap(before, workers) > 0)
-    }
-  }
-
-  prove every tenant: Text {
-    if start.workers_of(tenant) is some(before) and overlap(before, workers) > 0 {
-      any worker in before { not start.stays(worker, staying) }
-    }
-  } by {
-    prove every worker in workers { not start.stays(worker, staying) }
-  }
-
   @replacements_since(old_sets)
 }
 

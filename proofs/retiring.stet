@@ -67,19 +67,44 @@ proof fn losses_add_up(shards: Shards, workers: [Text], numbers: [Size], losses:
   )
 }
 
-proof fn retiring_keeps_the_rest(
+proof fn losses_list_who_moves(
   shards: Shards,
-  retired: [Text],
-  staying: [Size],
-  sets: Map<Text, List<Text>>,
+  workers: [Text],
+  numbers: [Size],
+  losses: Map<Size, Size>,
 ) {
-  require shards.could_retire(retired, sets)
+  require is_named(workers, numbers, shards.worker_names.keys())
+  require shards.roster.are_true_losses(losses, numbers)
+  require every tenant, set in shards.roster.sets {
+    losses.has(tenant) or overlap(set, numbers) == 0
+  }
+
+  claim every tenant: Text {
+    if shards.workers_of(tenant) is some(set) {
+      (shards.tenant_names.position(tenant) is some(number) and losses.keys().has(number))
+        == (overlap(set, workers) > 0)
+    }
+  }
+
+  naming_keeps_every_overlap(shards, numbers, workers)
+}
+
+// Retiring some workers is the same as keeping only the rest.
+proof fn retiring_keeps_the_rest(shards: Shards, retired: [Text], staying: [Size]) {
   require every worker: Text {
     shards.stays(worker, staying)
       == (shards.zone_of(worker) is not none and not retired.has(worker))
   }
 
-  claim shards.could_keep_only(staying, sets)
+  claim every sets: Map<Text, List<Text>> {
+    if shards.could_retire(retired, sets) { shards.could_keep_only(staying, sets) }
+  }
+
+  claim every tenant: Text {
+    if shards.workers_of(tenant) is some(set) and overlap(set, retired) > 0 {
+      any worker in set { not shards.stays(worker, staying) }
+    }
+  }
 }
 
 spec fn set_in(sets: Map<Text, List<Text>>, tenant: [u8]) -> [Text] {
