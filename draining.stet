@@ -80,7 +80,7 @@ pub fn Shards.evacuate(
     invariant @differs_only_by(moves, start)
       and start.are_best_in_turn(moves, max_extra, steps_left)
     invariant every tenant: Text { waiting.has(tenant) == @is_on_draining(tenant) }
-    invariant @are_true(reasons, max_extra, steps_left)
+    invariant @are_stuck_for(reasons, max_extra, steps_left)
     invariant start.is_budget_left(steps_left, budget, steps_taken())
     invariant every tenant in waiting { steps_left.has(tenant) }
     decreases waiting.size
@@ -90,7 +90,7 @@ pub fn Shards.evacuate(
       invariant @differs_only_by(moves, start)
         and start.are_best_in_turn(moves, max_extra, steps_left)
       invariant every each: Text { waiting.has(each) == @is_on_draining(each) }
-      invariant @are_true(reasons, max_extra, steps_left)
+      invariant @are_stuck_for(reasons, max_extra, steps_left)
       invariant start.is_budget_left(steps_left, budget, steps_taken())
       invariant every each in round { steps_left.has(each) }
       invariant every i in at..round.size { waiting.has(round[i]) }
@@ -123,10 +123,10 @@ pub fn Shards.evacuate(
     }
   }
 
-  Evacuation { moves, stuck: in_order(reasons) }
+  Evacuation { moves, stuck: list_stuck(reasons) }
 }
 
-fn in_order(reasons: Map<Text, Refusal>) -> List<Stuck> {
+fn list_stuck(reasons: Map<Text, Refusal>) -> List<Stuck> {
   claim is_in_order(result.map(each => each.tenant))
   claim every each in result { reasons.get(each.tenant) == each.reason }
   claim every tenant: Text {

@@ -12,7 +12,7 @@ pub spec fn given_up(before: [Size], after: [Size], draining: Set<Size>) -> Int 
 
 // Whether a tenant could move to this set, which has no draining worker.
 pub spec fn could_move(roster: Roster, tenant: Size, set: [Size]) -> Bool {
-  roster.could_have(tenant, set) and builds_on(set, [], roster.draining)
+  roster.fits_in_place_of(tenant, set) and builds_on(set, [], roster.draining)
 }
 
 // The same, for a tenant whose set has been taken back.

@@ -77,14 +77,15 @@ pub spec fn Roster.spans_if_it_can(self, tenant: Size, kept: [Size]) -> Bool {
 
   tenant < @sets.size
     and (is_spanning(@zone_of, @sets[tenant]) or every set: List<Size> {
-      not (@could_have(tenant, set)
+      not (@fits_in_place_of(tenant, set)
         and builds_on(set, kept, @draining)
         and is_spanning(@zone_of, set))
     })
 }
 
-// Whether a tenant could have this set in place of its own.
-pub spec fn Roster.could_have(self, tenant: Size, set: [Size]) -> Bool {
+// Whether this full set would keep to the limits in place of a tenant's own. It may have any
+// workers, so it takes `builds_on` to judge the kept and draining ones.
+pub spec fn Roster.fits_in_place_of(self, tenant: Size, set: [Size]) -> Bool {
   is_spread(@limits, @zone_of, set)
     and set.size == @limits.set_size
     and every other, other_set in @sets {

@@ -3,7 +3,7 @@
 part of shards
 
 // Whether these tenants are stuck for these reasons.
-spec fn Shards.are_true(
+spec fn Shards.are_stuck_for(
   self,
   reasons: Map<Text, Refusal>,
   max_extra: Int,

@@ -143,7 +143,7 @@ proof fn choice_is_in_roster(
 
   spec set = numbered(named, names)
   claim set.size == named.size
-    and shards.roster.could_have(tenant, set)
+    and shards.roster.fits_in_place_of(tenant, set)
     and builds_on(set, kept, shards.roster.draining)
     and is_spanning(shards.roster.zone_of, set)
 

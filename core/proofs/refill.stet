@@ -40,7 +40,7 @@ spec fn is_partly_filled_from(after: Roster, before: Roster) -> Bool {
 // Whether a tenant could fill its set like this, with everyone else as they are.
 spec fn could_take(roster: Roster, tenant: Size, set: [Size]) -> Bool {
   tenant < roster.sets.size
-    and roster.could_have(tenant, set)
+    and roster.fits_in_place_of(tenant, set)
     and roster.sets[tenant].is_prefix_of(set)
     and builds_on(set, roster.sets[tenant], roster.draining)
 }
