@@ -4,8 +4,9 @@ part displace, proofs/refill
 
 import random { Rng }
 import ./counting { is_subset, overlap }
+import ./patience { Patience }
 import ./roster as rosters { Limits, Roster, builds_on, count_shared, is_spread }
-import ./search { Refusal, Search, first_patience, is_among, later_patience, steps_taken }
+import ./search { Refusal, Search, is_among, steps_taken }
 import ./span { try_to_span }
 
 // A tenant whose set is short, since it has only `kept` workers left. Its dead ends are the full
@@ -83,7 +84,7 @@ fn fill_gaps(edit roster: Roster, take gaps: List<Gap>, seed: Int, edit steps_le
   }
 
   // Patience is only spent on steps that fill nobody for the first time.
-  var at = 0, furthest = 0, patience: Size = first_patience, rng = random.new(seed)
+  var at = 0, furthest = 0, patience = Patience(), rng = random.new(seed)
   spec first = gaps  // Only the dead ends change from here on.
   while at < gaps.size {
     invariant roster.has_workers_of(start) and is_extended(roster, start)
@@ -115,7 +116,7 @@ fn fill_gaps(edit roster: Roster, take gaps: List<Gap>, seed: Int, edit steps_le
     if is_filled and at == furthest {
       furthest = at + 1
     } else {
-      patience -= min(steps_before - steps_left, patience)
+      patience.spend(steps_before - steps_left)
     }
 
     if not is_filled and at > 0 and edit untried is some(unfilled) {
@@ -123,8 +124,8 @@ fn fill_gaps(edit roster: Roster, take gaps: List<Gap>, seed: Int, edit steps_le
       untried = none
     }
 
-    if not is_filled and at > 0 and patience == 0 {
-      patience = later_patience
+    if not is_filled and at > 0 and patience.has_run_out() {
+      patience.renew()
       unfilled = with_only_kept(roster, gaps, proof_only(start))
       if filled_by_displacing(roster, unfilled, seed, edit rng, edit steps_left) is some(filled) {
         roster = filled

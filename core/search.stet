@@ -5,6 +5,7 @@ part proofs/search
 
 import random { Rng }
 import ./counting { in_zone, is_distinct, is_spanning, is_subset, overlap }
+import ./patience { Patience }
 import ./roster as rosters { Roster, builds_on, count_shared }
 
 // Why a search found no workers.
@@ -21,14 +22,6 @@ pub Refusal is Shown {
 
 // How many workers have been picked to try, during the call that a claim is about.
 pub spec fn steps_taken() -> Int { pick.calls.size }
-
-// Backing up only changes the latest choices, so one bad choice near the start can cost it any
-// budget. Once a search has spent this many steps more than it had to, it also tries its luck.
-pub const first_patience = 2000
-
-// If that doesn't help, it goes on where it was for this many steps, and then tries again. These
-// don't depend on the budget, so that a larger one gives the same answer.
-pub const later_patience = 10_000
 
 // Two in three of these are purely random. If one in twenty of those fits, they all miss about one
 // time in 30,000.
@@ -163,7 +156,7 @@ pub fn Search.next(
   // A search that chooses which of a quota's workers to take mostly has to rule sets out, and would
   // only waste its steps on guesses.
   may_guess = not quota.is_short(@start.chosen)
-  var patience = first_patience + roster.limits.set_size
+  var patience = Patience(needed_steps: roster.limits.set_size)
   while @branches.pop() is some(branch) {
     invariant @is_sound(roster) and steps_left + steps_taken() == old steps_left
     invariant if (old self).needs_a_step(roster) {
@@ -186,14 +179,14 @@ pub fn Search.next(
       return branch.chosen
     }
 
-    if patience > 0 {
-      patience -= 1
-    } else if may_guess
-        and @guess(roster, edit steps_left, skipped, must_span, quota) is some(set) {
-      @branches.push(branch)
-      return set
+    if may_guess and patience.has_run_out() {
+      patience.renew()
+      if @guess(roster, edit steps_left, skipped, must_span, quota) is some(set) {
+        @branches.push(branch)
+        return set
+      }
     } else {
-      patience = later_patience
+      patience.spend(1)
     }
 
     if steps_left == 0 {
