@@ -1,7 +1,7 @@
 // Searches for a set of workers that fits beside those in a roster, trying lightly used workers
 // first. A search that's long also guesses.
 
-part proofs/search
+part guess, proofs/search
 
 import random { Rng }
 import ./counting { in_zone, is_distinct, is_spanning, is_subset, overlap }
@@ -22,10 +22,6 @@ pub Refusal is Shown {
 
 // How many workers have been picked to try, during the call that a claim is about.
 pub spec fn steps_taken() -> Int { pick.calls.size }
-
-// Two in three of these are purely random. If one in twenty of those fits, they all miss about one
-// time in 30,000.
-const guesses_in_a_row = 300
 
 // Asks for a set that has at least `count` of these workers, whichever they are.
 pub data Quota { workers: Set<Size> = Set(), count: Size = 0 }
@@ -205,76 +201,6 @@ pub fn Search.next(
   }
 
   fail :ruled_out
-}
-
-// Looks for the kind of set that `next` does, by a run of guesses. It rules nothing out.
-pub fn Search.guess(
-  edit self,
-  roster: Roster,
-  edit steps_left: Size,
-  skipped: Set<List<Size>> = Set(),
-  must_span: Bool = false,
-  quota: Quota = Quota {},
-) -> List<Size>? {
-  proved require @start.is_sound_with(roster, @kept)
-  claim identical(self, Search { ..old self, rng: @rng })
-  claim steps_left <= old steps_left and steps_left + steps_taken() == old steps_left
-  claim if result is some(set) {
-    is_wanted(set, roster, @kept, must_span, quota) and steps_left < old steps_left
-  }
-
-  for count in 0..guesses_in_a_row {
-    invariant steps_left <= old steps_left and steps_left + steps_taken() == old steps_left
-
-    // Taking the scarce workers first helps a lot if the zones are uneven, but can hurt if not.
-    is_scarce_first = count % 3 == 2
-    set = @one_guess(roster, edit steps_left, must_span, quota, is_scarce_first) else continue
-
-    // A guess has its workers in any order.
-    if not skipped.any(other => count_shared(other, set) == set.size) { return set }
-  }
-
-  none
-}
-
-// Adds workers at random, however busy they are, and never backs up.
-fn Search.one_guess(
-  edit self,
-  roster: Roster,
-  edit steps_left: Size,
-  must_span: Bool,
-  quota: Quota,
-  is_scarce_first: Bool,
-) -> List<Size>? {
-  proved require @start.is_sound_with(roster, @kept)
-  claim identical(self, Search { ..old self, rng: @rng })
-  claim steps_left <= old steps_left and steps_left + steps_taken() == old steps_left
-  claim if result is some(set) {
-    is_wanted(set, roster, @kept, must_span, quota) and steps_left < old steps_left
-  }
-
-  if @start.candidates.is_empty() { return none }
-  var branch = copy @start
-  while branch.is_promising(roster, must_span, quota) {
-    invariant branch.is_sound_with(roster, @kept)
-    invariant steps_left <= old steps_left and steps_left + steps_taken() == old steps_left
-    invariant branch.chosen.size < roster.limits.set_size or steps_left < old steps_left
-    decreases steps_left
-
-    if branch.chosen.size == roster.limits.set_size { return branch.chosen }
-    if steps_left == 0 { break }
-    steps_left -= 1
-    candidates = if is_scarce_first {
-      branch.next_to_try(roster, must_span, quota)
-    } else {
-      branch.required_candidates(roster, must_span, quota) else copy branch.candidates
-    }
-
-    worker = pick(roster, candidates, :at_random, edit @rng)
-    branch = branch.with_worker(roster, worker)
-  }
-
-  none
 }
 
 // Whether this is a full set that a search may return.
