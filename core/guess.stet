@@ -19,25 +19,22 @@ pub fn Search.guess(
   edit self,
   roster: Roster,
   edit steps_left: Size,
-  skipped: Set<List<Size>> = Set(),
-  must_span: Bool = false,
-  quota: Quota = Quota {},
+  wanted: Wanted = Wanted {},
 ) -> List<Size>? {
   proved require @start.is_sound_with(roster, @kept)
   claim identical(self, Search { ..old self, rng: @rng })
   claim steps_left <= old steps_left and steps_left + steps_taken() == old steps_left
   claim if result is some(set) {
-    is_wanted(set, roster, @kept, must_span, quota) and steps_left < old steps_left
+    is_answer(set, roster, @kept, wanted) and steps_left < old steps_left
   }
 
   for count in 0..guesses_in_a_row {
     invariant steps_left <= old steps_left and steps_left + steps_taken() == old steps_left
 
-    kind = kind_of_guess(count)
-    set = @one_guess(roster, edit steps_left, must_span, quota, kind) else continue
+    set = @one_guess(roster, edit steps_left, wanted, kind_of_guess(count)) else continue
 
     // A guess has its workers in any order.
-    if not skipped.any(other => count_shared(other, set) == set.size) { return set }
+    if not wanted.skipped.any(other => count_shared(other, set) == set.size) { return set }
   }
 
   none
@@ -48,20 +45,19 @@ fn Search.one_guess(
   edit self,
   roster: Roster,
   edit steps_left: Size,
-  must_span: Bool,
-  quota: Quota,
+  wanted: Wanted,
   kind: GuessKind,
 ) -> List<Size>? {
   proved require @start.is_sound_with(roster, @kept)
   claim identical(self, Search { ..old self, rng: @rng })
   claim steps_left <= old steps_left and steps_left + steps_taken() == old steps_left
   claim if result is some(set) {
-    is_wanted(set, roster, @kept, must_span, quota) and steps_left < old steps_left
+    is_answer(set, roster, @kept, wanted) and steps_left < old steps_left
   }
 
   if @start.candidates.is_empty() { return none }
   var branch = copy @start
-  while branch.is_promising(roster, must_span, quota) {
+  while branch.is_promising(roster, wanted) {
     invariant branch.is_sound_with(roster, @kept)
     invariant steps_left <= old steps_left and steps_left + steps_taken() == old steps_left
     invariant branch.chosen.size < roster.limits.set_size or steps_left < old steps_left
@@ -71,9 +67,8 @@ fn Search.one_guess(
     if steps_left == 0 { break }
     steps_left -= 1
     candidates = match kind {
-      :scarce_first => branch.next_to_try(roster, must_span, quota)
-      :purely_random =>
-        branch.required_candidates(roster, must_span, quota) else copy branch.candidates
+      :scarce_first => branch.next_to_try(roster, wanted)
+      :purely_random => branch.required_candidates(roster, wanted) else copy branch.candidates
     }
 
     worker = pick(roster, candidates, :at_random, edit @rng)

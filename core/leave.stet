@@ -3,7 +3,8 @@
 import random { Rng }
 import ./counting { is_distinct, is_spanning, is_subset, overlap }
 import ./roster as rosters { Roster, builds_on }
-import ./search { Quota, Refusal, Search, steps_taken }
+import ./search { Refusal, Search, steps_taken }
+import ./wanted { Quota, Wanted }
 
 // How many healthy workers a tenant gives up by changing its set.
 pub spec fn given_up(before: [Size], after: [Size], draining: Set<Size>) -> Int {
@@ -179,11 +180,11 @@ fn set_keeping(
   }
 
   var search = Search(roster, kept, rng)
-  set = search.next(roster, edit steps_left, quota: quota)
+  set = search.next(roster, edit steps_left, Wanted { quota })
   if set.size == 1 or roster.spans(set) { return set }
 
   search = Search(roster, kept, rng)
-  search.next(roster, edit steps_left, must_span: true, quota: quota) catch _ { set }
+  search.next(roster, edit steps_left, Wanted { must_span: true, quota }) catch _ { set }
 }
 
 proof fn the_rest_are_given_up(before: [Size], after: [Size], draining: Set<Size>) {

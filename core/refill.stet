@@ -6,8 +6,9 @@ import random { Rng }
 import ./counting { is_subset, overlap }
 import ./patience { Patience }
 import ./roster as rosters { Limits, Roster, builds_on, count_shared, is_spread }
-import ./search { Refusal, Search, is_among, steps_taken }
+import ./search { Refusal, Search, steps_taken }
 import ./span { try_to_span }
+import ./wanted { Wanted, is_among }
 
 // A tenant whose set is short, since it has only `kept` workers left. Its dead ends are the full
 // sets that left no way to fill the later tenants, given what the earlier ones have now.
@@ -246,7 +247,7 @@ fn advance(edit roster: Roster, gap: Gap, seed: Int, edit steps_left: Size) -> B
   // The search is run again from its start, since keeping one for each tenant would take too much
   // memory.
   var search = Search(roster, kept, random.stream(seed, gap.tenant))
-  set = search.next(roster, edit steps_left, skipped: gap.dead_ends) catch :ruled_out {
+  set = search.next(roster, edit steps_left, Wanted { skipped: gap.dead_ends }) catch :ruled_out {
     roster.give(gap.tenant, kept)
     prove every plan: List<List<Size>> {
       if is_refill(plan, roster) { gap.is_dead_end(plan[gap.tenant]) }

@@ -4,9 +4,10 @@
 part guess, proofs/search
 
 import random { Rng }
-import ./counting { in_zone, is_distinct, is_spanning, is_subset, overlap }
+import ./counting { in_zone, is_distinct, is_subset, overlap }
 import ./patience { Patience }
 import ./roster as rosters { Roster, builds_on, count_shared }
+import ./wanted { Quota, Wanted, is_among }
 
 // Why a search found no workers.
 pub type Refusal = ruled_out | out_of_budget
@@ -22,19 +23,6 @@ pub Refusal is Shown {
 
 // How many workers have been picked to try, during the call that a claim is about.
 pub spec fn steps_taken() -> Int { pick.calls.size }
-
-// Asks for a set that has at least `count` of these workers, whichever they are.
-pub data Quota { workers: Set<Size> = Set(), count: Size = 0 }
-
-pub spec fn Quota.is_met_by(self, set: [Size]) -> Bool {
-  set.count(worker => @workers.has(worker)) >= @count
-}
-
-fn Quota.is_short(self, workers: [Size]) -> Bool {
-  claim result == not @is_met_by(workers)
-
-  workers.count(worker => @workers.has(worker)) < @count
-}
 
 // Stands for every set that can be made by adding some of the candidates to the chosen workers.
 type Branch { chosen: List<Size>, candidates: List<Size> }
@@ -84,9 +72,12 @@ pub spec fn Search.needs_a_step(self, roster: Roster) -> Bool {
   every branch in @branches { branch.chosen.size != roster.limits.set_size }
 }
 
-// Whether a full set is one of these, in any order.
-pub spec fn is_among(set: [Size], sets: Set<List<Size>>) -> Bool {
-  any other in sets { is_subset(other, set) }
+// Whether a search that began with the kept workers may return this set.
+pub spec fn is_answer(set: [Size], roster: Roster, kept: [Size], wanted: Wanted) -> Bool {
+  roster.fits_in_full(set)
+    and kept.is_prefix_of(set)
+    and builds_on(set, kept, roster.draining)
+    and wanted.is_met_by(roster.zone_of, set)
 }
 
 // Starts a search for the sets that have all the kept workers, which have to fit the roster. It
@@ -117,30 +108,23 @@ pub fn Search.new(roster: Roster, kept: [Size], take rng: Rng) -> Search {
   Search { start: branch, branches: [branch], rng, kept: proof_only(copy kept) }
 }
 
-// Finds a set that isn't to be skipped, and that this search hasn't found before, unless by a
-// guess. With must_span, it skips those in one zone too. Each worker that it tries takes one step,
-// even for the quota.
+// Finds a wanted set that this search hasn't found before, unless by a guess. Each worker that it
+// tries takes one step, even for the quota.
 pub fn Search.next(
   edit self,
   roster: Roster,
   edit steps_left: Size,
-  skipped: Set<List<Size>> = Set(),
-  must_span: Bool = false,
-  quota: Quota = Quota {},
+  wanted: Wanted = Wanted {},
 ) -> List<Size> fails Refusal {
   proved require @is_sound(roster)
   claim @is_sound(roster) and @kept == old @kept
-  claim if succeeds { roster.fits_in_full(result) and @kept.is_prefix_of(result) }
-  claim if succeeds {
-    builds_on(result, @kept, roster.draining) and quota.is_met_by(result)
-  }
-
-  claim if succeeds and must_span { is_spanning(roster.zone_of, result) }
-
+  claim if succeeds { is_answer(result, roster, @kept, wanted) }
   claim if fails :ruled_out {
     every set: List<Size> {
-      if roster.fits_in_full(set) and (old self).covers(set) and quota.is_met_by(set) {
-        is_among(set, skipped) or (must_span and not is_spanning(roster.zone_of, set))
+      if roster.fits_in_full(set)
+          and (old self).covers(set)
+          and wanted.is_met_by(roster.zone_of, set) {
+        is_among(set, wanted.skipped)
       }
     }
   }
@@ -151,7 +135,7 @@ pub fn Search.next(
 
   // A search that chooses which of a quota's workers to take mostly has to rule sets out, and would
   // only waste its steps on guesses.
-  may_guess = not quota.is_short(@start.chosen)
+  may_guess = not wanted.quota.is_short(@start.chosen)
   var patience = Patience(needed_steps: roster.limits.set_size)
   while @branches.pop() is some(branch) {
     invariant @is_sound(roster) and steps_left + steps_taken() == old steps_left
@@ -160,24 +144,24 @@ pub fn Search.next(
     }
 
     invariant every set: List<Size> {
-      if roster.fits_in_full(set) and (old self).covers(set) and quota.is_met_by(set) {
-        @covers(set)
-          or is_among(set, skipped)
-          or (must_span and not is_spanning(roster.zone_of, set))
+      if roster.fits_in_full(set)
+          and (old self).covers(set)
+          and wanted.is_met_by(roster.zone_of, set) {
+        @covers(set) or is_among(set, wanted.skipped)
       }
     }
 
     decreases (steps_left, @branches.size)
 
-    if not branch.is_promising(roster, must_span, quota) { continue }
+    if not branch.is_promising(roster, wanted) { continue }
     if branch.chosen.size == roster.limits.set_size {
-      if skipped.has(branch.chosen) { continue }
+      if wanted.skipped.has(branch.chosen) { continue }
       return branch.chosen
     }
 
     if may_guess and patience.has_run_out() {
       patience.renew()
-      if @guess(roster, edit steps_left, skipped, must_span, quota) is some(set) {
+      if @guess(roster, edit steps_left, wanted) is some(set) {
         @branches.push(branch)
         return set
       }
@@ -192,7 +176,7 @@ pub fn Search.next(
 
     // A set either has this worker or doesn't, and those that have it are tried first.
     steps_left -= 1
-    worker = pick(roster, branch.next_to_try(roster, must_span, quota), :least_used, edit @rng)
+    worker = pick(roster, branch.next_to_try(roster, wanted), :least_used, edit @rng)
     prove branch.candidates.has(worker) and not roster.draining.has(worker)
     prove builds_on(branch.chosen + [worker], @kept, roster.draining)
     @branches.push(branch.without_worker(worker))
@@ -201,21 +185,6 @@ pub fn Search.next(
   }
 
   fail :ruled_out
-}
-
-// Whether this is a full set that a search may return.
-spec fn is_wanted(
-  set: [Size],
-  roster: Roster,
-  kept: [Size],
-  must_span: Bool,
-  quota: Quota,
-) -> Bool {
-  roster.fits_in_full(set)
-    and kept.is_prefix_of(set)
-    and builds_on(set, kept, roster.draining)
-    and quota.is_met_by(set)
-    and if must_span { is_spanning(roster.zone_of, set) }
 }
 
 fn Branch.root(roster: Roster) -> Branch {
@@ -367,11 +336,11 @@ fn barred_workers(roster: Roster, chosen: [Size], newest: Size) -> List<Bool> {
 }
 
 // Returns false if a quick look shows that the branch has none of the sets that are wanted.
-fn Branch.is_promising(self, roster: Roster, must_span: Bool, quota: Quota) -> Bool {
+fn Branch.is_promising(self, roster: Roster, wanted: Wanted) -> Bool {
   proved require @is_sound(roster)
 
-  (not must_span or roster.spans(@chosen + @candidates))
-    and @could_meet(quota)
+  (not wanted.must_span or roster.spans(@chosen + @candidates))
+    and @could_meet(wanted.quota)
     and @has_enough(roster)
 }
 
@@ -429,29 +398,27 @@ pub fn can_fill(zone_sizes: [Size], set_size: Size, max_per_zone: Size) -> Bool 
 // has the least used worker that it could. After that the scarce ones go first. They tend to be the
 // most used, and if they were left until last, a search that had barred them all would try every
 // combination of the others before it backed up far enough.
-fn Branch.next_to_try(self, roster: Roster, must_span: Bool, quota: Quota) -> List<Size> {
-  proved require quota.is_met_by(@chosen + @candidates)
+fn Branch.next_to_try(self, roster: Roster, wanted: Wanted) -> List<Size> {
   proved require @is_sound(roster) and @candidates.size > 0
-  proved require if must_span { is_spanning(roster.zone_of, @chosen + @candidates) }
+  proved require wanted.is_met_by(roster.zone_of, @chosen + @candidates)
   claim result.size > 0 and is_subset(result, @candidates)
 
-  if @required_candidates(roster, must_span, quota) is some(required) { return required }
+  if @required_candidates(roster, wanted) is some(required) { return required }
   if @chosen.is_empty() { @candidates } else { @scarce_candidates(roster) }
 }
 
 // Returns the candidates that would help to meet the quota, or else to span, if the set has yet to.
 // Like the scarce ones, they can't be left until last.
-fn Branch.required_candidates(self, roster: Roster, must_span: Bool, quota: Quota) -> List<Size>? {
-  proved require quota.is_met_by(@chosen + @candidates) and @is_sound(roster)
-  proved require if must_span { is_spanning(roster.zone_of, @chosen + @candidates) }
+fn Branch.required_candidates(self, roster: Roster, wanted: Wanted) -> List<Size>? {
+  proved require @is_sound(roster) and wanted.is_met_by(roster.zone_of, @chosen + @candidates)
   claim if result is some(required) { required.size > 0 and is_subset(required, @candidates) }
 
-  if quota.is_short(@chosen) {
-    return @candidates.filter(worker => quota.workers.has(worker))
+  if wanted.quota.is_short(@chosen) {
+    return @candidates.filter(worker => wanted.quota.workers.has(worker))
   }
 
   first = try @chosen.first()
-  if not must_span or roster.spans(@chosen) { return none }
+  if not wanted.must_span or roster.spans(@chosen) { return none }
   @candidates.filter(worker => roster.zone_of[worker] != roster.zone_of[first])
 }
 

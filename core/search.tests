@@ -13,24 +13,11 @@ fn first_set(roster: Roster, budget: Size, seed: Int = 0) -> List<Size> {
   search.next(roster, edit steps_left)
 }
 
-fn every_set(
-  roster: Roster,
-  kept: [Size] = [],
-  must_span: Bool = false,
-  quota: Quota = Quota {},
-) -> List<List<Size>> {
+fn every_set(roster: Roster, kept: [Size] = [], wanted: Wanted = Wanted {}) -> List<List<Size>> {
   var search = Search(roster, kept, random.new(0)), steps_left: Size = 1000
   var sets = List<List<Size>>()
   loop {
-    set = search.next(
-      roster,
-      edit steps_left,
-      must_span: must_span,
-      quota: quota,
-    ) catch :ruled_out {
-      return sets.sorted()
-    }
-
+    set = search.next(roster, edit steps_left, wanted) catch :ruled_out { return sets.sorted() }
     sets.push(set.sorted())
   }
 }
@@ -46,17 +33,17 @@ test "each set that fits is found once" {
 test "a search that has to span finds just the sets that do" {
   roster = roster_of(Limits { ..pairs, max_per_zone: 2 }, [0, 0, 1, 1], [[0, 2]])
   expect every_set(roster) == [[0, 1], [0, 3], [1, 2], [1, 3], [2, 3]]
-  expect every_set(roster, must_span: true) == [[0, 3], [1, 2], [1, 3]]
-  expect every_set(roster, kept: [2], must_span: true) == [[1, 2]]
+  expect every_set(roster, wanted: Wanted { must_span: true }) == [[0, 3], [1, 2], [1, 3]]
+  expect every_set(roster, kept: [2], wanted: Wanted { must_span: true }) == [[1, 2]]
 }
 
 test "a search with a quota finds just the sets that meet it" {
   roster = roster_of(Limits { ..pairs, max_per_zone: 2 }, [0, 0, 1, 1], [[0, 2]])
   quota = Quota { workers: Set.of([0, 1]), count: 1 }
-  expect every_set(roster, quota: quota) == [[0, 1], [0, 3], [1, 2], [1, 3]]
-  expect every_set(roster, must_span: true, quota: quota) == [[0, 3], [1, 2], [1, 3]]
-  expect every_set(roster, quota: Quota { ..quota, count: 2 }) == [[0, 1]]
-  expect every_set(roster, quota: Quota { ..quota, count: 3 }) == []
+  expect every_set(roster, wanted: Wanted { quota }) == [[0, 1], [0, 3], [1, 2], [1, 3]]
+  expect every_set(roster, wanted: Wanted { must_span: true, quota }) == [[0, 3], [1, 2], [1, 3]]
+  expect every_set(roster, wanted: Wanted { quota: Quota { ..quota, count: 2 } }) == [[0, 1]]
+  expect every_set(roster, wanted: Wanted { quota: Quota { ..quota, count: 3 } }) == []
 }
 
 test "with no sharing allowed, only unused workers are taken" {
@@ -95,17 +82,11 @@ test "a zone that's used up rules everything out without a step" {
 }
 
 // Returns every set that a run of guesses finds, on any of a hundred seeds.
-fn guessed_sets(
-  roster: Roster,
-  kept: [Size] = [],
-  skipped: [List<Size>] = [],
-  must_span: Bool = false,
-  quota: Quota = Quota {},
-) -> List<List<Size>> {
+fn guessed_sets(roster: Roster, kept: [Size] = [], wanted: Wanted = Wanted {}) -> List<List<Size>> {
   var sets = Set<List<Size>>()
   for seed in 0..100 {
     var search = Search(roster, kept, random.new(seed)), steps_left: Size = 1000
-    found = search.guess(roster, edit steps_left, Set.of(skipped), must_span, quota)
+    found = search.guess(roster, edit steps_left, wanted)
     if found is some(set) { sets.add(set.sorted()) }
   }
 
@@ -118,13 +99,14 @@ test "guesses find just the sets that backing up does" {
   kept = each(List<Size>(), [2])
   must_span = each(false, true)
   quota = Quota { workers: Set.of([0, 1]), count: each(0..3) }
-  expect guessed_sets(roster, kept, [], must_span, quota)
-    == every_set(roster, kept, must_span, quota)
+  wanted = Wanted { must_span, quota }
+  expect guessed_sets(roster, kept, wanted) == every_set(roster, kept, wanted)
 }
 
 test "a set that's to be skipped isn't guessed in another order" {
   roster = roster_of(pairs, [0, 0, 1])
-  expect guessed_sets(roster, skipped: [[0, 2]]) == [[1, 2]]
+  skipped = Set<List<Size>>.of([[0, 2]])
+  expect guessed_sets(roster, wanted: Wanted { skipped }) == [[1, 2]]
 }
 
 test "a search that has a quota to meet spends no steps on guesses" {
@@ -133,5 +115,5 @@ test "a search that has a quota to meet spends no steps on guesses" {
   roster = roster_of(pairs, List<Size>.filled(2500, 0) + [1], sets)
   quota = Quota { workers: Set.of(sets.map(set => set[0])), count: 1 }
   var search = Search(roster, [], random.new(0)), steps_left: Size = 2500
-  expect search.next(roster, edit steps_left, quota: quota) fails :ruled_out
+  expect search.next(roster, edit steps_left, Wanted { quota }) fails :ruled_out
 }

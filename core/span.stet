@@ -4,6 +4,7 @@
 import random
 import ./roster { Roster, builds_on }
 import ./search { Search, steps_taken }
+import ./wanted { Wanted }
 
 // If a tenant's set is in one zone, this looks for one that spans and has its first `kept` workers.
 // Returns whether it moved the tenant.
@@ -30,7 +31,7 @@ pub fn try_to_span(
 
   set = roster.take_back(tenant)
   var search = Search(roster, set[..kept], random.stream(seed, tenant))
-  spanning = search.next(roster, edit steps_left, must_span: true) catch _ {
+  spanning = search.next(roster, edit steps_left, Wanted { must_span: true }) catch _ {
     roster.give(tenant, set)
     return false
   }
