@@ -28,7 +28,7 @@ fn filled_by_displacing(
   while waiting.pop() is some(gap) {
     invariant unfilled.has_workers_of(start) and unfilled.sets == start.sets
     invariant is_partly_filled_from(roster, start)
-    invariant every each in waiting { each.is_new_in(start) }
+    invariant every each in waiting { each.is_in(start) }
     invariant every tenant, set in roster.sets {
       set.size == start.limits.set_size or has_tenant(waiting, tenant)
     }
@@ -56,7 +56,7 @@ fn guess_alone(
   edit rng: Rng,
   edit steps_left: Size,
 ) -> List<Size>? {
-  proved require gap.is_new_in(unfilled)
+  proved require gap.is_in(unfilled)
   claim unfilled.has_workers_of(old unfilled) and unfilled.sets == old unfilled.sets
   claim steps_left + steps_taken() == old steps_left and steps_left <= old steps_left
   claim if result is some(set) { could_take(old unfilled, gap.tenant, set) }
@@ -77,9 +77,9 @@ fn displace(
   start: ProofOnly<Roster>,
 ) -> List<Gap> {
   proved require is_partly_filled_from(roster, start) and could_take(start, tenant, set)
-  proved require are_gaps_up_to(gaps, start, start.sets.size)
+  proved require are_gaps_of(gaps, start)
   claim is_partly_filled_from(roster, start) and roster.sets[tenant] == set
-  claim every gap in result { gap.is_new_in(start) }
+  claim every gap in result { gap.is_in(start) }
   claim every other, its in roster.sets {
     other == tenant or its == (old roster.sets)[other] or has_tenant(result, other)
   }
@@ -88,7 +88,7 @@ fn displace(
   var displaced = List<Gap>()
   for at, gap in gaps {
     invariant roster.has_workers_of(start) and roster.sets.size == start.sets.size
-    invariant roster.sets[tenant].is_empty() and every each in displaced { each.is_new_in(start) }
+    invariant roster.sets[tenant].is_empty() and every each in displaced { each.is_in(start) }
     invariant every other, its in roster.sets {
       other == tenant
         or its == (old roster.sets)[other]
@@ -114,29 +114,4 @@ fn displace(
   prove roster.fits(set)
   roster.give(tenant, set)
   displaced
-}
-
-// Returns the roster as it was before any gap was filled.
-fn with_only_kept(take roster: Roster, gaps: [Gap], start: ProofOnly<Roster>) -> Roster {
-  proved require is_partly_filled_from(roster, start)
-  proved require every gap in gaps {
-    gap.tenant < start.sets.size and gap.kept == start.sets[gap.tenant].size
-  }
-
-  proved require every tenant, set in start.sets {
-    roster.sets[tenant] == set or has_tenant(gaps, tenant)
-  }
-
-  claim result.has_workers_of(start) and result.sets == start.sets
-
-  for at, gap in gaps {
-    invariant every tenant, set in start.sets {
-      roster.sets[tenant] == set
-        or (roster.sets[tenant] == (old roster.sets)[tenant] and not has_tenant(gaps[..at], tenant))
-    }
-
-    unfill(edit roster, gap)
-  }
-
-  roster
 }

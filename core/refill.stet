@@ -1,6 +1,6 @@
 // Fills the places that retired workers have left in the tenants' sets.
 
-part displace, proofs/refill
+part displace, trail, proofs/refill
 
 import random { Rng }
 import ./counting { is_subset, overlap }
@@ -10,9 +10,8 @@ import ./search { Refusal, Search, steps_taken }
 import ./span { try_to_span }
 import ./wanted { Wanted, is_among }
 
-// A tenant whose set is short, since it has only `kept` workers left. Its dead ends are the full
-// sets that left no way to fill the later tenants, given what the earlier ones have now.
-type Gap { tenant: Size, kept: Size, dead_ends: Set<List<Size>> = Set() }
+// A tenant whose set is short, since it has only `kept` workers left.
+type Gap { tenant: Size, kept: Size }
 
 // Returns the roster with every set full. Only then does it spend steps on having the sets span.
 pub fn refilled(take roster: Roster, seed: Int, budget: Size) -> Roster fails Refusal {
@@ -62,126 +61,61 @@ pub fn refilled(take roster: Roster, seed: Int, budget: Size) -> Roster fails Re
   }
 }
 
-// One tenant's replacements can rule out another's, so when a tenant has no sets left to try, the
-// one before it moves on to its next set. If that takes long, it also tries displacing.
-fn fill_gaps(edit roster: Roster, take gaps: List<Gap>, seed: Int, edit steps_left: Size)
-    fails Refusal {
-  proved require are_gaps_up_to(gaps, roster, roster.sets.size)
+// Goes forward and backs up until every gap is filled. If that takes long, it also tries
+// displacing.
+fn fill_gaps(edit roster: Roster, gaps: [Gap], seed: Int, edit steps_left: Size) fails Refusal {
+  proved require are_gaps_of(gaps, roster)
   claim steps_left + steps_taken() == old steps_left and if fails :out_of_budget { steps_left == 0 }
   claim if succeeds { is_filled_from(roster, old roster) }
   claim if fails :ruled_out {
     every plan: List<List<Size>> { not is_refill(plan, old roster) }
   }
 
-  spec start = roster
-
   // Trying each tenant alone takes a step for each place. Where those steps may be needed to have
   // the sets span, it's put off until a tenant is stuck.
-  var untried: Roster? = none
-  if roster.is_spanning_optional() {
-    untried = copy roster
-  } else {
-    try_each_alone(edit roster, gaps, seed, edit steps_left)
+  is_put_off = roster.is_spanning_optional()
+  if not is_put_off { try_each_alone(edit roster, gaps, seed, edit steps_left) }
+
+  var trail = Trail(roster, gaps), rng = random.new(seed)
+  if trail.go_forward(edit roster, seed, edit steps_left) { return }
+  if is_put_off {
+    var unfilled = trail.unfilled(roster)
+    try_each_alone(edit unfilled, gaps[trail.at..], seed, edit steps_left)
   }
 
-  // Patience is only spent on steps that fill nobody for the first time.
-  var at = 0, furthest = 0, patience = Patience(), rng = random.new(seed)
-  spec first = gaps  // Only the dead ends change from here on.
-  while at < gaps.size {
-    invariant roster.has_workers_of(start) and is_extended(roster, start)
-    invariant every i in 0..at { roster.sets[first[i].tenant].size == start.limits.set_size }
-    invariant gaps.size == first.size and every i, gap in gaps {
-      gap.tenant == first[i].tenant
-        and gap.kept == first[i].kept
-        and (i <= at or gap.dead_ends.is_empty())
-    }
+  loop {
+    invariant trail.is_stuck(roster) and steps_left + steps_taken() == old steps_left
+    decreases steps_left + trail.at
 
-    invariant every tenant, set in start.sets {
-      roster.sets[tenant] == set or is_among_first(tenant, first, at + 1)
-    }
-
-    invariant every plan: List<List<Size>> {
-      if is_refill(plan, start) { is_open(plan, roster.sets, gaps) }
-    }
-
-    invariant if untried is some(unfilled) {
-      identical(unfilled, start) and every gap in gaps { gap.dead_ends.is_empty() }
-    }
-
-    invariant steps_left + steps_taken() == old steps_left
-    decreases (steps_left, at)
-
-    spec sets_before = roster.sets
-    steps_before = steps_left
-    is_filled = advance(edit roster, gaps[at], seed, edit steps_left)
-    if is_filled and at == furthest {
-      furthest = at + 1
-    } else {
-      patience.spend(steps_before - steps_left)
-    }
-
-    if not is_filled and at > 0 and edit untried is some(unfilled) {
-      try_each_alone(edit unfilled, gaps[at..], seed, edit steps_left)
-      untried = none
-    }
-
-    if not is_filled and at > 0 and patience.has_run_out() {
-      patience.renew()
-      unfilled = with_only_kept(roster, gaps, proof_only(start))
+    moves_left = steps_left + trail.at
+    if trail.patience.has_run_out() {
+      trail.patience.renew()
+      unfilled = trail.unfilled(roster)
       if filled_by_displacing(roster, unfilled, seed, edit rng, edit steps_left) is some(filled) {
         roster = filled
         return
       }
     }
 
-    // This is proved not to happen. It's here for `stet add`, which doesn't use claims to see that
-    // a loop ends.
-    prove steps_left + Int(is_filled) <= steps_before
-    if steps_left + Int(is_filled) > steps_before { never }
+    trail.back_up(roster)
+    if trail.go_forward(edit roster, seed, edit steps_left) { return }
 
-    prove every plan: List<List<Size>> {
-      if is_refill(plan, start) { is_open(plan, roster.sets, gaps) }
-    } by {
-      later_sets_dont_matter(plan, sets_before, roster.sets, gaps, at)
-    }
-
-    if is_filled {
-      at += 1
-    } else {
-      prove roster.sets[gaps[at].tenant] == start.sets[gaps[at].tenant]
-      prove every tenant, set in start.sets {
-        roster.sets[tenant] == set or is_among_first(tenant, gaps, at)
-      }
-
-      // So the earlier tenants' sets are in no plan together.
-      prove every plan: List<List<Size>> {
-        if is_refill(plan, start) { at > 0 and not agrees(plan, roster.sets, gaps, at) }
-      } by {
-        prove gaps[at].tenant < plan.size
-        prove if is_refill(plan, roster) { gaps[at].is_dead_end(plan[gaps[at].tenant]) }
-        stuck_plan_differs(plan, start, roster, gaps, at)
-      }
-
-      if at == 0 { fail :ruled_out }
-      spec gaps_before = gaps
-      gaps[at].dead_ends.clear()
-      at -= 1
-      gaps[at].dead_ends.add(roster.sets[gaps[at].tenant])
-      prove every plan: List<List<Size>> {
-        if is_refill(plan, start) { is_open(plan, roster.sets, gaps) }
-      } by {
-        backing_up_keeps_open(plan, roster.sets, gaps_before, gaps, at)
-      }
-    }
+    // Each gap that it goes forward takes a step. This tells `stet add`, as in `refilled`.
+    if steps_left + trail.at >= moves_left { never }
   }
 }
 
 fn gaps_in(roster: Roster) -> List<Gap> {
   proved require every set in roster.sets { set.size <= roster.limits.set_size }
-  claim are_gaps_up_to(result, roster, roster.sets.size)
+  claim are_gaps_of(result, roster)
 
   var gaps = List<Gap>()
   for tenant, set in roster.sets {
+    invariant every gap in gaps { gap.tenant < tenant and gap.is_in(roster) }
+    invariant every done in 0..tenant {
+      roster.sets[done].size == roster.limits.set_size or has_tenant(gaps, done)
+    }
+
     if set.size != roster.limits.set_size { gaps.push(Gap { tenant, kept: set.size }) }
   }
 
@@ -191,7 +125,7 @@ fn gaps_in(roster: Roster) -> List<Gap> {
 // If a tenant is stuck whatever the others take, there's no need to try all their combinations.
 fn try_each_alone(edit roster: Roster, gaps: [Gap], seed: Int, edit steps_left: Size)
     fails Refusal {
-  proved require every gap in gaps { gap.is_new_in(roster) }
+  proved require every gap in gaps { gap.is_in(roster) }
   claim steps_left + steps_taken() == old steps_left and if fails :out_of_budget { steps_left == 0 }
   claim if succeeds {
     roster.has_workers_of(old roster) and roster.sets == old roster.sets
@@ -219,7 +153,13 @@ fn try_each_alone(edit roster: Roster, gaps: [Gap], seed: Int, edit steps_left: 
 
 // Gives a tenant the first full set that isn't a dead end. If there's none, this leaves it with the
 // workers that it kept, and returns false.
-fn advance(edit roster: Roster, gap: Gap, seed: Int, edit steps_left: Size) -> Bool fails Refusal {
+fn advance(
+  edit roster: Roster,
+  gap: Gap,
+  seed: Int,
+  edit steps_left: Size,
+  dead_ends: Set<List<Size>> = Set(),
+) -> Bool fails Refusal {
   proved require gap.tenant < roster.sets.size and gap.kept <= roster.sets[gap.tenant].size
   proved require gap.kept < roster.limits.set_size
   spec before = old roster.sets[gap.tenant][..gap.kept]
@@ -237,7 +177,7 @@ fn advance(edit roster: Roster, gap: Gap, seed: Int, edit steps_left: Size) -> B
 
   claim if succeeds and not result {
     every plan: List<List<Size>> {
-      if is_refill(plan, roster) { gap.is_dead_end(plan[gap.tenant]) }
+      if is_refill(plan, roster) { is_among(plan[gap.tenant], dead_ends) }
     }
   }
 
@@ -247,10 +187,10 @@ fn advance(edit roster: Roster, gap: Gap, seed: Int, edit steps_left: Size) -> B
   // The search is run again from its start, since keeping one for each tenant would take too much
   // memory.
   var search = Search(roster, kept, random.stream(seed, gap.tenant))
-  set = search.next(roster, edit steps_left, Wanted { skipped: gap.dead_ends }) catch :ruled_out {
+  set = search.next(roster, edit steps_left, Wanted { skipped: dead_ends }) catch :ruled_out {
     roster.give(gap.tenant, kept)
     prove every plan: List<List<Size>> {
-      if is_refill(plan, roster) { gap.is_dead_end(plan[gap.tenant]) }
+      if is_refill(plan, roster) { is_among(plan[gap.tenant], dead_ends) }
     } by {
       planned_set_fits(emptied, roster, plan, gap.tenant)
     }

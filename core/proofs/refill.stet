@@ -2,28 +2,22 @@
 
 part of refill
 
-// Whether this is one of the roster's short sets, with nothing tried yet.
-spec fn Gap.is_new_in(self, roster: Roster) -> Bool {
+// Whether this is one of the roster's short sets.
+spec fn Gap.is_in(self, roster: Roster) -> Bool {
   @tenant < roster.sets.size
     and @kept < roster.limits.set_size
     and @kept == roster.sets[@tenant].size
-    and @dead_ends.is_empty()
 }
 
-// Whether there's one new gap, in order, for each short set among the first `count`.
-spec fn are_gaps_up_to(gaps: [Gap], roster: Roster, count: Int) -> Bool {
-  count <= roster.sets.size
-    and (every gap in gaps { gap.tenant < count and gap.is_new_in(roster) })
+// Whether there's one gap for each short set, in order.
+spec fn are_gaps_of(gaps: [Gap], roster: Roster) -> Bool {
+  (every gap in gaps { gap.is_in(roster) })
     and (every i in 0..gaps.size {
       every j in 0..i { gaps[j].tenant < gaps[i].tenant }
     })
-    and every tenant in 0..count {
-      roster.sets[tenant].size == roster.limits.set_size or any gap in gaps { gap.tenant == tenant }
+    and every tenant, set in roster.sets {
+      set.size == roster.limits.set_size or has_tenant(gaps, tenant)
     }
-}
-
-spec fn is_among_first(tenant: Int, gaps: [Gap], count: Int) -> Bool {
-  any at, gap in gaps { at < count and gap.tenant == tenant }
 }
 
 spec fn has_tenant(gaps: [Gap], tenant: Int) -> Bool {
@@ -45,8 +39,6 @@ spec fn could_take(roster: Roster, tenant: Size, set: [Size]) -> Bool {
     and builds_on(set, roster.sets[tenant], roster.draining)
 }
 
-spec fn Gap.is_dead_end(self, set: [Size]) -> Bool { is_among(set, @dead_ends) }
-
 // Whether a plan gives these gaps' tenants the workers that they have now.
 spec fn agrees(plan: [List<Size>], sets: [List<Size>], gaps: [Gap], count: Int) -> Bool {
   every at, gap in gaps {
@@ -59,13 +51,48 @@ spec fn agrees(plan: [List<Size>], sets: [List<Size>], gaps: [Gap], count: Int) 
 }
 
 // Whether the search has yet to rule a plan out, by making one of its sets a dead end.
-spec fn is_open(plan: [List<Size>], sets: [List<Size>], gaps: [Gap]) -> Bool {
+spec fn is_open(
+  plan: [List<Size>],
+  sets: [List<Size>],
+  gaps: [Gap],
+  dead_ends: [Set<List<Size>>],
+) -> Bool {
   opaque
 
-  every at, gap in gaps {
+  dead_ends.size == gaps.size and every at, gap in gaps {
     gap.tenant < plan.size
-      and not (agrees(plan, sets, gaps, at) and gap.is_dead_end(plan[gap.tenant]))
+      and not (agrees(plan, sets, gaps, at) and is_among(plan[gap.tenant], dead_ends[at]))
   }
+}
+
+// Whether the roster is the one at the start, but for the gaps before `at`, which are filled, and
+// that one, which may be. No way to fill them all has been ruled out.
+spec fn Trail.is_sound(self, roster: Roster) -> Bool {
+  are_gaps_of(@gaps, @start)
+    and @at <= @gaps.size
+    and @dead_ends.size == @gaps.size
+    and is_partly_filled_from(roster, @start)
+    and (every tenant, set in @start.sets {
+      roster.sets[tenant] == set or has_tenant(@gaps, tenant)
+    })
+    and (every i, gap in @gaps {
+      (i >= @at or roster.sets[gap.tenant].size == roster.limits.set_size)
+        and (i <= @at
+          or (roster.sets[gap.tenant] == @start.sets[gap.tenant] and @dead_ends[i].is_empty()))
+    })
+    and every plan: List<List<Size>> {
+      if is_refill(plan, @start) { is_open(plan, roster.sets, @gaps, @dead_ends) }
+    }
+}
+
+// Whether the gap at `at` is also unfilled, and the earlier ones' sets are in no plan together.
+spec fn Trail.is_stuck(self, roster: Roster) -> Bool {
+  @is_sound(roster)
+    and 0 < @at < @gaps.size
+    and roster.sets[@gaps[@at].tenant] == @start.sets[@gaps[@at].tenant]
+    and every plan: List<List<Size>> {
+      if is_refill(plan, @start) { not agrees(plan, roster.sets, @gaps, @at) }
+    }
 }
 
 // Each of a plan's sets fits beside what the other tenants have so far.
@@ -76,21 +103,46 @@ proof fn planned_set_fits(emptied: Roster, roster: Roster, plan: [List<Size>], t
 }
 
 // Dead ends only depend on the earlier tenants, so the last tenant that has any can change its set.
+proof fn advancing_keeps_sound(trail: Trail, before: Roster, after: Roster) {
+  require trail.is_sound(before), trail.at < trail.gaps.size
+
+  spec gap = trail.gaps[trail.at]
+  spec kept = before.sets[gap.tenant][..gap.kept]
+
+  require after.has_workers_of(before), after.sets.size == before.sets.size
+  require after.sets == before.sets.with_item_at(gap.tenant, after.sets[gap.tenant])
+  require kept.is_prefix_of(after.sets[gap.tenant]),
+    builds_on(after.sets[gap.tenant], kept, after.draining)
+  require after.sets[gap.tenant].size <= after.limits.set_size
+
+  claim trail.is_sound(after)
+
+  prove kept == trail.start.sets[gap.tenant]
+  prove every plan: List<List<Size>> {
+    if is_refill(plan, trail.start) { is_open(plan, after.sets, trail.gaps, trail.dead_ends) }
+  } by {
+    later_sets_dont_matter(plan, before.sets, after.sets, trail.gaps, trail.dead_ends, trail.at)
+  }
+}
+
 proof fn later_sets_dont_matter(
   plan: [List<Size>],
   before: [List<Size>],
   after: [List<Size>],
   gaps: [Gap],
+  dead_ends: [Set<List<Size>>],
   at: Int,
 ) {
-  require is_open(plan, before, gaps), before.size == after.size
+  require is_open(plan, before, gaps, dead_ends),
+    before.size == after.size,
+    dead_ends.size == gaps.size
   require every i, gap in gaps {
     gap.tenant < before.size
       and (i >= at or after[gap.tenant] == before[gap.tenant])
-      and (i <= at or gap.dead_ends.is_empty())
+      and (i <= at or dead_ends[i].is_empty())
   }
 
-  claim is_open(plan, after, gaps)
+  claim is_open(plan, after, gaps, dead_ends)
 }
 
 // If a plan differs from the sets up to `at`, then making the last of those a dead end leaves it
@@ -98,41 +150,45 @@ proof fn later_sets_dont_matter(
 proof fn backing_up_keeps_open(
   plan: [List<Size>],
   sets: [List<Size>],
-  before: [Gap],
-  after: [Gap],
+  gaps: [Gap],
+  before: [Set<List<Size>>],
+  after: [Set<List<Size>>],
   at: Int,
 ) {
-  require is_open(plan, sets, before),
-    not agrees(plan, sets, before, at + 1),
-    before.size == after.size
-  require every i, gap in after {
-    gap.tenant == before[i].tenant and gap.tenant < sets.size and every set in gap.dead_ends {
-      before[i].dead_ends.has(set) or (i == at and set == sets[gap.tenant])
+  require is_open(plan, sets, gaps, before), not agrees(plan, sets, gaps, at + 1)
+  require before.size == gaps.size, after.size == gaps.size
+  require every i, gap in gaps {
+    gap.tenant < sets.size
+      and every set in after[i] { before[i].has(set) or (i == at and set == sets[gap.tenant]) }
+  }
+
+  claim is_open(plan, sets, gaps, after)
+}
+
+// If every plan's set for the next tenant is a dead end, no plan has the earlier tenants' sets.
+proof fn stuck_plans_differ(trail: Trail, roster: Roster) {
+  require trail.is_sound(roster), trail.at < trail.gaps.size
+
+  spec tenant = trail.gaps[trail.at].tenant
+
+  require roster.sets[tenant].size == trail.gaps[trail.at].kept
+  require every plan: List<List<Size>> {
+    if is_refill(plan, roster) {
+      tenant < plan.size and is_among(plan[tenant], trail.dead_ends[trail.at])
     }
   }
 
-  claim is_open(plan, sets, after)
-}
-
-// If a plan's set for the next tenant is a dead end, the plan can't have the earlier tenants' sets.
-proof fn stuck_plan_differs(
-  plan: [List<Size>],
-  start: Roster,
-  roster: Roster,
-  gaps: [Gap],
-  at: Size,
-) {
-  require is_refill(plan, start), is_open(plan, roster.sets, gaps), at < gaps.size
-  require roster.has_workers_of(start), roster.sets.size == start.sets.size
-  require is_extended(roster, start)
-  require gaps[at].tenant < plan.size,
-    if is_refill(plan, roster) { gaps[at].is_dead_end(plan[gaps[at].tenant]) }
-  require every tenant, set in start.sets {
-    roster.sets[tenant] == set or is_among_first(tenant, gaps, at)
+  claim roster.sets[tenant] == trail.start.sets[tenant]
+  claim every plan: List<List<Size>> {
+    if is_refill(plan, trail.start) {
+      trail.at > 0 and not agrees(plan, roster.sets, trail.gaps, trail.at)
+    }
   }
 
-  claim at > 0 and not agrees(plan, roster.sets, gaps, at)
-
   // Otherwise the plan would fill the sets as they are now, and so be both open and a dead end.
-  prove if agrees(plan, roster.sets, gaps, at) { is_refill(plan, roster) }
+  prove every plan: List<List<Size>> {
+    if is_refill(plan, trail.start) and agrees(plan, roster.sets, trail.gaps, trail.at) {
+      is_refill(plan, roster)
+    }
+  }
 }
