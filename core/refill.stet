@@ -33,36 +33,14 @@ pub fn refilled(take roster: Roster, seed: Int, budget: Size) -> Roster fails Re
   gaps = gaps_in(roster)
   var steps_left = budget
   fill_gaps(edit roster, gaps, seed, edit steps_left)
-  if not roster.is_spanning_optional() { return roster }
-
-  // A tenant that moves can make room for one that was tried before it, so this goes round until
-  // nobody moves.
-  loop {
-    invariant is_filled_from(roster, start) and steps_left + steps_taken() == budget
-    decreases steps_left
-
-    steps_before = steps_left
-    var has_moved = false
-    for at, gap in gaps {
-      invariant is_filled_from(roster, start) and steps_left + steps_taken() == budget
-      invariant steps_left + Int(has_moved) <= steps_before
-      invariant has_moved
-        or steps_left == 0
-        or every done in gaps[..at] { roster.spans_if_it_can(done.tenant, start.sets[done.tenant]) }
-
-      prove roster.sets[gap.tenant][..gap.kept] == start.sets[gap.tenant]
-      if try_to_span(edit roster, gap.tenant, gap.kept, seed, edit steps_left) { has_moved = true }
-    }
-
-    if not has_moved { return roster }
-
-    // A move takes a step. This tells `stet add`, which doesn't use claims to see that a loop ends.
-    if steps_left >= steps_before { never }
+  if roster.is_spanning_optional() {
+    span_gaps(edit roster, gaps, seed, edit steps_left, proof_only(start))
   }
+
+  roster
 }
 
-// Goes forward and backs up until every gap is filled. If that takes long, it also tries
-// displacing.
+// Goes forward and backs up until every gap is filled. If that takes long, it tries displacing too.
 fn fill_gaps(edit roster: Roster, gaps: [Gap], seed: Int, edit steps_left: Size) fails Refusal {
   proved require are_gaps_of(gaps, roster)
   claim steps_left + steps_taken() == old steps_left and if fails :out_of_budget { steps_left == 0 }
@@ -87,7 +65,7 @@ fn fill_gaps(edit roster: Roster, gaps: [Gap], seed: Int, edit steps_left: Size)
     invariant trail.is_stuck(roster) and steps_left + steps_taken() == old steps_left
     decreases steps_left + trail.at
 
-    moves_left = steps_left + trail.at
+    measure = steps_left + trail.at
     if trail.patience.has_run_out() {
       trail.patience.renew()
       unfilled = trail.unfilled(roster)
@@ -100,8 +78,47 @@ fn fill_gaps(edit roster: Roster, gaps: [Gap], seed: Int, edit steps_left: Size)
     trail.back_up(roster)
     if trail.go_forward(edit roster, seed, edit steps_left) { return }
 
-    // Each gap that it goes forward takes a step. This tells `stet add`, as in `refilled`.
-    if steps_left + trail.at >= moves_left { never }
+    // Each gap that it goes forward takes a step. This tells `stet add`, which doesn't use claims
+    // to see that a loop ends.
+    if steps_left + trail.at >= measure { never }
+  }
+}
+
+// Has each filled gap span if it can. A tenant that moves can make room for one that was tried
+// before it, so this goes round until nobody moves.
+fn span_gaps(
+  edit roster: Roster,
+  gaps: [Gap],
+  seed: Int,
+  edit steps_left: Size,
+  start: ProofOnly<Roster>,
+) {
+  proved require are_gaps_of(gaps, start) and is_filled_from(roster, start)
+  claim is_filled_from(roster, start) and steps_left + steps_taken() == old steps_left
+  claim steps_left == 0
+    or every gap in gaps { roster.spans_if_it_can(gap.tenant, start.sets[gap.tenant]) }
+
+  loop {
+    invariant is_filled_from(roster, start) and steps_left + steps_taken() == old steps_left
+    decreases steps_left
+
+    steps_before = steps_left
+    var has_moved = false
+    for at, gap in gaps {
+      invariant is_filled_from(roster, start) and steps_left + steps_taken() == old steps_left
+      invariant steps_left + Int(has_moved) <= steps_before
+      invariant has_moved
+        or steps_left == 0
+        or every done in gaps[..at] { roster.spans_if_it_can(done.tenant, start.sets[done.tenant]) }
+
+      prove roster.sets[gap.tenant][..gap.kept] == start.sets[gap.tenant]
+      if try_to_span(edit roster, gap.tenant, gap.kept, seed, edit steps_left) { has_moved = true }
+    }
+
+    if not has_moved { return }
+
+    // A move takes a step. As in fill_gaps, this is for `stet add`.
+    if steps_left >= steps_before { never }
   }
 }
 
