@@ -146,33 +146,8 @@ fn Shards.keep_only(edit self, staying: [Size], budget: Size) fails Refusal {
   prove is_distinct(names)
   @worker_names = Set.of(names)
   @roster = roster
-  prove @worker_names.keys() == names
-  prove every at, number in staying {
-    @worker_names.position(start.worker_names.keys()[number]) == at
-  }
-
-  prove every tenant, set in start.roster.sets {
-    every at, number in staying {
-      if set.has(number) { short.sets[tenant].has(at) and @roster.sets[tenant].has(at) }
-    }
-  }
-
-  prove every number, tenant in @tenant_names.keys() {
-    if steps_taken() < budget and start.workers_of(tenant) is some(before) {
-      @spans_if_it_can(tenant, before) or every worker in before { start.stays(worker, staying) }
-    }
-  } by {
-    prove start.workers_of(tenant) == names_of(start.worker_names, start.roster.sets[number])
-    moved_set_is_short(start, self, staying, short, number)
-    if short.sets[number].size < short.limits.set_size {
-      naming_keeps_spanning(
-        self,
-        number,
-        short.sets[number],
-        names_of(start.worker_names, start.roster.sets[number]),
-      )
-    }
-  }
+  proof refilling_keeps_workers(start, self, staying, short)
+  proof if steps_taken() < budget { refilling_keeps_spanning(start, self, staying, short) }
 }
 
 fn Shards.sets_of(self, tenants: [Size]) -> Map<Text, List<Text>> {

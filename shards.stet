@@ -13,7 +13,7 @@ import ./core/counting {
   in_zone, is_distinct, is_named, is_renumbered, is_spanning, is_subset, overlap,
 }
 import ./core/leave { could_move, leave_draining }
-import ./core/refill { is_refill, refilled }
+import ./core/refill { is_filled_from, is_refill, refilled }
 import ./core/roster { Limits, Roster, builds_on, is_spread }
 import ./core/search { Search, can_fill, steps_taken }
 import ./core/span { try_to_span }

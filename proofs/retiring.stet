@@ -20,6 +20,67 @@ spec fn Shards.could_keep_only(self, staying: [Size], sets: Map<Text, List<Text>
   }
 }
 
+// Whether this is the earlier fleet with only these workers, once its short sets have been filled.
+spec fn Shards.is_refilled(self, before: Shards, staying: [Size], short: Roster) -> Bool {
+  short.is_only(staying, before.roster)
+    and is_filled_from(@roster, short)
+    and identical(@tenant_names, before.tenant_names)
+    and is_named(@worker_names.keys(), staying, before.worker_names.keys())
+}
+
+// Each tenant keeps its workers that stay, and gains none that's draining.
+proof fn refilling_keeps_workers(start: Shards, end: Shards, staying: [Size], short: Roster) {
+  require end.is_refilled(start, staying, short)
+  claim every tenant: Text {
+    if start.workers_of(tenant) is some(before) and end.workers_of(tenant) is some(after) {
+      end.adds_no_draining(after, before)
+        and every worker in before { after.has(worker) or not start.stays(worker, staying) }
+    }
+  } by {
+    if start.tenant_names.position(tenant) is some(number) {
+      one_set_keeps_workers(start, end, staying, short, number)
+    }
+  }
+}
+
+proof fn one_set_keeps_workers(
+  start: Shards,
+  end: Shards,
+  staying: [Size],
+  short: Roster,
+  tenant: Size,
+) {
+  require end.is_refilled(start, staying, short), tenant < start.tenant_names.size
+
+  spec before = names_of(start.worker_names, start.roster.sets[tenant])
+  spec after = names_of(end.worker_names, end.roster.sets[tenant])
+  claim end.adds_no_draining(after, before)
+  claim every worker in before { after.has(worker) or not start.stays(worker, staying) }
+
+  moved_set_is_short(start, end, staying, short, tenant)
+  prove builds_on(end.roster.sets[tenant], short.sets[tenant], end.roster.draining)
+}
+
+proof fn refilling_keeps_spanning(start: Shards, end: Shards, staying: [Size], short: Roster) {
+  require end.is_refilled(start, staying, short)
+  require every tenant, kept in short.sets {
+    kept.size == short.limits.set_size or end.roster.spans_if_it_can(tenant, kept)
+  }
+
+  claim every number, tenant in end.tenant_names.keys() {
+    if start.workers_of(tenant) is some(before) {
+      end.spans_if_it_can(tenant, before) or every worker in before { start.stays(worker, staying) }
+    }
+  } by {
+    spec earlier = names_of(start.worker_names, start.roster.sets[number])
+    prove start.workers_of(tenant) == earlier
+    moved_set_is_short(start, end, staying, short, number)
+    if short.sets[number].size < short.limits.set_size {
+      naming_keeps_spanning(end, number, short.sets[number], earlier)
+    }
+  }
+}
+
 // A tenant that loses a worker has a short set, of workers that it had before.
 proof fn moved_set_is_short(
   before: Shards,
