@@ -15,8 +15,9 @@ import ./core/counting {
 import ./core/leave { could_move, leave_draining }
 import ./core/refill { is_filled_from, is_refill, refilled }
 import ./core/roster { Limits, Roster, builds_on, is_spread }
-import ./core/search { Search, can_fill, steps_taken }
-import ./core/span { try_to_span }
+import ./core/search { can_fill, steps_taken }
+import ./core/span { find_set }
+import ./core/wanted { Quota }
 
 // How many steps a search may take, unless the caller says. A step is one worker tried in a set.
 pub const default_budget: Size = 10_000
@@ -249,11 +250,9 @@ pub fn Shards.assign(edit self, tenant: Str, budget: Size = default_budget) -> L
   if @workers_of(tenant) is some(workers) { return workers }
 
   number = @tenant_names.size
-  var sets = Search(@roster, [], random.stream(@seed, number)), steps_left = budget
-  @roster.add_tenant(sets.next(@roster, edit steps_left))
-  if @roster.is_spanning_optional() {
-    _ = try_to_span(edit @roster, number, 0, @seed, edit steps_left)
-  }
+  var steps_left = budget
+  set = find_set(@roster, [], Quota {}, random.stream(@seed, number), edit steps_left)
+  @roster.add_tenant(set)
 
   prove builds_on(@roster.sets[number], [], @roster.draining)
   prove steps_left == 0 or @roster.spans_if_it_can(number, [])

@@ -3,8 +3,9 @@
 import random { Rng }
 import ./counting { is_distinct, is_spanning, is_subset, overlap }
 import ./roster as rosters { Roster, builds_on }
-import ./search { Refusal, Search, steps_taken }
-import ./wanted { Quota, Wanted }
+import ./search { Refusal, steps_taken }
+import ./span { find_set }
+import ./wanted { Quota }
 
 // How many healthy workers a tenant gives up by changing its set.
 pub spec fn given_up(before: [Size], after: [Size], draining: Set<Size>) -> Int {
@@ -134,8 +135,7 @@ fn closest_set(
   fail :ruled_out
 }
 
-// Finds a full set that has at least `count` of the healthy workers. Only then does it spend steps
-// on one that spans.
+// Finds a full set that has at least `count` of the healthy workers.
 fn set_keeping(
   roster: Roster,
   healthy: [Size],
@@ -179,12 +179,7 @@ fn set_keeping(
     }
   }
 
-  var search = Search(roster, kept, rng)
-  set = search.next(roster, edit steps_left, Wanted { quota })
-  if set.size == 1 or roster.spans(set) { return set }
-
-  search = Search(roster, kept, rng)
-  search.next(roster, edit steps_left, Wanted { must_span: true, quota }) catch _ { set }
+  find_set(roster, kept, quota, rng, edit steps_left)
 }
 
 proof fn the_rest_are_given_up(before: [Size], after: [Size], draining: Set<Size>) {
