@@ -281,15 +281,13 @@ pub fn Shards.restore(edit self, tenant: Str, workers: [Text]) fails BadInput {
   if workers.size != @roster.limits.set_size { fail :wrong_set_size }
   set = numbers_of(@worker_names, workers)
   proof naming_keeps_room(self, set, workers)
-  match @roster.conflict(set) {
+  match @roster.restore_tenant(set) {
     some(:repeats(worker)) => fail :duplicate_worker(@worker_names.key_at(worker))
     some(:crowds(zone)) => fail :too_many_in_zone(@zone_names.key_at(zone))
     some(:overlaps(other)) => fail :too_many_shared_with(@tenant_names.key_at(other))
     none => {}
   }
 
-  @roster.add_tenant(set)
-  @roster.index_if_crowded(set)
   @tenant_names.add(tenant)
 }
 

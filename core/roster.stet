@@ -1,10 +1,9 @@
 // Records which tenants have which workers. Tenants, workers and zones are all numbered from 0.
 
+part restore
+
 import ./counting { in_zone, is_distinct, is_renumbered, is_spanning, is_subset, overlap }
 import ./groups as grouping { Groups, are_groups_few }
-
-// With more tenants than this on a worker, it's quicker to look up a set's groups than to compare.
-const crowded_load = 250
 
 pub data Limits { set_size: Size, max_shared: Size, max_per_zone: Size }
   where set_size > 0 and max_per_zone > 0
@@ -20,7 +19,7 @@ pub type Roster {
   pub readonly tenants_of: List<Set<Size>> = [],
   // The workers that no search may add to a set. They count in the limits like any other.
   pub readonly draining: Set<Size> = Set(),
-  // These take time and memory to keep, so there are none until `index_if_crowded` sees a need.
+  // The index for restoring. The top of restore.stet says when there is one.
   groups: Groups? = none,
 }
   claim every worker in @draining { worker < @zone_of.size }
@@ -115,10 +114,6 @@ pub proof fn subset_fits(roster: Roster, few: [Size], set: [Size]) {
     counting.subset_overlaps_less(few, set, other)
   }
 }
-
-// Why a set doesn't fit: it has a worker twice, has too many in a zone, or shares too many with a
-// tenant.
-pub type Conflict = repeats(Size) | crowds(Size) | overlaps(Size)
 
 pub fn Roster.new(limits: Limits) -> Roster { Roster { limits } }
 
@@ -263,6 +258,7 @@ pub spec fn Roster.is_only(self, staying: [Size], whole: Roster) -> Bool {
 }
 
 // Returns a roster of just the workers that stay, each numbered by its position in that list.
+// It has no index, since that goes by the old numbers, and would slow the searches that refill it.
 pub fn Roster.with_only(self, staying: [Size]) -> Roster {
   proved require is_distinct(staying) and every worker in staying { worker < @zone_of.size }
   claim result.is_only(staying, self)
@@ -395,85 +391,4 @@ pub spec fn Roster.are_true_losses(self, losses: Map<Size, Size>, failed: [Size]
   every tenant, lost in losses {
     tenant < @sets.size and lost == overlap(@sets[tenant], failed) and lost > 0
   }
-}
-
-// Returns a reason why a new tenant couldn't have this set, if there is one.
-pub fn Roster.conflict(self, set: [Size]) -> Conflict? {
-  proved require every worker in set { worker < @zone_of.size }
-  claim (result is none) == @fits(set)
-
-  for at, worker in set {
-    if set[..at].has(worker) { return :repeats(worker) }
-  }
-
-  for zone, count in @count_by_zone(set) {
-    if count > @limits.max_per_zone { return :crowds(zone) }
-  }
-
-  :overlaps(try @overlapping_tenant(set))
-}
-
-// If `conflict` has to look at many tenants for a set like this, makes it quick from now on.
-pub fn Roster.index_if_crowded(edit self, set: [Size]) {
-  proved require every worker in set { worker < @zone_of.size }
-  claim @sets == old @sets and @has_workers_of(old self)
-
-  if @groups is none
-      and are_groups_few(@limits.set_size, @limits.max_shared)
-      and set.count(worker => @load(worker) > crowded_load) > @limits.max_shared {
-    @groups = Groups(@sets, @limits.max_shared)
-  }
-}
-
-// Returns a tenant that has more than max_shared of these workers, if there is one.
-fn Roster.overlapping_tenant(self, set: [Size]) -> Size? {
-  proved require is_distinct(set) and every worker in set { worker < @zone_of.size }
-  claim if result is some(tenant) {
-    tenant < @sets.size and overlap(set, @sets[tenant]) > @limits.max_shared
-  } else {
-    every other in @sets { overlap(set, other) <= @limits.max_shared }
-  }
-
-  if @groups is some(groups) and not groups.may_overlap(set) {
-    prove every tenant, other in @sets { overlap(set, other) <= @limits.max_shared } by {
-      grouping.nobody_overlaps(groups, @sets, set, tenant)
-    }
-
-    return none
-  }
-
-  is_in_set = @marks(set)
-  prove every other in @sets { other.count(its => is_in_set[its]) == overlap(set, other) } by {
-    counting.overlap_is_mutual(set, other)
-  }
-
-  // Such a tenant still has one of them if max_shared are left out, so the busiest can be.
-  busiest_first = set.sorted_by(worker => -@load(worker))
-  skipped = min(@limits.max_shared, set.size)
-  for at, worker in busiest_first[skipped..] {
-    invariant every done in busiest_first[skipped..][..at] {
-      every tenant in @tenants_of[done] { overlap(set, @sets[tenant]) <= @limits.max_shared }
-    }
-
-    for tenant in @tenants_of[worker] {
-      if @sets[tenant].count(its => is_in_set[its]) > @limits.max_shared { return tenant }
-    }
-  }
-
-  prove every other in @sets { overlap(set, other) <= @limits.max_shared } by {
-    if overlap(set, other) > @limits.max_shared {
-      prove every worker in set {
-        if other.has(worker) { busiest_first[..skipped].has(worker) }
-      }
-
-      counting.subset_counts_less(
-        set,
-        busiest_first[..skipped],
-        worker => other.has(worker),
-        _ => true,
-      )
-    }
-  }
-
-  none
 }
