@@ -5,7 +5,7 @@ part displace, trail, proofs/refill
 import random { Rng }
 import ./counting { is_subset, overlap }
 import ./patience { Patience }
-import ./roster as rosters { Limits, Roster, builds_on, count_shared, is_spread }
+import ./roster as rosters { Roster, builds_on, count_shared, is_spread }
 import ./search { Refusal, Search, steps_taken }
 import ./span { try_to_span }
 import ./wanted { Wanted, is_among }
@@ -259,27 +259,17 @@ pub spec fn is_filled_from(after: Roster, before: Roster) -> Bool {
 // Whether a plan, which is a set for each tenant, would fill every set and keep to the limits,
 // without adding a draining worker.
 pub spec fn is_refill(plan: [List<Size>], roster: Roster) -> Bool {
-  fills(plan, roster.sets, roster.limits, roster.zone_of, roster.draining)
-}
-
-pub spec fn fills(
-  plan: [List<Size>],
-  sets: [List<Size>],
-  limits: Limits,
-  zone_of: [Size],
-  draining: Set<Size>,
-) -> Bool {
   opaque
 
-  plan.size == sets.size
+  plan.size == roster.sets.size
     and (every tenant, set in plan {
-      set.size == limits.set_size
-        and is_spread(limits, zone_of, set)
-        and builds_on(set, sets[tenant], draining)
+      set.size == roster.limits.set_size
+        and is_spread(roster.limits, roster.zone_of, set)
+        and builds_on(set, roster.sets[tenant], roster.draining)
     })
     and every tenant, set in plan {
       every other, other_set in plan {
-        other == tenant or overlap(set, other_set) <= limits.max_shared
+        other == tenant or overlap(set, other_set) <= roster.limits.max_shared
       }
     }
 }
