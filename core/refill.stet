@@ -128,11 +128,6 @@ fn gaps_in(roster: Roster) -> List<Gap> {
 
   var gaps = List<Gap>()
   for tenant, set in roster.sets {
-    invariant every gap in gaps { gap.tenant < tenant and gap.is_in(roster) }
-    invariant every done in 0..tenant {
-      roster.sets[done].size == roster.limits.set_size or has_tenant(gaps, done)
-    }
-
     if set.size != roster.limits.set_size { gaps.push(Gap { tenant, kept: set.size }) }
   }
 

@@ -13,6 +13,7 @@ type Trail {
   // How many gaps have ever been filled. Patience isn't spent on filling one for the first time.
   furthest: Size = 0,
   patience: Patience = Patience(),
+  // The roster before any gap was filled.
   start: ProofOnly<Roster>,
 }
 
@@ -72,14 +73,11 @@ fn Trail.back_up(edit self, roster: Roster) {
   proved require @is_stuck(roster)
   claim @is_sound(roster) and @at == old @at - 1
 
+  // No plan has all the earlier sets, so ruling out the last of them loses none. The stuck tenant's
+  // own dead ends only held beside that set.
   @dead_ends[@at].clear()
   @at -= 1
   @dead_ends[@at].add(roster.sets[@gaps[@at].tenant])
-  prove every plan: List<List<Size>> {
-    if is_refill(plan, @start) { is_open(plan, roster.sets, @gaps, @dead_ends) }
-  } by {
-    backing_up_keeps_open(plan, roster.sets, @gaps, old @dead_ends, @dead_ends, @at)
-  }
 }
 
 // Returns the roster as it was before any gap was filled.

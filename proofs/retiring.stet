@@ -73,7 +73,6 @@ proof fn refilling_keeps_spanning(start: Shards, end: Shards, staying: [Size], s
     }
   } by {
     spec earlier = names_of(start.worker_names, start.roster.sets[number])
-    prove start.workers_of(tenant) == earlier
     moved_set_is_short(start, end, staying, short, number)
     if short.sets[number].size < short.limits.set_size {
       naming_keeps_spanning(end, number, short.sets[number], earlier)

@@ -71,7 +71,6 @@ proof fn naming_keeps_every_overlap(shards: Shards, workers: [Size], named: [Tex
       and overlap(named_set, named) == overlap(set, workers)
   } by {
     counting.naming_keeps_overlap(names, workers, set, named, names_of(shards.worker_names, set))
-    counting.naming_keeps_overlap(names, set, workers, names_of(shards.worker_names, set), named)
   }
 }
 

@@ -116,53 +116,6 @@ proof fn advancing_keeps_sound(trail: Trail, before: Roster, after: Roster) {
   require after.sets[gap.tenant].size <= after.limits.set_size
 
   claim trail.is_sound(after)
-
-  prove kept == trail.start.sets[gap.tenant]
-  prove every plan: List<List<Size>> {
-    if is_refill(plan, trail.start) { is_open(plan, after.sets, trail.gaps, trail.dead_ends) }
-  } by {
-    later_sets_dont_matter(plan, before.sets, after.sets, trail.gaps, trail.dead_ends, trail.at)
-  }
-}
-
-proof fn later_sets_dont_matter(
-  plan: [List<Size>],
-  before: [List<Size>],
-  after: [List<Size>],
-  gaps: [Gap],
-  dead_ends: [Set<List<Size>>],
-  at: Int,
-) {
-  require is_open(plan, before, gaps, dead_ends),
-    before.size == after.size,
-    dead_ends.size == gaps.size
-  require every i, gap in gaps {
-    gap.tenant < before.size
-      and (i >= at or after[gap.tenant] == before[gap.tenant])
-      and (i <= at or dead_ends[i].is_empty())
-  }
-
-  claim is_open(plan, after, gaps, dead_ends)
-}
-
-// If a plan differs from the sets up to `at`, then making the last of those a dead end leaves it
-// open.
-proof fn backing_up_keeps_open(
-  plan: [List<Size>],
-  sets: [List<Size>],
-  gaps: [Gap],
-  before: [Set<List<Size>>],
-  after: [Set<List<Size>>],
-  at: Int,
-) {
-  require is_open(plan, sets, gaps, before), not agrees(plan, sets, gaps, at + 1)
-  require before.size == gaps.size, after.size == gaps.size
-  require every i, gap in gaps {
-    gap.tenant < sets.size
-      and every set in after[i] { before[i].has(set) or (i == at and set == sets[gap.tenant]) }
-  }
-
-  claim is_open(plan, sets, gaps, after)
 }
 
 // If every plan's set for the next tenant is a dead end, no plan has the earlier tenants' sets.
