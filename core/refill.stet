@@ -33,10 +33,7 @@ pub fn refilled(take roster: Roster, seed: Int, budget: Size) -> Roster fails Re
   gaps = gaps_in(roster)
   var steps_left = budget
   fill_gaps(edit roster, gaps, seed, edit steps_left)
-  if roster.is_spanning_optional() {
-    span_gaps(edit roster, gaps, seed, edit steps_left, proof_only(start))
-  }
-
+  span_gaps(edit roster, gaps, seed, edit steps_left, proof_only(start))
   roster
 }
 
@@ -95,9 +92,11 @@ fn span_gaps(
 ) {
   proved require are_gaps_of(gaps, start) and is_filled_from(roster, start)
   claim is_filled_from(roster, start) and steps_left + steps_taken() == old steps_left
-  claim steps_left == 0
-    or every gap in gaps { roster.spans_if_it_can(gap.tenant, start.sets[gap.tenant]) }
+  claim steps_left == 0 or every tenant, kept in start.sets {
+    kept.size == roster.limits.set_size or roster.spans_if_it_can(tenant, kept)
+  }
 
+  if not roster.is_spanning_optional() { return }
   loop {
     invariant is_filled_from(roster, start) and steps_left + steps_taken() == old steps_left
     decreases steps_left
