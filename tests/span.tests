@@ -1,6 +1,6 @@
 // Fleets whose max_per_zone would let a whole set be in one zone.
 
-import shards { Replacement, Settings, Shards, Zone }
+import shards { Loss, Replacement, Settings, Shards, Zone }
 import ./helpers {
   assign_tenants, count_in_zone, loads_of, loose_pairs, saved_and_restored, with_tenants, zones_of,
 }
@@ -76,6 +76,18 @@ test "a retirement leaves a tenant in one zone if that's all there is" {
   var shards = with_ann_in_both_zones(each(0..20))
   shards.restore("bo", ["a1", "b2"])
   expect shards.retire(["b1"]) == [Replacement { tenant: "ann", removed: ["b1"], added: ["a2"] }]
+
+  impact = shards.impact_of_zone("a")
+  expect impact.wholly == ["ann"] and impact.partly == [Loss { tenant: "bo", lost: 1, left: 1 }]
+}
+
+test "a retirement is refused if a tenant has no room in either zone" {
+  var shards = with_ann_in_both_zones(each(0..20))
+  shards.restore("bo", ["a1", "b2"])
+  shards.restore("cy", ["a1", "a2"])
+  before = copy shards
+  expect shards.retire(["b1"]) fails :ruled_out
+  expect shards.assignments() == before.assignments() and shards.zones() == before.zones()
 }
 
 // Every tenant has a0 and b0. Zone b has one other worker, which is the most used of all.
