@@ -17,6 +17,7 @@ fn filled_by_displacing(
   edit steps_left: Size,
 ) -> Roster? fails Refusal {
   proved require is_partly_filled_from(roster, unfilled)
+  claim steps_taken() <= old steps_left
   claim steps_left + steps_taken() == old steps_left and steps_left <= old steps_left
   claim if fails { fails :out_of_budget and steps_left == 0 }
   claim if succeeds and result is some(filled) { is_filled_from(filled, old unfilled) }
@@ -58,6 +59,7 @@ fn guess_alone(
 ) -> List<Size>? {
   proved require gap.is_in(unfilled)
   claim unfilled.has_workers_of(old unfilled) and unfilled.sets == old unfilled.sets
+  claim steps_taken() <= old steps_left
   claim steps_left + steps_taken() == old steps_left and steps_left <= old steps_left
   claim if result is some(set) { could_take(old unfilled, gap.tenant, set) }
 

@@ -23,6 +23,7 @@ pub fn Search.guess(
 ) -> List<Size>? {
   proved require @start.is_sound_with(roster, @kept)
   claim identical(self, Search { ..old self, rng: @rng })
+  claim steps_taken() <= old steps_left
   claim steps_left <= old steps_left and steps_left + steps_taken() == old steps_left
   claim if result is some(set) {
     is_answer(set, roster, @kept, wanted) and steps_left < old steps_left
@@ -50,6 +51,7 @@ fn Search.one_guess(
 ) -> List<Size>? {
   proved require @start.is_sound_with(roster, @kept)
   claim identical(self, Search { ..old self, rng: @rng })
+  claim steps_taken() <= old steps_left
   claim steps_left <= old steps_left and steps_left + steps_taken() == old steps_left
   claim if result is some(set) {
     is_answer(set, roster, @kept, wanted) and steps_left < old steps_left

@@ -40,6 +40,7 @@ pub fn refilled(take roster: Roster, seed: Int, budget: Size) -> Roster fails Re
 // Goes forward and backs up until every gap is filled. If that takes long, it tries displacing too.
 fn fill_gaps(edit roster: Roster, gaps: [Gap], seed: Int, edit steps_left: Size) fails Refusal {
   proved require are_gaps_of(gaps, roster)
+  claim steps_taken() <= old steps_left
   claim steps_left + steps_taken() == old steps_left and if fails :out_of_budget { steps_left == 0 }
   claim if succeeds { is_filled_from(roster, old roster) }
   claim if fails :ruled_out {
@@ -91,6 +92,7 @@ fn span_gaps(
   start: ProofOnly<Roster>,
 ) {
   proved require are_gaps_of(gaps, start) and is_filled_from(roster, start)
+  claim steps_taken() <= old steps_left
   claim is_filled_from(roster, start) and steps_left + steps_taken() == old steps_left
   claim steps_left == 0 or every tenant, kept in start.sets {
     kept.size == roster.limits.set_size or roster.spans_if_it_can(tenant, kept)
@@ -137,6 +139,7 @@ fn gaps_in(roster: Roster) -> List<Gap> {
 fn try_each_alone(edit roster: Roster, gaps: [Gap], seed: Int, edit steps_left: Size)
     fails Refusal {
   proved require every gap in gaps { gap.is_in(roster) }
+  claim steps_taken() <= old steps_left
   claim steps_left + steps_taken() == old steps_left and if fails :out_of_budget { steps_left == 0 }
   claim if succeeds {
     roster.has_workers_of(old roster) and roster.sets == old roster.sets
@@ -175,6 +178,7 @@ fn advance(
   proved require gap.kept < roster.limits.set_size
   spec before = old roster.sets[gap.tenant][..gap.kept]
   claim roster.has_workers_of(old roster) and steps_left <= old steps_left
+  claim steps_taken() <= old steps_left
   claim steps_left + steps_taken() == old steps_left and if fails :out_of_budget { steps_left == 0 }
   claim if succeeds and result { steps_left < old steps_left }
   claim if fails { fails :out_of_budget }

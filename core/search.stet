@@ -22,6 +22,10 @@ pub Refusal is Shown {
 }
 
 // How many workers have been picked to try, during the call that a claim is about.
+//
+// A claim such as `steps_taken() <= budget` has to hold all through a call, and not just at its
+// end. So the functions under such a call claim their own limits, as well as what they spent.
+// Otherwise the prover reads through them all, which takes minutes.
 pub spec fn steps_taken() -> Int { pick.calls.size }
 
 // Stands for every set that can be made by adding some of the candidates to the chosen workers.
@@ -130,6 +134,7 @@ pub fn Search.next(
   }
 
   claim steps_left <= old steps_left
+  claim steps_taken() <= old steps_left
   claim steps_left + steps_taken() == old steps_left and if fails :out_of_budget { steps_left == 0 }
   claim if succeeds and (old self).needs_a_step(roster) { steps_left < old steps_left }
 

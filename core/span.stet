@@ -22,6 +22,7 @@ pub fn find_set(
   edit steps_left: Size,
 ) -> List<Size> fails Refusal {
   proved require roster.fits(kept) and kept.size <= roster.limits.set_size
+  claim steps_taken() <= old steps_left
   claim steps_left + steps_taken() == old steps_left and if fails :out_of_budget { steps_left == 0 }
   claim if succeeds { is_choice(result, roster, kept, old quota) }
   claim if succeeds and steps_left > 0 and not is_spanning(roster.zone_of, result) {
@@ -53,6 +54,7 @@ pub fn try_to_span(
   proved require tenant < roster.sets.size and roster.sets[tenant].size == roster.limits.set_size
   proved require kept < roster.limits.set_size
   spec before = old roster.sets[tenant][..kept]
+  claim steps_taken() <= old steps_left
   claim roster.has_workers_of(old roster) and steps_left + steps_taken() == old steps_left
   claim roster.sets.size == old roster.sets.size
     and roster.sets == (old roster.sets).with_item_at(tenant, roster.sets[tenant])

@@ -30,6 +30,7 @@ fn Trail.new(roster: Roster, gaps: [Gap]) -> Trail {
 fn Trail.go_forward(edit self, edit roster: Roster, seed: Int, edit steps_left: Size) -> Bool
     fails Refusal {
   proved require @is_sound(roster)
+  claim steps_taken() <= old steps_left
   claim steps_left + steps_taken() == old steps_left and if fails :out_of_budget { steps_left == 0 }
   claim steps_left + @at <= old steps_left + old @at
   claim if succeeds {
