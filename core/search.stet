@@ -343,6 +343,14 @@ fn barred_workers(roster: Roster, chosen: [Size], newest: Size) -> List<Bool> {
 // Returns false if a quick look shows that the branch has none of the sets that are wanted.
 fn Branch.is_promising(self, roster: Roster, wanted: Wanted) -> Bool {
   proved require @is_sound(roster)
+  claim result or every set: List<Size> {
+    not (roster.fits_in_full(set) and @covers(set) and wanted.is_met_by(roster.zone_of, set))
+  }
+
+  claim if result {
+    wanted.is_met_by(roster.zone_of, @chosen + @candidates)
+      and @chosen.size + @candidates.size >= roster.limits.set_size
+  }
 
   (not wanted.must_span or roster.spans(@chosen + @candidates))
     and @could_meet(wanted.quota)
