@@ -75,6 +75,14 @@ pub fn Shards.evacuate(
   draining = Set.of(@draining())
   var waiting = Set.of(@tenants_on_draining())
   var steps_left = Map.of(waiting.keys(), tenant => (tenant, budget))
+
+  // Nothing is spent yet. Without these steps, it takes a long search to see that.
+  prove start.is_budget_left(steps_left, budget, 0) by {
+    prove every _, steps in steps_left { steps == budget }
+    prove every tenant: Text { steps_left.has(tenant) == @is_on_draining(tenant) }
+    prove steps_left.values().sum(steps => budget - steps) == 0
+  }
+
   var moves = List<Replacement>(), reasons = Map<Text, Refusal>()
   loop {
     invariant @differs_only_by(moves, start)
