@@ -153,13 +153,7 @@ fn try_each_alone(edit roster: Roster, gaps: [Gap], seed: Int, edit steps_left: 
     invariant roster.has_workers_of(old roster) and roster.sets == old roster.sets
     invariant steps_left + steps_taken() == old steps_left
 
-    if not advance(edit roster, gap, seed, edit steps_left) {
-      prove every plan: List<List<Size>> {
-        if is_refill(plan, old roster) { is_refill(plan, roster) }
-      }
-
-      fail :ruled_out
-    }
+    if not advance(edit roster, gap, seed, edit steps_left) { fail :ruled_out }
 
     unfill(edit roster, gap)
   }

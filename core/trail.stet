@@ -42,8 +42,11 @@ fn Trail.go_forward(edit self, edit roster: Roster, seed: Int, edit steps_left: 
   }
 
   while @at < @gaps.size {
+    // No way to fill every gap has been lost.
     invariant @is_sound(roster)
     invariant steps_left + steps_taken() == old steps_left
+
+    // Filling a gap takes a step, which is why fill_gaps ends.
     invariant steps_left + @at <= old steps_left + old @at
     decreases @gaps.size - @at
 
