@@ -29,6 +29,8 @@
 12. Evacuating leaves each tenant either off every draining worker or exactly as it was, and says truly
     which, and why. Carrying out its moves in order keeps every limit at each point, and no move gives up
     a healthy worker needlessly, or more than `max_extra` of them.
+13. Adding the package to a new program warns of nothing, and with an empty cache it takes no longer than
+    adding commit 328f933 does, counting a tenth more as the same.
 
 ## Other rules
 - A worker's name can be used again once it's retired or replaced.
